@@ -1,0 +1,54 @@
+fn plain(line: Int, text: Str) -> Paragraph {
+  Paragraph { line, passages: [Passage { spans: [:words(text)] }] }
+}
+
+test "blank lines separate paragraphs, which know where they start" {
+  expect parse("\nOne\ntwo.\n\n \n\nThree.\n") == [plain(2, "One two."), plain(7, "Three.")]
+  expect parse(" \n").is_empty()
+}
+
+test "a file from a Windows editor reads the same" {
+  expect parse("\u{feff}One\r\ntwo.\r\n\r\nThree.\r\n") == parse("One\ntwo.\n\nThree.")
+}
+
+test "citations and asides are picked out" {
+  expect parse(`See [[farm]].{{ And [[ war ]].}}`)[0].passages == [
+    Passage { spans: [:words("See "), :citation("farm"), :words(".")] },
+    Passage { spans: [:words(" And "), :citation("war"), :words(".")], is_aside: true },
+  ]
+}
+
+test "a citation that's half written is refused, so that its id can't be printed" {
+  text = each("[[war]", "[war]]", "[[war", "[[a [[war]] ]]", "[[war\n\n]]", `[[wa{{r]]}}`)
+  expect parse("Fine.\n\n{text}") fails BadMarkup { line: 3, reason: :unpaired_brackets }
+}
+
+test "an aside that's half written is refused" {
+  text = each(`{{ [[war]] }`, `{ [[war]] }}`, `{{ {{ [[war]] }} }}`)
+  expect parse(text) fails BadMarkup { line: 1, reason: :unpaired_braces }
+}
+
+test "an aside that cites nothing is refused" {
+  expect parse(`{{Just between us.}}`) fails BadMarkup { line: 1, reason: :idle_aside }
+}
+
+table Token     | text: Str {
+  word          | "a"
+  line_end      | "\n"
+  open_bracket  | "["
+  open_citation | "[["
+  end_citation  | "]]"
+  open_aside    | `{{`
+  end_aside     | `}}`
+}
+
+test "no mark is ever left among the words" (tokens: List<Token>) {
+  paragraphs = parse(tokens.map(token => token.text).join("")) catch BadMarkup(_) { return }
+  for passage in paragraphs.flat_map(paragraph => paragraph.passages) {
+    for span in passage.spans {
+      if span is :words(text) {
+        expect not ["[[", "]]", `{{`, `}}`].any(mark => text.contains(mark))
+      }
+    }
+  }
+}

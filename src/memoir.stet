@@ -1,0 +1,130 @@
+// The memoir as its author wrote it: the chapters, who may read each, and the households.
+import json { Json }
+import scan
+import ./chapter_text { Paragraph }
+
+// An id names a file, so it's kept to what every file system tells apart.
+pub type Id = Text where is_id(it), "must be lower-case letters, digits and hyphens"
+
+fn is_id(text: Str) -> Bool {
+  not text.is_empty() and text.bytes.all(byte => byte is 'a'..='z' | '0'..='9' | '-')
+}
+
+// A title or a name is printed as it stands, so a citation in one would show its id to everyone.
+type Line = Text
+  where not it.is_blank(), "can't be blank", not it.contains("[["), "can't cite a chapter"
+
+type Address = List<Line> where not it.is_empty(), "can't be empty"
+
+pub type Readers = everyone | branches(List<Id>)
+
+pub data Household { id: Id, name: Line, branches: List<Id>, copies: u32, address: Address }
+
+// `readers` has no default, so that forgetting it can't publish a private chapter.
+data Listing { id: Id, title: Line, readers: Readers }
+
+// The contents of memoir.json.
+data Outline {
+  id: Id,
+  title: Line,
+  author: Line,
+  branches: List<Id>,
+  chapters: List<Listing>,
+  households: List<Household>,
+}
+
+Outline is Json
+
+pub data Chapter { id: Text, title: Text, readers: Readers, paragraphs: List<Paragraph> }
+
+pub data Memoir {
+  id: Text,
+  title: Text,
+  author: Text,
+  chapters: List<Chapter>,
+  households: List<Household>,
+}
+
+// Something that the author has to put right.
+pub data Mistake { message: Text }
+
+pub fn mistake_in_chapter(id: Str, line: Int, message: Str) -> Mistake {
+  Mistake { message: "chapters/{id}.txt, paragraph at line {line}: {message}" }
+}
+
+fn mistake_in_outline(message: Str) -> Mistake { Mistake { message: "memoir.json: {message}" } }
+
+fn check_distinct(kind: Str, ids: [Text]) {
+  var seen = Set<Text>()
+  for id in ids {
+    if seen.has(id) { fail mistake_in_outline("two {kind} have the id {id}") }
+    seen.add(id)
+  }
+}
+
+fn Outline.check_branches(self, owner: Str, branches: [Id]) {
+  if branches.first_where(branch => not @branches.has(branch)) is some(unknown) {
+    fail mistake_in_outline("{owner} names the branch {unknown}, which isn't in \"branches\"")
+  }
+}
+
+fn parse_outline(source: Str) -> Outline {
+  outline = json.decode_strict<Outline>(source) catch e {
+    place = if e.offset is some(offset) {
+      "line {scan.position(source, offset).line}: "
+    } else {
+      ""
+    }
+
+    fail mistake_in_outline("{place}{e}")
+  }
+
+  check_distinct("chapters", outline.chapters.map(chapter => chapter.id))
+  check_distinct("households", outline.households.map(household => household.id))
+  for household in outline.households {
+    outline.check_branches("the household {household.id}", household.branches)
+  }
+
+  for chapter in outline.chapters {
+    if chapter.readers is :branches(branches) {
+      outline.check_branches("the chapter {chapter.id}", branches)
+    }
+  }
+
+  outline
+}
+
+fn Outline.parse_chapter(self, listing: Listing, source: Str) -> Chapter {
+  paragraphs = chapter_text.parse(source) catch e {
+    fail mistake_in_chapter(listing.id, e.line, e.reason.message)
+  }
+
+  if paragraphs.is_empty() {
+    fail Mistake { message: "chapters/{listing.id}.txt is empty" }
+  }
+
+  for paragraph in paragraphs {
+    for span in paragraph.passages.flat_map(passage => passage.spans) {
+      if span is :citation(id) and not @chapters.any(chapter => chapter.id == id) {
+        fail mistake_in_chapter(listing.id, paragraph.line, "no chapter has the id [[{id}]]")
+      }
+    }
+  }
+
+  Chapter { id: listing.id, title: listing.title, readers: listing.readers, paragraphs }
+}
+
+// `source` is the text of memoir.json, and `read_chapter` returns the text of the chapter with an
+// id.
+pub fn parse<E>(source: Str, read_chapter: fn(Str) -> Text fails E) -> Memoir {
+  outline = parse_outline(source)
+  Memoir {
+    id: outline.id,
+    title: outline.title,
+    author: outline.author,
+    chapters: outline.chapters.map(
+      listing => outline.parse_chapter(listing, read_chapter(listing.id))
+    ),
+    households: outline.households,
+  }
+}

@@ -1,0 +1,52 @@
+import ./sample
+
+fn mistake_after(before: Str, after: Str) -> Text {
+  _ = sample.with_outline_edit(before, after) catch Mistake(mistake) { return mistake.message }
+  "none"
+}
+
+test "the chapters come in the listed order, with their readers" {
+  chapters = sample.unchanged().chapters
+  expect chapters.map(chapter => chapter.id) == ["farm", "quarrel", "sea"]
+  expect chapters.map(chapter => chapter.readers) == [:everyone, :branches(["hale"]), :everyone]
+}
+
+test "a chapter has to say who may read it" {
+  expect mistake_after(`, "readers": {"branches": ["hale"]}`, "").contains("chapters[1].readers")
+  expect mistake_after(`"readers": {`, `"reader": {`).starts_with("memoir.json: line 6: ")
+}
+
+test "a misspelled branch is refused" {
+  expect mistake_after(`{"branches": ["hale"]}`, `{"branches": ["hail"]}`)
+    == `memoir.json: the chapter quarrel names the branch hail, which isn't in "branches"`
+  expect mistake_after(`["ortiz"]`, `["ortis"]`)
+    == `memoir.json: the household luis names the branch ortis, which isn't in "branches"`
+}
+
+test "ids are distinct, and safe as file names" {
+  expect mistake_after(`"sea"`, `"quarrel"`) == "memoir.json: two chapters have the id quarrel"
+  expect mistake_after(`"luis"`, `"ann"`) == "memoir.json: two households have the id ann"
+  expect mistake_after(`"luis"`, each(`"Ann"`, `"../x"`, `""`)).contains("must be lower-case")
+}
+
+test "a household needs an address and a possible number of copies" {
+  expect mistake_after(`["9 Bay Rd"]`, each("[]", `[" "]`)).contains("households[1].address")
+  expect mistake_after(`"copies": 1`, each(`"copies": -1`, `"copies": 1.5`))
+    .contains("households[1].copies")
+}
+
+test "a title can't cite a chapter" {
+  expect mistake_after("The Sea", "After [[quarrel]]").contains("can't cite a chapter")
+}
+
+test "a mistake in a chapter says where it is" {
+  expect sample.with_chapter("sea", "Fine.\n\nSee [[fram]].") fails Mistake {
+    message: "chapters/sea.txt, paragraph at line 3: no chapter has the id [[fram]]",
+  }
+
+  expect sample.with_chapter("sea", "See [[farm].") fails Mistake {
+    message: "chapters/sea.txt, paragraph at line 1: [[ and ]] have to come in pairs, within a paragraph",
+  }
+
+  expect sample.with_chapter("sea", "\n") fails Mistake { message: "chapters/sea.txt is empty" }
+}

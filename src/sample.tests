@@ -1,0 +1,37 @@
+// A small memoir that several modules' tests share. Only Ann may read the second chapter.
+import ./memoir { Memoir }
+
+pub const outline: Str = """
+  \{
+    "id": "long-way", "title": "The Long Way", "author": "Ruth Hale",
+    "branches": ["hale", "ortiz"],
+    "chapters": [
+      \{"id": "farm", "title": "The Farm", "readers": "everyone"},
+      \{"id": "quarrel", "title": "The Quarrel", "readers": \{"branches": ["hale"]}},
+      \{"id": "sea", "title": "The Sea", "readers": "everyone"}
+    ],
+    "households": [
+      \{"id": "ann", "name": "Ann", "branches": ["hale"], "copies": 2, "address": ["1 Elm St"]},
+      \{"id": "luis", "name": "Luis", "branches": ["ortiz"], "copies": 1, "address": ["9 Bay Rd"]}
+    ]
+  }
+  """
+
+pub table chapter_source(id: Str) -> Text {
+  "farm"    => `We kept geese.{{ The will is in [[quarrel]].}}` + "\n\nI left in [[sea]]."
+  "quarrel" => "Walter hid the will."
+  else      => "I sailed in May.\n\nI missed the geese of [[farm]]."
+}
+
+// The sample, with one chapter rewritten.
+pub fn with_chapter(id: Str, source: Str) -> Memoir {
+  memoir.parse(outline, each_id => if each_id == id { source } else { chapter_source(each_id) })
+}
+
+// The sample, with an edit to memoir.json.
+pub fn with_outline_edit(before: Str, after: Str) -> Memoir {
+  expect outline.contains(before)
+  memoir.parse(outline.replace(before, after), chapter_source)
+}
+
+pub fn unchanged() -> Memoir { memoir.parse(outline, chapter_source) }

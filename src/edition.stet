@@ -1,0 +1,108 @@
+// One household's version of the memoir. This module alone decides what a reader may see.
+import ./chapter_text { Paragraph, Passage, Span }
+import ./memoir { Household, Memoir, Mistake, Readers }
+
+// A citation keeps its chapter's id until it's printed, so editions can be compared whatever their
+// numbering.
+pub data Chapter { id: Text, title: Text, paragraphs: List<List<Span>> }
+
+pub type Edition {
+  pub readonly title: Text,
+  pub readonly author: Text,
+  pub readonly reader: Text,
+  pub readonly chapters: List<Chapter>,
+}
+
+fn may_read(household: Household, readers: Readers) -> Bool {
+  match readers {
+    :everyone => true
+    :branches(branches) => branches.any(branch => household.branches.has(branch))
+  }
+}
+
+// Returns the id of a chapter that the passage cites and the edition lacks.
+fn missing_citation(passage: Passage, included: [Text]) -> Text? {
+  for span in passage.spans {
+    if span is :citation(id) and not included.has(id) { return id }
+  }
+
+  none
+}
+
+data CitesWithheld { line: Int, cited: Text }
+
+// Leaves out each aside that cites a withheld chapter. Any other such citation is a failure, since
+// only the author can say how the sentence should read without it.
+fn tailor_paragraph(paragraph: Paragraph, included: [Text]) -> List<Span> {
+  var spans = List<Span>()
+  for passage in paragraph.passages {
+    if missing_citation(passage, included) is some(cited) {
+      if not passage.is_aside { fail CitesWithheld { line: paragraph.line, cited } }
+    } else {
+      spans.extend(passage.spans)
+    }
+  }
+
+  spans
+}
+
+fn is_blank(spans: [Span]) -> Bool { spans.all(span => span is :words(text) and text.is_blank()) }
+
+fn tailor_chapter(source: memoir.Chapter, included: [Text]) -> Chapter {
+  var paragraphs = List<List<Span>>()
+  for paragraph in source.paragraphs {
+    spans = tailor_paragraph(paragraph, included)
+    if not is_blank(spans) { paragraphs.push(spans) }
+  }
+
+  Chapter { id: source.id, title: source.title, paragraphs }
+}
+
+pub fn assemble(source: Memoir, household: Household) -> Edition {
+  readable = source.chapters.filter(chapter => may_read(household, chapter.readers))
+  if readable.is_empty() and household.copies > 0 {
+    fail Mistake { message: "no chapter is meant for {household.id}, so that book would be empty" }
+  }
+
+  included = readable.map(chapter => chapter.id)
+  var chapters = List<Chapter>()
+  for chapter in readable {
+    chapters.push(tailor_chapter(chapter, included) catch e {
+      fail memoir.mistake_in_chapter(
+        chapter.id,
+        e.line,
+        "[[{e.cited}]] is withheld from {household.id}, so put its mention in \{\{ and }}",
+      )
+    })
+  }
+
+  Edition { title: source.title, author: source.author, reader: household.name, chapters }
+}
+
+// Returns the number that a chapter has in this edition, or none if it isn't there.
+pub fn Edition.number_of(self, id: Str) -> Int? {
+  index = try @chapters.find_where(chapter => chapter.id == id)
+  index + 1
+}
+
+// Writes a paragraph out, with `cite` wording each citation. Runs of spaces become one, so that
+// rewrapping a paragraph, or adding an aside that this reader doesn't get, changes nothing.
+pub fn paragraph_text(spans: [Span], cite: fn(Str) -> Text) -> Text {
+  var text = ""
+  for span in spans {
+    match span {
+      :words(words) => text.add(words)
+      :citation(id) => text.add(cite(id))
+    }
+  }
+
+  text.words().list().join(" ")
+}
+
+// Returns a paragraph of this edition as it's printed.
+pub fn Edition.printed_text(self, spans: [Span]) -> Text {
+  paragraph_text(spans, id => {
+    number = @number_of(id) else panic("an edition only cites its own chapters")
+    "Chapter {number}"
+  })
+}

@@ -12,6 +12,40 @@ pub type Edition {
   pub readonly reader: Text,
   pub readonly chapters: List<Chapter>,
 }
+  // An edition only cites its own chapters.
+  claim every chapter in @chapters {
+    every spans in chapter.paragraphs {
+      every span in spans {
+        if span is :citation(id) {
+          any cited in @chapters { cited.id == id }
+        }
+      }
+    }
+  }
+
+spec fn is_withheld(chapter: memoir.Chapter, household: Household) -> Bool {
+  chapter.readers is :branches(allowed)
+    and every branch in household.branches { not allowed.has(branch) }
+}
+
+// The chapter has the source's id and title, and no words but the source's.
+spec fn is_taken_from(chapter: Chapter, source: memoir.Chapter) -> Bool {
+  chapter.id == source.id and chapter.title == source.title and every spans in chapter.paragraphs {
+    every span in spans {
+      any paragraph in source.paragraphs { is_in_paragraph(span, paragraph) }
+    }
+  }
+}
+
+spec fn is_in_paragraph(span: Span, paragraph: Paragraph) -> Bool {
+  any passage in paragraph.passages { passage.spans.has(span) }
+}
+
+spec fn cites_only(spans: [Span], included: [Text]) -> Bool {
+  every span in spans {
+    if span is :citation(id) { included.has(id) }
+  }
+}
 
 fn may_read(household: Household, readers: Readers) -> Bool {
   match readers {
@@ -22,6 +56,8 @@ fn may_read(household: Household, readers: Readers) -> Bool {
 
 // Returns the id of a chapter that the passage cites and the edition lacks.
 fn missing_citation(passage: Passage, included: [Text]) -> Text? {
+  claim (result is none) == cites_only(passage.spans, included)
+
   for span in passage.spans {
     if span is :citation(id) and not included.has(id) { return id }
   }
@@ -34,6 +70,11 @@ data CitesWithheld { line: Int, cited: Text }
 // Leaves out each aside that cites a withheld chapter. Any other such citation is a failure, since
 // only the author can say how the sentence should read without it.
 fn tailor_paragraph(paragraph: Paragraph, included: [Text]) -> List<Span> {
+  claim if succeeds { cites_only(result, included) }
+  claim if succeeds {
+    every span in result { is_in_paragraph(span, paragraph) }
+  }
+
   var spans = List<Span>()
   for passage in paragraph.passages {
     if missing_citation(passage, included) is some(cited) {
@@ -49,6 +90,12 @@ fn tailor_paragraph(paragraph: Paragraph, included: [Text]) -> List<Span> {
 fn is_blank(spans: [Span]) -> Bool { spans.all(span => span is :words(text) and text.is_blank()) }
 
 fn tailor_chapter(source: memoir.Chapter, included: [Text]) -> Chapter {
+  claim if succeeds {
+    every spans in result.paragraphs { cites_only(spans, included) }
+  }
+
+  claim if succeeds { is_taken_from(result, source) }
+
   var paragraphs = List<List<Span>>()
   for paragraph in source.paragraphs {
     spans = tailor_paragraph(paragraph, included)
@@ -59,6 +106,23 @@ fn tailor_chapter(source: memoir.Chapter, included: [Text]) -> Chapter {
 }
 
 pub fn assemble(source: Memoir, household: Household) -> Edition {
+  // It has the chapters that aren't withheld, all of them and in their order.
+  claim if succeeds {
+    result.chapters.map(chapter => chapter.id)
+      == source.chapters
+        .filter(chapter => not is_withheld(chapter, household))
+        .map(chapter => chapter.id)
+  }
+
+  // Nothing in it comes from a chapter that's withheld.
+  claim if succeeds {
+    every chapter in result.chapters {
+      any original in source.chapters {
+        not is_withheld(original, household) and is_taken_from(chapter, original)
+      }
+    }
+  }
+
   readable = source.chapters.filter(chapter => may_read(household, chapter.readers))
   if readable.is_empty() and household.copies > 0 {
     fail Mistake { message: "no chapter is meant for {household.id}, so that book would be empty" }
@@ -81,6 +145,11 @@ pub fn assemble(source: Memoir, household: Household) -> Edition {
 
 // Returns the number that a chapter has in this edition, or none if it isn't there.
 pub fn Edition.number_of(self, id: Str) -> Int? {
+  claim (result is none) == every chapter in @chapters { chapter.id != id }
+  claim if result is some(number) {
+    1 <= number <= @chapters.size and @chapters[number - 1].id == id
+  }
+
   index = try @chapters.find_where(chapter => chapter.id == id)
   index + 1
 }

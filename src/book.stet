@@ -1,0 +1,56 @@
+// A household's edition, laid out as the file that the printer gets.
+import codec
+import markup
+import sha256
+import ./edition { Edition }
+import ./memoir { Household, Memoir }
+
+// An order is replaced whenever its file's digest changes, so a change of style or layout replaces
+// every order that hasn't reached the press.
+const style: Html = embed "book_style.html"
+
+pub type Book {
+  pub readonly household: Household,
+  pub readonly edition: Edition,
+  pub readonly html: Text,
+  pub readonly digest: Text,
+}
+
+fn render(contents: Edition) -> Html {
+  var titles = List<Html>(), sections = List<Html>()
+  for index, chapter in contents.chapters {
+    var paragraphs = List<Html>()
+    for spans in chapter.paragraphs { paragraphs.push("<p>{contents.printed_text(spans)}</p>\n") }
+
+    heading: Html = "<h2><small>Chapter {index + 1}</small> {chapter.title}</h2>"
+    titles.push("<li>{chapter.title}</li>\n")
+    sections.push("<section>\n{heading}\n{paragraphs}</section>\n")
+  }
+
+  """
+    <!doctype html>
+    <meta charset="utf-8">
+    <title>{contents.title}</title>
+    {style}<header>
+    <h1>{contents.title}</h1>
+    <p>{contents.author}</p>
+    <p><i>For {contents.reader}</i></p>
+    </header>
+    <nav>
+    <h2>Contents</h2>
+    <ol>
+    {titles}</ol>
+    </nav>
+    {sections}
+    """
+}
+
+pub fn make(source: Memoir, household: Household) -> Book {
+  contents = edition.assemble(source, household)
+  html = render(contents).text()
+  Book { household, edition: contents, html, digest: codec.hex(sha256.sha256(html)) }
+}
+
+pub fn make_all(source: Memoir) -> List<Book> {
+  source.households.map(household => make(source, household))
+}

@@ -1,0 +1,50 @@
+import ./sample
+
+// Returns the households whose files differ from the sample's.
+fn affected_by(revised: Memoir) -> List<Text> {
+  before = make_all(sample.unchanged()).map(book => book.digest)
+  make_all(revised).filter(book => not before.has(book.digest)).map(book => book.household.id)
+}
+
+test "a book has a title page, its own contents and its own numbering" {
+  expect make_all(sample.unchanged())[1].html.cut_text("</style>\n").1 == """
+    <header>
+    <h1>The Long Way</h1>
+    <p>Ruth Hale</p>
+    <p><i>For Luis</i></p>
+    </header>
+    <nav>
+    <h2>Contents</h2>
+    <ol>
+    <li>The Farm</li>
+    <li>The Sea</li>
+    </ol>
+    </nav>
+    <section>
+    <h2><small>Chapter 1</small> The Farm</h2>
+    <p>We kept geese.</p>
+    <p>I left in Chapter 2.</p>
+    </section>
+    <section>
+    <h2><small>Chapter 2</small> The Sea</h2>
+    <p>I sailed in May.</p>
+    <p>I missed the geese of Chapter 1.</p>
+    </section>
+
+    """
+}
+
+test "the author's words are never taken for markup" {
+  book = make_all(sample.with_chapter("sea", "Salt & <b>rope</b>, señor."))[0]
+  expect book.html.contains("<p>Salt &amp; &lt;b&gt;rope&lt;/b&gt;, señor.</p>")
+}
+
+test "a revision changes only the books that show it" {
+  sea = sample.chapter_source("sea")
+  expect affected_by(sample.with_chapter("sea", "I flew.")) == ["ann", "luis"]
+  expect affected_by(sample.with_chapter("quarrel", "Walter lost the will.")) == ["ann"]
+  expect affected_by(sample.with_outline_edit("The Quarrel", "The Will")) == ["ann"]
+  expect affected_by(sample.with_chapter("sea", sea + ` {{See [[quarrel]].}}`)) == ["ann"]
+  expect affected_by(sample.with_outline_edit(`["ortiz"]`, `["hale"]`)) == ["luis"]
+  expect affected_by(sample.with_chapter("sea", sea.replace(" ", "  \n"))).is_empty()
+}

@@ -1,0 +1,25 @@
+// The memoir's folder, which is the one that the command runs in.
+import io
+import ./memoir { Memoir, Mistake }
+
+fn read_source(path: Path) -> Text {
+  io.read_text(path) catch e { fail Mistake { message: e.unquoted() } }
+}
+
+pub fn read_memoir() -> Memoir {
+  memoir.parse(read_source("memoir.json"), id => read_source("chapters/{id}.txt"))
+}
+
+// Saves these files, each a name and its text, and removes the folder's other files with that
+// ending. One left over from an earlier run might show a chapter that has since been withheld.
+fn replace_files(folder: Path, ending: Str, files: [(Text, Text)]) {
+  io.make_folders(folder)
+  for name in io.list_names(folder) {
+    is_current = files.any(((stem, _)) => stem + ending == name)
+    if name.ends_with(ending) and not is_current { io.remove("{folder}/{name}") }
+  }
+
+  for (stem, text) in files { io.save("{folder}/{stem}{ending}", text) }
+}
+
+pub fn replace_editions(files: [(Text, Text)]) { replace_files("editions", ".html", files) }

@@ -1,0 +1,55 @@
+fn job(file: Str, copies: u32) -> Job { Job { file, copies, name: "Ann", address: ["1 Elm St"] } }
+
+fn order(id: Str, status: Status, file: Str, copies: u32) -> Order {
+  Order { id, status, job: job(file, copies) }
+}
+
+test "a first order is drafted, confirmed and then left alone" {
+  wanted = job("new", 2)
+  draft = order("a", :draft, "new", 2)
+  expect next_step(wanted, []) == :draft(wanted)
+  expect next_step(wanted, [draft]) == :confirm(draft)
+  expect next_step(wanted, [order("a", :queued, "new", 2)]) == :finish
+}
+
+test "a replacement waits until the printer says that the earlier order is canceled" {
+  wanted = job("new", 2)
+  outdated = order("a", each(Status.draft, Status.queued), "old", 2)
+  expect next_step(wanted, [outdated]) == :cancel(outdated)
+  expect next_step(wanted, [order("a", :canceling, "old", 2)]) == :await_cancellation
+  expect next_step(wanted, [order("a", :canceled, "old", 2)]) == :draft(wanted)
+}
+
+test "a new address or name replaces an order too" {
+  queued = order("a", :queued, "new", 2)
+  expect next_step(Job { ..queued.job, address: ["2 Oak St"] }, [queued]) == :cancel(queued)
+  expect next_step(Job { ..queued.job, name: "Anne" }, [queued]) == :cancel(queued)
+}
+
+test "printed copies count, whatever their edition" {
+  printed = order("a", each(Status.printing, Status.shipped, Status.delivered), "old", 2)
+  expect next_step(job("new", each(u32(0), 1, 2)), [printed]) == :finish
+  expect next_step(job("new", 5), [printed]) == :draft(job("new", 3))
+}
+
+test "more copies are added to a queued order, and don't replace it" {
+  expect next_step(job("new", 3), [order("a", :queued, "new", 2)]) == :draft(job("new", 1))
+}
+
+test "fewer copies cancel the order that's nearest to the surplus" {
+  orders = [order("a", :queued, "new", 2), order("b", :queued, "new", 1)]
+  expect next_step(job("new", 1), orders) == :cancel(orders[0])
+  expect next_step(job("new", 2), orders) == :cancel(orders[1])
+}
+
+test "of two equal orders, a draft goes first, and otherwise the newer" {
+  drafts = [order("a", :draft, "new", 2), order("b", :draft, "new", 2)]
+  expect next_step(job("new", 2), drafts) == :cancel(drafts[1])
+  expect next_step(job("new", 2), [drafts[0], order("b", :queued, "new", 2)]) == :cancel(drafts[0])
+}
+
+test "the largest counts add up" {
+  most = u32.max_value()
+  orders = [order("a", :shipped, "old", most), order("b", :queued, "new", most)]
+  expect next_step(job("new", most), orders) == :cancel(orders[1])
+}

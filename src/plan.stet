@@ -25,6 +25,48 @@ pub data Order { id: Text, status: Status, job: Job }
 
 pub type Step = cancel(Order) | await_cancellation | draft(Job) | confirm(Order) | finish
 
+// The copies in all the orders that the printer hasn't confirmed as canceled.
+spec fn uncanceled_copies(orders: [Order]) -> Int {
+  orders.sum(order => if order.status is :canceled { 0 } else { Int(order.job.copies) })
+}
+
+spec fn is_up_to_date(job: Job, wanted: Job) -> Bool {
+  job.file == wanted.file and job.name == wanted.name and job.address == wanted.address
+}
+
+// Each order that's out of date, or that was asked to be canceled, is canceled or at the press.
+spec fn nothing_to_replace(wanted: Job, orders: [Order]) -> Bool {
+  every order in orders {
+    order.status is not :canceling
+      and (order.status is not :draft | :queued or is_up_to_date(order.job, wanted))
+  }
+}
+
+// Confirming this order replaces nothing that's still uncanceled, and makes no copy too many.
+pub spec fn is_safe_to_confirm(order: Order, wanted: Job, orders: [Order]) -> Bool {
+  orders.has(order)
+    and order.status is :draft
+    and is_up_to_date(order.job, wanted)
+    and nothing_to_replace(wanted, orders)
+    and uncanceled_copies(orders) <= wanted.copies
+}
+
+// Only a revision or a surplus is a reason to cancel, and only before the press.
+pub spec fn is_right_to_cancel(order: Order, wanted: Job, orders: [Order]) -> Bool {
+  orders.has(order)
+    and order.status is :draft | :queued
+    and (not is_up_to_date(order.job, wanted) or uncanceled_copies(orders) > wanted.copies)
+}
+
+// The household gets exactly its copies, unless more than that have already reached the press.
+pub spec fn is_settled(wanted: Job, orders: [Order]) -> Bool {
+  nothing_to_replace(wanted, orders)
+    and (every order in orders { order.status is not :draft })
+    and uncanceled_copies(orders) >= wanted.copies
+    and (uncanceled_copies(orders) == wanted.copies
+      or every order in orders { order.status is not :queued })
+}
+
 // Whether the order is for the right book and the right address, however many copies it has.
 pub fn Order.matches(self, wanted: Job) -> Bool { Job { ..@job, copies: wanted.copies } == wanted }
 
@@ -49,6 +91,20 @@ fn order_to_cancel(wanted: Job, orders: [Order]) -> Order? {
 
 // `orders` is every order that the household has ever had, oldest first.
 pub fn next_step(wanted: Job, orders: [Order]) -> Step {
+  claim if result is :cancel(order) { is_right_to_cancel(order, wanted, orders) }
+  claim if result is :await_cancellation {
+    any order in orders { order.status is :canceling }
+  }
+
+  claim if result is :draft(job) {
+    is_up_to_date(job, wanted)
+      and nothing_to_replace(wanted, orders)
+      and uncanceled_copies(orders) + job.copies == wanted.copies
+  }
+
+  claim if result is :confirm(order) { is_safe_to_confirm(order, wanted, orders) }
+  claim (result is :finish) == is_settled(wanted, orders)
+
   if order_to_cancel(wanted, orders) is some(unwanted) { return :cancel(unwanted) }
   if orders.any(order => order.status is :canceling) { return :await_cancellation }
   if orders.first_where(order => order.status is :draft) is some(draft) { return :confirm(draft) }

@@ -4,6 +4,7 @@ import markup
 import sha256
 import ./edition { Edition }
 import ./memoir { Household, Memoir }
+import ./plan { Job }
 
 // An order is replaced whenever its file's digest changes, so a change of style or layout replaces
 // every order that hasn't reached the press.
@@ -53,4 +54,14 @@ pub fn make(source: Memoir, household: Household) -> Book {
 
 pub fn make_all(source: Memoir) -> List<Book> {
   source.households.map(household => make(source, household))
+}
+
+// What the household should get.
+pub fn Book.job(self) -> Job {
+  Job {
+    file: @digest,
+    copies: @household.copies,
+    name: @household.name,
+    address: @household.address.map(line => line),
+  }
 }

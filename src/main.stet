@@ -5,14 +5,17 @@ import cli
 import io
 import system
 import ./book
+import ./deliveries
 import ./folder
 import ./memoir { Mistake }
+import ./printer
 
 // Prints a memoir for each household. Run it in the folder that has memoir.json.
 data Options { command: Command }
 
 type Command =
-  | build  // write each household's edition to editions/, to proofread
+  | build       // write each household's edition to editions/, to proofread
+  | deliveries  // list each household's orders, and how far they've got
 
 Options is cli.Cli { command as "COMMAND" }
 
@@ -21,6 +24,11 @@ table Ending   | exit_code: u8 {
   done         | 0
   unfinished   | 3
   needs_author | 1
+  bad_setting  | 2
+}
+
+fn ending_after(trouble: printer.Trouble) -> Ending {
+  if trouble.is_refusal { :needs_author } else { :unfinished }
 }
 
 fn build() -> Ending {
@@ -34,9 +42,17 @@ fn build() -> Ending {
   :done
 }
 
+fn list_deliveries() -> Ending {
+  source = folder.read_memoir()
+  books = book.make_all(source)
+  Console.print(deliveries.listing(books, printer.connect(source.id).all_orders()))
+  :done
+}
+
 fn run(command: Command) -> Ending {
   match command {
     :build => build()
+    :deliveries => list_deliveries()
   }
 }
 
@@ -49,6 +65,8 @@ fn main() -> u8 {
   ending = run(options.command) catch e {
     return match e {
       Mistake(mistake) => stop(:needs_author, mistake.message)
+      printer.BadSetting(setting) => stop(:bad_setting, setting.message)
+      printer.Trouble(trouble) => stop(ending_after(trouble), trouble.message)
       io.Error(failure) => stop(:unfinished, failure.unquoted())
     }
   }

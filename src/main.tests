@@ -1,14 +1,28 @@
-// These tests run the real main on a simulated machine, which starts with the sample memoir.
-import server/scenarios { CommandResult, read_file, remove_file, run_command, write_file }
+// These tests run the real main on a simulated machine, which starts with the sample memoir,
+// against a fake printer.
+import server/scenarios {
+  Behavior, CommandResult, Peers, peer_address, read_file, remove_file, run_command, set_peer,
+  set_peer_behavior, write_file,
+}
+import ./fake_printer { FakePrinter }
+import ./plan { Job, Order }
 import ./sample
 
 with scenarios
+with Peers = FakePrinter {}
 
 fn with_memoir(story: fn()) {
-  scenarios.run(main, autostart: false, files: [("memoir.json", sample.outline)], () => {
-    for id in ["farm", "quarrel", "sea"] { rewrite(id, sample.chapter_source(id)) }
-    story()
-  })
+  settings: [Str] = ["PRINTER_URL={peer_address("printer")}", "PRINTER_TOKEN=placeholder-token"]
+  scenarios.run(
+    main,
+    autostart: false,
+    settings: settings,
+    files: [("memoir.json", sample.outline)],
+    () => {
+      for id in ["farm", "quarrel", "sea"] { rewrite(id, sample.chapter_source(id)) }
+      story()
+    },
+  )
 }
 
 fn contents_of(path: Str) -> Text { read_file(path) else panic("there's no {path}") }
@@ -53,5 +67,57 @@ test "a mistake in the memoir stops the build before it writes anything" {
       exit_code: 1,
       stderr: "memoir: chapters/sea.txt: no such file or folder\n",
     }
+  })
+}
+
+// ## Deliveries
+
+test "deliveries lists what's on its way, and what isn't ordered" {
+  with_memoir(() => {
+    job = book.make_all(sample.unchanged())[0].job()
+    earlier = Job { ..job, file: "earlier", copies: 1 }
+    Peers.add(Order { id: "A", household: "ann", status: :canceled, job })
+    Peers.add(Order {
+      id: "B",
+      household: "ann",
+      status: :shipped,
+      job: earlier,
+      tracking: "1Z\u{1b}9",
+    })
+
+    Peers.add(Order { id: "C", household: "ann", status: :queued, job: Job { ..job, copies: 1 } })
+    Peers.add(Order { id: "D", household: "gone", status: :delivered, job: earlier })
+    expect run_command("deliveries").stdout == """
+      Household  Copies  Status       Edition  Order  Address   Tracking
+      ann             1  shipped      earlier  B      1 Elm St  1Z\u{fffd}9
+      ann             1  queued       current  C      1 Elm St
+      gone            1  delivered    earlier  D      1 Elm St
+      luis            1  not ordered
+
+      """
+  })
+}
+
+test "the printer's failures say whether trying again could help" {
+  with_memoir(() => {
+    expect run_command("PRINTER_URL= deliveries").exit_code == 2
+    expect run_command("PRINTER_TOKEN=wrong deliveries") == CommandResult {
+      exit_code: 1,
+      stderr: "memoir: can't list the orders: the printer answered 401, unknown token\n",
+    }
+
+    set_peer("printer", each(scenarios.PeerResponse.down, :stall, :status(503), :status(429)))
+    expect run_command("deliveries").exit_code == 3
+  })
+}
+
+test "a list that can't be read is never taken for an empty one" {
+  with_memoir(() => {
+    set_peer_behavior("printer", Behavior {
+      body: each("<html>", `{}`, `{"orders": [{"id": "A"}]}`),
+    })
+
+    run = run_command("deliveries")
+    expect run.exit_code == 3 and run.stdout.is_empty()
   })
 }

@@ -21,7 +21,8 @@ pub table Status | is_open: Bool | is_printed: Bool {
 pub data Job { file: Text, copies: u32, name: Text, address: List<Text> }
 pub Job is Json
 
-pub data Order { id: Text, status: Status, job: Job }
+pub data Order { id: Text, household: Text, status: Status, job: Job, tracking: Text? = none }
+pub Order is Json { household as "reference" }
 
 pub type Step = cancel(Order) | await_cancellation | draft(Job) | confirm(Order) | finish
 

@@ -1,7 +1,7 @@
 fn job(file: Str, copies: u32) -> Job { Job { file, copies, name: "Ann", address: ["1 Elm St"] } }
 
 fn order(id: Str, status: Status, file: Str, copies: u32) -> Order {
-  Order { id, status, job: job(file, copies) }
+  Order { id, household: "ann", status, job: job(file, copies) }
 }
 
 test "a first order is drafted, confirmed and then left alone" {

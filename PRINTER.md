@@ -4,7 +4,12 @@ its bearer token. A refusal is a 4xx, and may explain itself as `{"error": "…"
 
 | Call | What it does |
 |-|-|
-| `GET /projects/{memoir}/orders` | Returns `{"orders": […]}`, oldest first. A project that's new has none. |
+| `GET /projects/{memoir}/orders` | Returns `{"orders": […]}`, oldest first. A project that's new has none. With `?reference={household}`, it returns just that household's. |
+| `PUT /files/{sha256}` | Takes a book as HTML, and starts to check it. It refuses a body whose SHA-256 isn't the one in the path. |
+| `GET /files/{sha256}` | Returns `{"status": …}`, which is `checking`, `accepted` or `rejected`, the last with a `reason`. It's a 404 if there's no such file. |
+| `POST /projects/{memoir}/orders` | Takes `{"reference": …, "job": …}` for an accepted file, and makes a draft. A draft is never printed or charged for. |
+| `POST /orders/{id}/confirm` | Queues a draft. Repeating it does nothing more, and it's a 409 if the order is canceled. |
+| `POST /orders/{id}/cancel` | Starts to cancel an order. Repeating it does nothing more, and it's a 409 if the order has reached the press. |
 
 An order looks like this, and `tracking` comes once it has shipped:
 
@@ -16,4 +21,4 @@ queued order can become `canceled`, which is final. On the way it may be `cancel
 it can still go to `printing`.
 
 The list has to be complete and up to date: it shows every change that the printer has acknowledged,
-and no order ever drops out of it.
+it gives each job exactly as it was sent, and no order ever drops out of it.

@@ -1,14 +1,102 @@
-// The printer of PRINTER.md, as it behaves on a good day.
-import json
+// The printer of PRINTER.md, as it behaves on a good day. It also checks the rules at every call.
+import codec
+import json { Json }
+import sha256
 import server/scenarios { FakeResponse, PeerRequest, Peers }
-import ./plan { Order }
+import ./plan { Job, Order, Status }
 
-pub shared type FakePrinter { pub orders: List<Order> = [] }
+data Upload { html: Text, checked_at: Moment }
 
+pub shared type FakePrinter {
+  pub orders: List<Order> = [],
+  files: Map<Text, Upload> = Map(),
+  requested: Map<Text, Int> = Map.of_pairs([("ann", 2), ("luis", 1)]),
+  check_time: Duration = 8s,
+  // What a queued order becomes when it's asked to be canceled.
+  after_cancel: Status = :canceled,
+}
+
+pub fn FakePrinter.new() -> FakePrinter { FakePrinter {} }
 pub fn FakePrinter.add(edit self, order: Order) { @orders.push(order) }
+pub fn FakePrinter.set_check_time(edit self, time: Duration) { @check_time = time }
+pub fn FakePrinter.set_after_cancel(edit self, status: Status) { @after_cancel = status }
+
+pub fn FakePrinter.set_requested(edit self, household: Str, copies: Int) {
+  @requested[household] = copies
+}
+
+pub fn FakePrinter.set_status(edit self, id: Str, status: Status) {
+  edit order = @orders.first_where(order => order.id == id) else panic("there's no order {id}")
+  order.status = status
+}
+
+// Each order, as in "P1 ann 2 queued".
+pub fn FakePrinter.summary(self) -> List<Text> {
+  @orders.map(order => "{order.id} {order.household} {order.job.copies} {order.status.name}")
+}
+
+// The file of each copy that's confirmed for the household, and not canceled.
+pub fn FakePrinter.copies_for(self, household: Str) -> List<Text> {
+  @orders
+    .filter(order => order.household == household and order.status is not :draft | :canceled)
+    .flat_map(order => List.filled(order.job.copies, @files[order.job.file].html))
+}
 
 fn refusal(status: Int, reason: Str) -> FakeResponse {
   FakeResponse { status, body: json.object().put("error", reason).finish() }
+}
+
+fn verdict(upload: Upload, now: Moment) -> Str {
+  if now < upload.checked_at {
+    "checking"
+  } else if upload.html.contains("smudge") {
+    "rejected"
+  } else {
+    "accepted"
+  }
+}
+
+data Draft is Json { reference: Text, job: Job }
+
+fn FakePrinter.draft(edit self, request: PeerRequest) -> FakeResponse {
+  draft = json.try_decode<Draft>(request.body) else panic("a malformed draft")
+  upload = @files[draft.job.file]
+  expect verdict(upload, request.at) == "accepted" and draft.job.copies > 0
+  expect upload.html.contains("For {draft.job.name}")
+  if draft.job.address.has("Nowhere") { return refusal(422, "no such address") }
+
+  @orders.push(Order {
+    id: "P{@orders.size + 1}",
+    household: draft.reference,
+    status: :draft,
+    job: draft.job,
+  })
+
+  FakeResponse { status: 201 }
+}
+
+fn FakePrinter.confirm(edit self, id: Str) -> FakeResponse {
+  order = copy (@orders.first_where(order => order.id == id) else return refusal(404, "not found"))
+  if order.status is :canceling | :canceled { return refusal(409, "it's canceled") }
+  if order.status is not :draft { return FakeResponse {} }
+
+  // Whatever this replaces has been canceled, and it makes no copy too many.
+  expect not @orders.any(other => {
+    is_replaced =
+      other.status is :canceling or (other.status is :queued and other.job.file != order.job.file)
+    other.household == order.household and is_replaced
+  })
+
+  @set_status(id, :queued)
+  expect @copies_for(order.household).size <= @requested[order.household]
+  FakeResponse {}
+}
+
+fn FakePrinter.cancel(edit self, id: Str) -> FakeResponse {
+  edit order = @orders.first_where(order => order.id == id) else return refusal(404, "not found")
+  if order.status is :draft { order.status = :canceled }
+  if order.status is :queued { order.status = @after_cancel }
+  if order.status.is_printed { refusal(409, "it's at the press") } else { FakeResponse {} }
 }
 
 pub FakePrinter is Peers {
@@ -18,9 +106,32 @@ pub FakePrinter is Peers {
     }
 
     match request.route {
-      ["GET", "projects", "long-way", "orders"] => {
-        FakeResponse { body: json.object().put("orders", @orders).finish() }
+      ["PUT", "files", digest] => {
+        expect digest == codec.hex(sha256.sha256(request.body))
+        _ = @files.get_or_insert(digest, Upload {
+          html: request.body,
+          checked_at: request.at + @check_time,
+        })
+
+        FakeResponse { status: 202 }
       }
+      ["GET", "files", digest] => {
+        upload = @files.get(digest) else return refusal(404, "not found")
+        FakeResponse {
+          body: json.object()
+            .put("status", verdict(upload, request.at))
+            .put("reason", "it's smudged")
+            .finish(),
+        }
+      }
+      ["GET", "projects", "long-way", "orders"] => {
+        reference = request.query.get("reference")
+        orders = @orders.filter(order => reference is none or reference == order.household)
+        FakeResponse { body: json.object().put("orders", orders).finish() }
+      }
+      ["POST", "projects", "long-way", "orders"] => @draft(request)
+      ["POST", "orders", id, "confirm"] => @confirm(id)
+      ["POST", "orders", id, "cancel"] => @cancel(id)
       else => refusal(404, "not found")
     }
   }

@@ -8,18 +8,25 @@ import ./book
 import ./deliveries
 import ./folder
 import ./memoir { Mistake }
+import ./ordering { Errand }
+import ./plan
 import ./printer
 
 // Prints a memoir for each household. Run it in the folder that has memoir.json.
 data Options { command: Command }
 
 type Command =
-  | build       // write each household's edition to editions/, to proofread
-  | deliveries  // list each household's orders, and how far they've got
+  | build                // write each household's edition to editions/, to proofread
+  | order(OrderOptions)  // order the books, and replace any orders that revisions affect
+  | deliveries           // list each household's orders, and how far they've got
+
+data OrderOptions is cli.Cli {
+  wait: Duration = 30m,  // how long to wait for the printer's checks and cancellations
+}
 
 Options is cli.Cli { command as "COMMAND" }
 
-// How a run ended.
+// How a run ended. When households differ, the one that's furthest down counts.
 table Ending   | exit_code: u8 {
   done         | 0
   unfinished   | 3
@@ -42,6 +49,53 @@ fn build() -> Ending {
   :done
 }
 
+// Says where a household stands at the end of a run.
+fn conclude(errand: Errand) -> Ending {
+  household = errand.book.household.id
+  match errand.progress {
+    :waiting(reason) => {
+      ordering.announce(household, "still waiting for {reason}, so run this again later")
+      :unfinished
+    }
+    :stopped(trouble) => {
+      ordering.announce(household, "not finished: {trouble.message}")
+      ending_after(trouble)
+    }
+    :settled(orders) => conclude_settled(household, errand.book.job(), orders)
+  }
+}
+
+fn conclude_settled(household: Str, wanted: plan.Job, orders: [plan.Order]) -> Ending {
+  for order in orders.filter(order => order.status.is_printed) {
+    if order.job.file != wanted.file {
+      ordering.announce(household, "order {order.id} reached the press as an earlier edition")
+    }
+
+    if order.job.address != wanted.address {
+      ordering.announce(household, "order {order.id} reached the press with an earlier address")
+    }
+  }
+
+  copies = plan.expected_copies(orders)
+  if copies > wanted.copies {
+    ordering.announce(
+      household,
+      "{plan.copies_text(copies)} already printed, though memoir.json asks for {wanted.copies}",
+    )
+    return :needs_author
+  }
+
+  ordering.announce(household, "{plan.copies_text(copies)} ordered, as requested")
+  :done
+}
+
+fn order_books(options: OrderOptions) -> Ending {
+  source = folder.read_memoir()
+  books = book.make_all(source)
+  errands = ordering.run(printer.connect(source.id), books, options.wait)
+  errands.map(errand => conclude(errand)).max_by(ending => Int(ending)) else :done
+}
+
 fn list_deliveries() -> Ending {
   source = folder.read_memoir()
   books = book.make_all(source)
@@ -52,6 +106,7 @@ fn list_deliveries() -> Ending {
 fn run(command: Command) -> Ending {
   match command {
     :build => build()
+    :order(options) => order_books(options)
     :deliveries => list_deliveries()
   }
 }

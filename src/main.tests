@@ -1,15 +1,15 @@
 // These tests run the real main on a simulated machine, which starts with the sample memoir,
 // against a fake printer.
 import server/scenarios {
-  Behavior, CommandResult, Peers, peer_address, read_file, remove_file, run_command, set_peer,
-  set_peer_behavior, write_file,
+  Behavior, CommandResult, Peers, checkpoint, peer_address, read_file, remove_file, run_command,
+  set_peer, set_peer_behavior, write_file,
 }
 import ./fake_printer { FakePrinter }
 import ./plan { Job, Order }
 import ./sample
 
 with scenarios
-with Peers = FakePrinter {}
+with Peers = FakePrinter.new()
 
 fn with_memoir(story: fn()) {
   settings: [Str] = ["PRINTER_URL={peer_address("printer")}", "PRINTER_TOKEN=placeholder-token"]
@@ -67,6 +67,53 @@ test "a mistake in the memoir stops the build before it writes anything" {
       exit_code: 1,
       stderr: "memoir: chapters/sea.txt: no such file or folder\n",
     }
+  })
+}
+
+// ## Ordering
+
+// Starts with P1 queued for Ann, and P2 for Luis.
+fn with_orders(story: fn()) {
+  with_memoir(() => {
+    expect run_command("order").exit_code == 0
+    story()
+  })
+}
+
+test "each household's own edition is ordered once it has passed its check" {
+  with_memoir(() => {
+    expect run_command("order") == CommandResult {
+      stdout: """
+        ann: uploaded the book
+        luis: uploaded the book
+        ann: placed order P1 for 2 copies
+        luis: placed order P2 for 1 copy
+        ann: 2 copies ordered, as requested
+        luis: 1 copy ordered, as requested
+
+        """,
+    }
+
+    _ = run_command("build")
+    expect Peers.copies_for("ann") == List.filled(2, contents_of("editions/ann.html"))
+    expect Peers.copies_for("luis") == [contents_of("editions/luis.html")]
+  })
+}
+
+test "a second run sends nothing" {
+  with_orders(() => {
+    since = checkpoint()
+    expect run_command("order").exit_code == 0
+    expect since.outgoing_calls("POST").is_empty() and since.outgoing_calls("PUT").is_empty()
+  })
+}
+
+test "a revision replaces only the orders that it affects" {
+  with_orders(() => {
+    rewrite("quarrel", "Walter lost the will.")
+    expect run_command("order").exit_code == 0
+    expect Peers.summary() == ["P1 ann 2 canceled", "P2 luis 1 queued", "P3 ann 2 queued"]
+    expect Peers.copies_for("ann").all(html => html.contains("lost the will"))
   })
 }
 

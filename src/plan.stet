@@ -113,3 +113,5 @@ pub fn next_step(wanted: Job, orders: [Order]) -> Step {
   missing = wanted.copies - expected_copies(orders)
   if missing > 0 { :draft(Job { ..wanted, copies: u32(missing) }) } else { :finish }
 }
+
+pub fn copies_text(count: Int) -> Text { count.with_noun("copy", "copies") }

@@ -1,7 +1,8 @@
 // The printing service, whose API is set out in PRINTER.md.
 import json { Json }
 import web
-import ./plan { Order }
+import ./book { Book }
+import ./plan { Job, Order }
 
 // `project` is the memoir's id, which keeps its orders apart from others in the same account.
 pub type Printer { api: web.Client, project: Text }
@@ -56,3 +57,53 @@ fn Printer.list(self, path: Url) -> List<Order> {
 
 // Returns every order that this memoir has ever had, oldest first.
 pub fn Printer.all_orders(self) -> List<Order> { @list("/projects/{@project}/orders") }
+
+// The filter is applied here too, since another household's order would look outdated and be
+// canceled.
+pub fn Printer.orders_of(self, household: Str) -> List<Order> {
+  @list("/projects/{@project}/orders?reference={household}")
+    .filter(order => order.household == household)
+}
+
+pub type CheckStatus = checking | accepted | rejected
+pub data FileCheck is Json { status: CheckStatus, reason: Text = "no reason was given" }
+
+// Returns none if the printer doesn't have the file.
+pub fn Printer.file_check(self, digest: Str) -> FileCheck? {
+  response = @call("ask about the book", "/files/{digest}", web.Request {}, also: 404)
+  if response.status == 404 { none } else { read_reply<FileCheck>(response) }
+}
+
+pub fn Printer.upload(self, edition: Book) {
+  request = web.Request {
+    method: "PUT",
+    body: :bytes("text/html; charset=utf-8", edition.html),
+    timeout: 5m,
+  }
+
+  _ = @call("upload the book", "/files/{edition.digest}", request)
+}
+
+data NewDraft is Json { reference: Text, job: Job }
+
+// This isn't retried. If the reply is lost, the next run finds the draft in the list.
+pub fn Printer.draft(self, household: Str, job: Job) {
+  body = json.encode(NewDraft { reference: household, job })
+  _ = @call("draft an order", "/projects/{@project}/orders", web.Request {
+    method: "POST",
+    body: :json(body),
+  })
+}
+
+const repeatable_post = web.Request { method: "POST", effect: :repeatable }
+
+// Sends a draft to be printed. This is the only call that costs money.
+pub fn Printer.confirm(self, order: Order) {
+  _ = @call("confirm order {order.id}", "/orders/{order.id}/confirm", repeatable_post)
+}
+
+// Only asks. The list shows whether the order was canceled, or whether it was too late, as a 409
+// says.
+pub fn Printer.cancel(self, order: Order) {
+  _ = @call("cancel order {order.id}", "/orders/{order.id}/cancel", repeatable_post, also: 409)
+}

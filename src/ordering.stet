@@ -1,0 +1,117 @@
+// Brings the printer's orders into line with the books, one step at a time.
+import printf
+import tasks
+import ./book { Book }
+import ./plan { Order, Step }
+import ./printer { Printer, Trouble }
+
+const poll_interval = 5s
+
+pub type Progress = waiting(Text) | settled(List<Order>) | stopped(Trouble)
+
+// One household's part in a run. `taken` has the steps that were sent to the printer.
+pub type Errand {
+  pub readonly book: Book,
+  pub readonly progress: Progress = :waiting("its turn"),
+  taken: List<Step> = [],
+}
+
+pub fn announce(household: Str, news: Str) {
+  Console.print("{household}: {printf.replace_control_chars(news)}")
+}
+
+// Uploads the book if the printer doesn't have it, and says whether it has passed its check.
+fn is_accepted(service: Printer, edition: Book) -> Bool {
+  check = service.file_check(edition.digest) else {
+    service.upload(edition)
+    announce(edition.household.id, "uploaded the book")
+    return false
+  }
+
+  match check.status {
+    :checking => false
+    :accepted => true
+    :rejected => fail Trouble {
+      message: "the printer rejected the book: {check.reason}",
+      is_refusal: true,
+    }
+  }
+}
+
+// A step that comes up twice didn't do what it should have, and repeating it might never end.
+fn note_step(edit taken: List<Step>, step: Step) {
+  if taken.has(step) {
+    fail Trouble { message: "the printer's list of orders doesn't show what was just asked of it" }
+  }
+
+  taken.push(step)
+}
+
+// Takes steps until the household is settled or has to wait. Each is decided from a fresh list.
+fn advance(
+  service: Printer,
+  edition: Book,
+  edit taken: List<Step>,
+  only_cancels: Bool,
+) -> Progress {
+  household = edition.household.id
+  wanted = edition.job()
+  loop {
+    orders = service.orders_of(household)
+    step = plan.next_step(wanted, orders)
+    match step {
+      :finish => return :settled(orders)
+      :await_cancellation => return :waiting("the printer to confirm a cancellation")
+      :draft(_) | :confirm(_) if only_cancels => return :waiting("its turn")
+      :cancel(order) => {
+        note_step(edit taken, step)
+        service.cancel(order)
+        announce(household, "asked to cancel order {order.id}")
+      }
+      :draft(job) => {
+        if not is_accepted(service, edition) { return :waiting("the printer to check the book") }
+        note_step(edit taken, step)
+        service.draft(household, job)
+      }
+      :confirm(order) => {
+        note_step(edit taken, step)
+        service.confirm(order)
+        announce(household, "placed order {order.id} for {plan.copies_text(order.job.copies)}")
+      }
+    }
+  }
+}
+
+// Trouble with one household doesn't hold up the others.
+fn advance_all(service: Printer, edit errands: [Errand], only_cancels: Bool) {
+  for edit errand in errands {
+    if errand.progress is not :waiting(_) { continue }
+    errand.progress = advance(
+      service,
+      errand.book,
+      edit errand.taken,
+      only_cancels,
+    ) catch Trouble(trouble) {
+      :stopped(trouble)
+    }
+  }
+}
+
+// Works until no household is waiting, or until `patience` runs out.
+pub fn run(service: Printer, books: [Book], patience: Duration) -> List<Errand> {
+  var errands = books.map(edition => Errand { book: edition })
+
+  // An outdated order may reach the press at any moment, so no upload comes before a cancellation.
+  advance_all(service, edit errands, only_cancels: true)
+
+  started = Clock.monotonic()
+  loop {
+    advance_all(service, edit errands, only_cancels: false)
+    time_left = patience - (Clock.monotonic() - started)
+    if time_left <= 0s or not errands.any(errand => errand.progress is :waiting(_)) {
+      return errands
+    }
+
+    if tasks.sleep(min(poll_interval, time_left)) is not :woke { return errands }
+  }
+}

@@ -1,5 +1,6 @@
 // These tests run the real main on a simulated machine, which starts with the sample memoir,
 // against a fake printer.
+import tasks
 import server/scenarios {
   Behavior, CommandResult, Peers, checkpoint, peer_address, read_file, remove_file, run_command,
   set_peer, set_peer_behavior, write_file,
@@ -114,6 +115,147 @@ test "a revision replaces only the orders that it affects" {
     expect run_command("order").exit_code == 0
     expect Peers.summary() == ["P1 ann 2 canceled", "P2 luis 1 queued", "P3 ann 2 queued"]
     expect Peers.copies_for("ann").all(html => html.contains("lost the will"))
+  })
+}
+
+test "outdated orders are canceled before any book is uploaded" {
+  with_orders(() => {
+    rewrite("sea", "I flew.")
+    expect run_command("order").stdout.lines().first_items(3) == [
+      "ann: asked to cancel order P1",
+      "luis: asked to cancel order P2",
+      "ann: uploaded the book",
+    ]
+  })
+}
+
+test "a change of copies or address is followed" {
+  with_orders(() => {
+    Peers.set_requested("ann", 3)
+    edit_outline(`"copies": 2`, `"copies": 3`)
+    edit_outline("9 Bay Rd", "4 Hill Rd")
+    expect run_command("order").exit_code == 0
+    expect Peers.summary()
+      == ["P1 ann 2 queued", "P2 luis 1 canceled", "P3 ann 1 queued", "P4 luis 1 queued"]
+    expect Peers.orders[3].job.address == ["4 Hill Rd"]
+
+    edit_outline(`"copies": 3`, `"copies": 0`)
+    expect run_command("order").exit_code == 0
+    expect Peers.copies_for("ann").is_empty()
+  })
+}
+
+test "a check that outlasts the wait is taken up by the next run" {
+  with_memoir(() => {
+    Peers.set_check_time(2m)
+    run = run_command("order --wait 20s")
+    expect run.exit_code == 3 and run.stdout.contains("still waiting for the printer to check")
+    expect Peers.orders.is_empty()
+
+    since = checkpoint()
+    expect run_command("order").exit_code == 0 and since.outgoing_calls("PUT").is_empty()
+  })
+}
+
+test "a rejected book or address holds up only its own household" {
+  with_memoir(() => {
+    rewrite("quarrel", "A smudge.")
+    run = run_command("order")
+    expect run.exit_code == 1 and Peers.summary() == ["P1 luis 1 queued"]
+    expect run.stdout.contains("ann: not finished: the printer rejected the book: it's smudged")
+
+    rewrite("quarrel", "Clean.")
+    edit_outline("1 Elm St", "Nowhere")
+    again = run_command("order")
+    expect again.exit_code == 1 and again.stdout.contains("answered 422, no such address")
+  })
+}
+
+test "no replacement is ordered while a cancellation is pending" {
+  with_orders(() => {
+    Peers.set_after_cancel(:canceling)
+    rewrite("quarrel", "Walter lost the will.")
+    run = run_command("order --wait 1m")
+    expect run.exit_code == 3 and run.stdout.contains("waiting for the printer to confirm a cancel")
+    expect Peers.summary() == ["P1 ann 2 canceling", "P2 luis 1 queued"]
+
+    outcome = each(plan.Status.canceled, plan.Status.printing)
+    Peers.set_status("P1", outcome)
+    expect run_command("order").exit_code == 0
+    expect Peers.orders.size == if outcome is :canceled { 3 } else { 2 }
+  })
+}
+
+test "an order that reaches the press just as it's canceled isn't replaced" {
+  with_orders(() => {
+    Peers.set_after_cancel(:printing)
+    rewrite("quarrel", "Walter lost the will.")
+    edit_outline("9 Bay Rd", "4 Hill Rd")
+    run = run_command("order")
+    expect run.exit_code == 0 and Peers.summary() == ["P1 ann 2 printing", "P2 luis 1 printing"]
+    expect run.stdout.contains("ann: order P1 reached the press as an earlier edition")
+    expect run.stdout.contains("luis: order P2 reached the press with an earlier address")
+  })
+}
+
+test "a printer that ignores a cancellation gets no replacement, and no endless requests" {
+  with_orders(() => {
+    Peers.set_after_cancel(:queued)
+    rewrite("quarrel", "Walter lost the will.")
+    expect run_command("order").exit_code == 3 and Peers.orders.size == 2
+  })
+}
+
+test "copies that are printed beyond the request are reported" {
+  with_orders(() => {
+    Peers.set_status("P1", :shipped)
+    edit_outline(`"copies": 2`, `"copies": 1`)
+    run = run_command("order")
+    expect run.exit_code == 1
+    expect run.stdout.contains("ann: 2 copies already printed, though memoir.json asks for 1")
+  })
+}
+
+// ## Ordering when things go wrong. The fake printer checks the rules at each call.
+
+fn expect_everyone_served(words: Str) {
+  expect run_command("order").exit_code == 0
+  expect Peers.copies_for("ann").size == 2 and Peers.copies_for("luis").size == 1
+  expect (Peers.copies_for("ann") + Peers.copies_for("luis")).all(html => html.contains(words))
+}
+
+test "whatever fails in a first order, each household gets its copies once" {
+  with_memoir(() => {
+    _ = simulate(() => run_command("order"))
+    expect_everyone_served("I sailed")
+  })
+}
+
+test "whatever fails in a replacement, each household gets its copies once" {
+  with_orders(() => {
+    rewrite("sea", "I flew.")
+    _ = simulate(() => run_command("order"))
+    expect_everyone_served("I flew")
+  })
+}
+
+test "a confirmation that arrives after the book was revised prints nothing" {
+  with_memoir(() => {
+    set_peer_behavior("printer", Behavior { path: "/orders/P1/confirm", response: :late(25s) })
+    expect run_command("order").exit_code == 3
+    rewrite("sea", "I flew.")
+    expect run_command("order").exit_code == 0
+    scenarios.wait(1m)
+    expect_everyone_served("I flew")
+  })
+}
+
+test "two runs at once, against a flaky printer, order each copy once" {
+  with_memoir(() => {
+    set_peer("printer", :flaky(each(0, 20)))
+    _ = simulate(only: [], () => tasks.map_index(2, _ => run_command("order")))
+    set_peer("printer", :ok)
+    expect_everyone_served("I sailed")
   })
 }
 

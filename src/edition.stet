@@ -1,4 +1,5 @@
 // One household's version of the memoir. This module alone decides what a reader may see.
+import json { Json }
 import ./chapter_text { Paragraph, Passage, Span }
 import ./memoir { Household, Memoir, Mistake, Readers }
 
@@ -13,6 +14,7 @@ pub type Edition {
   pub readonly chapters: List<Chapter>,
 }
   // An edition only cites its own chapters.
+  // allow(slow-guard): reading a receipt scans the list of chapters once for each citation.
   claim every chapter in @chapters {
     every spans in chapter.paragraphs {
       every span in spans {
@@ -22,6 +24,8 @@ pub type Edition {
       }
     }
   }
+
+pub Edition is Json { is_saved = true }
 
 spec fn is_withheld(chapter: memoir.Chapter, household: Household) -> Bool {
   chapter.readers is :branches(allowed)

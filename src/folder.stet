@@ -1,5 +1,7 @@
 // The memoir's folder, which is the one that the command runs in.
 import io
+import json
+import ./edition { Edition }
 import ./memoir { Memoir, Mistake }
 
 fn read_source(path: Path) -> Text {
@@ -23,3 +25,18 @@ fn replace_files(folder: Path, ending: Str, files: [(Text, Text)]) {
 }
 
 pub fn replace_editions(files: [(Text, Text)]) { replace_files("editions", ".html", files) }
+
+// A receipt is saved before its order is confirmed, and holds the edition that was ordered.
+pub fn save_receipt(order_id: Str, ordered: Edition) {
+  io.make_folders("receipts")
+  io.save("receipts/{order_id}.json", json.encode(ordered))
+}
+
+pub fn orders_with_receipts() -> List<Text> {
+  names = io.list_names("receipts") catch io.Error { reason: :missing, .. } { return [] }
+
+  // A hidden file is the system's, or is left from a save that was cut short.
+  names
+    .filter(name => not name.starts_with("."))
+    .filter_map(name => name.strip_suffix(".json").map(id => "{id}"))
+}

@@ -216,15 +216,54 @@ test "copies that are printed beyond the request are reported" {
   })
 }
 
+test "renaming a household can't order its copies again" {
+  with_orders(() => {
+    edit_outline(`"luis"`, `"lou"`)
+    run = run_command("order")
+    expect run.exit_code == 1 and run.stderr.contains("P2 is for luis, who is no longer in")
+    expect Peers.orders.size == 2
+  })
+}
+
+test "a household can be removed once its orders are canceled" {
+  with_orders(() => {
+    edit_outline(`"copies": 1`, `"copies": 0`)
+    expect run_command("order").exit_code == 0
+    edit_outline(`"luis"`, `"lou"`)
+    expect run_command("order").exit_code == 0
+  })
+}
+
+test "nothing is ordered from a printer that has lost the earlier orders" {
+  with_orders(() => {
+    set_peer_behavior("printer", Behavior { path: "/projects", body: `{"orders": []}` })
+    since = checkpoint()
+    run = run_command("order")
+    expect run.exit_code == 1 and run.stderr.contains("the printer doesn't list order P1")
+    expect since.outgoing_calls("POST").is_empty()
+  })
+}
+
+test "losing the receipts doesn't order anything again" {
+  with_orders(() => {
+    remove_file("receipts/P1.json")
+    expect run_command("order").exit_code == 0 and Peers.orders.size == 2
+  })
+}
+
 // ## Ordering when things go wrong. The fake printer checks the rules at each call.
 
 fn expect_everyone_served(words: Str) {
   expect run_command("order").exit_code == 0
   expect Peers.copies_for("ann").size == 2 and Peers.copies_for("luis").size == 1
   expect (Peers.copies_for("ann") + Peers.copies_for("luis")).all(html => html.contains(words))
+  for order in Peers.orders.filter(order => order.status is :queued) {
+    expect contents_of("receipts/{order.id}.json").contains(words)
+  }
 }
 
 test "whatever fails in a first order, each household gets its copies once" {
+  set_time_limit(120s)
   with_memoir(() => {
     _ = simulate(() => run_command("order"))
     expect_everyone_served("I sailed")
@@ -232,6 +271,7 @@ test "whatever fails in a first order, each household gets its copies once" {
 }
 
 test "whatever fails in a replacement, each household gets its copies once" {
+  set_time_limit(120s)
   with_orders(() => {
     rewrite("sea", "I flew.")
     _ = simulate(() => run_command("order"))

@@ -2,6 +2,8 @@
 import printf
 import tasks
 import ./book { Book }
+import ./folder
+import ./memoir { Mistake }
 import ./plan { Order, Step }
 import ./printer { Printer, Trouble }
 
@@ -75,6 +77,7 @@ fn advance(
       }
       :confirm(order) => {
         note_step(edit taken, step)
+        folder.save_receipt(order.id, edition.edition)
         service.confirm(order)
         announce(household, "placed order {order.id} for {plan.copies_text(order.job.copies)}")
       }
@@ -97,8 +100,33 @@ fn advance_all(service: Printer, edit errands: [Errand], only_cancels: Bool) {
   }
 }
 
+// Refuses to go on where earlier orders would be overlooked, and so would be placed again.
+fn check_history(service: Printer, books: [Book]) {
+  // The receipts are read first, so that any that another run adds meanwhile are in the list too.
+  receipts = folder.orders_with_receipts()
+  orders = service.all_orders()
+  listed = Set.of(orders.map(order => order.id))
+  if receipts.first_where(id => not listed.has(id)) is some(id) {
+    fail Mistake {
+      message: "the printer doesn't list order {id}, which is in receipts/. "
+        + "Has the memoir's id or the printer's account changed?",
+    }
+  }
+
+  households = Set.of(books.map(each_book => "{each_book.household.id}"))
+  for order in orders {
+    if order.status is not :canceled and not households.has(order.household) {
+      fail Mistake {
+        message: "order {order.id} is for {order.household}, who is no longer in memoir.json. "
+          + "Put that household back, with 0 copies if it's to be canceled",
+      }
+    }
+  }
+}
+
 // Works until no household is waiting, or until `patience` runs out.
 pub fn run(service: Printer, books: [Book], patience: Duration) -> List<Errand> {
+  check_history(service, books)
   var errands = books.map(edition => Errand { book: edition })
 
   // An outdated order may reach the press at any moment, so no upload comes before a cancellation.

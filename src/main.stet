@@ -91,8 +91,7 @@ fn conclude_settled(household: Str, wanted: plan.Job, orders: [plan.Order]) -> E
 
 fn order_books(options: OrderOptions) -> Ending {
   source = folder.read_memoir()
-  books = book.make_all(source)
-  errands = ordering.run(printer.connect(source.id), books, options.wait)
+  errands = ordering.run(printer.connect(source.id), source, options.wait)
   errands.map(errand => conclude(errand)).max_by(ending => Int(ending)) else :done
 }
 
@@ -122,6 +121,8 @@ fn main() -> u8 {
       Mistake(mistake) => stop(:needs_author, mistake.message)
       printer.BadSetting(setting) => stop(:bad_setting, setting.message)
       printer.Trouble(trouble) => stop(ending_after(trouble), trouble.message)
+      ordering.RevisedMeanwhile(_) =>
+        stop(:unfinished, "the memoir was edited during the wait, so run this again")
       io.Error(failure) => stop(:unfinished, failure.unquoted())
     }
   }

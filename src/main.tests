@@ -157,6 +157,16 @@ test "a check that outlasts the wait is taken up by the next run" {
   })
 }
 
+test "a book isn't ordered if the memoir is edited while it's being checked" {
+  with_memoir(() => {
+    process = scenarios.start_command("order")
+    scenarios.wait(7s)
+    edit_outline(`{"branches": ["hale"]}`, `{"branches": []}`)
+    expect process.wait_for_exit(1m) == 3 and process.stderr().contains("edited during the wait")
+    expect Peers.orders.is_empty()
+  })
+}
+
 test "a rejected book or address holds up only its own household" {
   with_memoir(() => {
     rewrite("quarrel", "A smudge.")

@@ -3,7 +3,7 @@ import printf
 import tasks
 import ./book { Book }
 import ./folder
-import ./memoir { Mistake }
+import ./memoir { Memoir, Mistake }
 import ./plan { Order, Step }
 import ./printer { Printer, Trouble }
 
@@ -124,8 +124,11 @@ fn check_history(service: Printer, books: [Book]) {
   }
 }
 
+pub data RevisedMeanwhile {}
+
 // Works until no household is waiting, or until `patience` runs out.
-pub fn run(service: Printer, books: [Book], patience: Duration) -> List<Errand> {
+pub fn run(service: Printer, source: Memoir, patience: Duration) -> List<Errand> {
+  books = book.make_all(source)
   check_history(service, books)
   var errands = books.map(edition => Errand { book: edition })
 
@@ -141,5 +144,8 @@ pub fn run(service: Printer, books: [Book], patience: Duration) -> List<Errand> 
     }
 
     if tasks.sleep(min(poll_interval, time_left)) is not :woke { return errands }
+
+    // The wait can be long, and the author may have withheld a chapter during it.
+    if folder.read_memoir() != source { fail RevisedMeanwhile {} }
   }
 }

@@ -58,6 +58,8 @@ pub fn make_all(source: Memoir) -> List<Book> {
 
 // What the household should get.
 pub fn Book.job(self) -> Job {
+  claim result.file == @digest and result.copies == @household.copies
+
   Job {
     file: @digest,
     copies: @household.copies,

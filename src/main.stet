@@ -12,6 +12,10 @@ import ./ordering { Errand }
 import ./plan
 import ./printer
 
+// No other code places or cancels an order, so the claims of `advance` cover them all.
+claim never uses printer.Printer.confirm except [ordering.advance]
+claim never uses printer.Printer.cancel except [ordering.advance]
+
 // Prints a memoir for each household. Run it in the folder that has memoir.json.
 data Options { command: Command }
 

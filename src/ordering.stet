@@ -56,6 +56,27 @@ fn advance(
   edit taken: List<Step>,
   only_cancels: Bool,
 ) -> Progress {
+  // An order is only confirmed or canceled if the latest list from the printer justifies it.
+  claim before Printer.confirm(_, order) {
+    last Printer.orders_of(_, edition.household.id) returned orders
+      and plan.is_safe_to_confirm(order, edition.job(), orders)
+  }
+
+  claim before Printer.cancel(_, order) {
+    last Printer.orders_of(_, edition.household.id) returned orders
+      and plan.is_right_to_cancel(order, edition.job(), orders)
+  }
+
+  claim if succeeds and result is :settled(orders) {
+    last Printer.orders_of(_, edition.household.id) returned orders
+      and plan.is_settled(edition.job(), orders)
+  }
+
+  // A book that may get printed can always have a slip written for it.
+  claim before Printer.confirm(_, order) {
+    folder.save_receipt(order.id, edition.edition) returned _
+  }
+
   household = edition.household.id
   wanted = edition.job()
   loop {

@@ -1,0 +1,110 @@
+// The wording of a correction slip. It's given the current edition, and never the printed one.
+import unicode
+import unicode/wrapping
+import ./chapter_text { Span }
+import ./changes { Changes, Correction, Kept }
+import ./edition { Chapter, Edition }
+
+const line_width = 72
+const words_to_quote = 6
+
+data Revision { current: read Edition, changes: read Changes }
+
+// Names a chapter of the current edition as the owner of the printed book knows it.
+fn Revision.name_of(self, index: Int) -> Text {
+  if @changes.chapters[index] is some(kept) { return "Chapter {kept.printed_number}" }
+  "the new chapter “{@current.chapters[index].title}”"
+}
+
+fn Revision.text_of(self, spans: [Span]) -> Text {
+  edition.paragraph_text(spans, id => {
+    number = @current.number_of(id) else panic("an edition only cites its own chapters")
+    @name_of(number - 1)
+  })
+}
+
+fn Revision.quoted(self, paragraphs: [List<Span>]) -> List<Text> {
+  paragraphs.map(spans => wrapped(@text_of(spans), "    "))
+}
+
+fn wrapped(text: Str, indent: Str = "") -> Text {
+  width = F64(line_width - indent.size)
+  lines = wrapping.at_spaces(text, width, word => F64(unicode.display_width(word)))
+  lines.map(line => "{indent}{line}").join("\n")
+}
+
+// Paragraphs are hard to count on a page, so this also quotes the unchanged one that comes before.
+fn Revision.instruction(self, chapter: Chapter, correction: Correction) -> Text {
+  Correction { printed, current } = correction
+  opening = chapter.paragraphs.get(current.start - 1).map(spans => {
+    @text_of(spans).words().list().first_items(words_to_quote).join(" ")
+  })
+
+  if printed.is_empty() {
+    words = opening else return "At the start, add:"
+    return "After paragraph {printed.start}, which begins “{words}”, add:"
+  }
+
+  numbers = if printed.end - printed.start == 1 {
+    "paragraph {printed.end}"
+  } else {
+    "paragraphs {printed.start + 1} to {printed.end}"
+  }
+
+  landmark = opening.map(words => " (after the one that begins “{words}”)") else ""
+  if current.is_empty() {
+    "Leave out {numbers}{landmark}."
+  } else {
+    "In place of {numbers}{landmark}, read:"
+  }
+}
+
+fn Revision.corrections(self, chapter: Chapter, kept: Kept) -> List<Text> {
+  if not kept.is_retitled and kept.corrections.is_empty() { return [] }
+
+  var blocks: List<Text> = ["CHAPTER {kept.printed_number}"]
+  if kept.is_retitled { blocks.push(wrapped("Its title is now “{chapter.title}”.")) }
+  for correction in kept.corrections {
+    blocks.push(wrapped(@instruction(chapter, correction)))
+    blocks += @quoted(chapter.paragraphs[correction.current.start..correction.current.end])
+  }
+
+  blocks
+}
+
+fn Revision.new_chapter(self, index: Int, chapter: Chapter) -> List<Text> {
+  place = if index == 0 { "first" } else { "after {@name_of(index - 1)}" }
+  heading: List<Text> = [wrapped("A NEW CHAPTER: {chapter.title}"), wrapped("Read this {place}.")]
+  heading + @quoted(chapter.paragraphs)
+}
+
+// Returns none if the owner of the printed book has nothing to correct.
+pub fn write(current: Edition, differences: Changes) -> Text? {
+  revision = Revision { current, changes: differences }
+  var blocks = List<Text>()
+  if differences.has_new_title_page {
+    blocks.push(
+      wrapped(
+        "The title page now reads “{current.title}”, by {current.author}, for {current.reader}."
+      )
+    )
+  }
+
+  numbers = differences.chapters.filter_map(kept => kept?.printed_number)
+  if not numbers.is_sorted() {
+    blocks.push(
+      wrapped("Read the chapters in this order: {numbers.map(number => "{number}").join(", ")}.")
+    )
+  }
+
+  for index, chapter in current.chapters {
+    blocks += if differences.chapters[index] is some(kept) {
+      revision.corrections(chapter, kept)
+    } else {
+      revision.new_chapter(index, chapter)
+    }
+  }
+
+  if blocks.is_empty() { return none }
+  "Corrections to “{current.title}”\nFor {current.reader}\n\n{blocks.join("\n\n")}\n"
+}

@@ -1,0 +1,76 @@
+import ./memoir { Memoir }
+import ./sample
+
+const ann = 0
+const luis = 1
+
+// Returns the slip, without its heading, for a book that was printed from the sample.
+fn slip_for(household: Int, revised: Memoir) -> Text? {
+  original = sample.unchanged()
+  printed = edition.assemble(original, original.households[household])
+  current = edition.assemble(revised, revised.households[household])
+  text = try write(current, changes.between(printed, current))
+  text.cut_text("\n\n").1?.trim_end()
+}
+
+test "a revision to a withheld chapter makes no slip" {
+  expect slip_for(luis, sample.with_chapter("quarrel", "Walter lost the will.")) is none
+}
+
+test "a correction has the reader's own chapter numbers" {
+  revised = sample.with_chapter("sea", "I sailed in May.\n\nI missed the mule of [[farm]].")
+  expect slip_for(luis, revised) == """
+    CHAPTER 2
+
+    In place of paragraph 2 (after the one that begins “I sailed in May.”),
+    read:
+
+        I missed the mule of Chapter 1.
+    """
+}
+
+test "paragraphs can be added and left out" {
+  sea = sample.chapter_source("sea")
+  expect slip_for(ann, sample.with_chapter("sea", "Ahoy.\n\n{sea}"))
+    == "CHAPTER 3\n\nAt the start, add:\n\n    Ahoy."
+  expect slip_for(ann, sample.with_chapter("sea", "{sea}\n\nAhoy."))
+    == "CHAPTER 3\n\nAfter paragraph 2, which begins “I missed the geese of Chapter”, add:\n\n    Ahoy."
+  expect slip_for(ann, sample.with_chapter("sea", "I missed the geese of [[farm]]."))
+    == "CHAPTER 3\n\nLeave out paragraph 1."
+  expect slip_for(ann, sample.with_chapter("sea", "Ahoy."))
+    == "CHAPTER 3\n\nIn place of paragraphs 1 to 2, read:\n\n    Ahoy."
+}
+
+test "a new chapter is given in full, and cited by its title" {
+  expect slip_for(luis, sample.with_outline_edit(`["ortiz"]`, `["hale"]`)) == """
+    CHAPTER 1
+
+    In place of paragraph 1, read:
+
+        We kept geese. The will is in the new chapter “The Quarrel”.
+
+    A NEW CHAPTER: The Quarrel
+
+    Read this after Chapter 1.
+
+        Walter hid the will.
+    """
+}
+
+test "a chapter that's withheld after printing isn't mentioned, and the rest keep their printed numbers" {
+  var revised = sample.with_chapter("farm", "We kept ducks until [[sea]].\n\nI left in [[sea]].")
+  revised.chapters[1].readers = :branches([])
+  expect slip_for(ann, revised)
+    == "CHAPTER 1\n\nIn place of paragraph 1, read:\n\n    We kept ducks until Chapter 3."
+}
+
+test "new titles and a new order are noted" {
+  expect slip_for(luis, sample.with_outline_edit("The Sea", "Afloat"))
+    == "CHAPTER 2\n\nIts title is now “Afloat”."
+  expect slip_for(luis, sample.with_outline_edit("Ruth", "Ruby"))
+    == "The title page now reads “The Long Way”, by Ruby Hale, for Luis."
+
+  var reordered = sample.unchanged()
+  reordered.chapters.swap(0, 2)
+  expect slip_for(ann, reordered) == "Read the chapters in this order: 3, 2, 1."
+}

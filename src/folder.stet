@@ -25,6 +25,7 @@ fn replace_files(folder: Path, ending: Str, files: [(Text, Text)]) {
 }
 
 pub fn replace_editions(files: [(Text, Text)]) { replace_files("editions", ".html", files) }
+pub fn replace_slips(files: [(Text, Text)]) { replace_files("slips", ".txt", files) }
 
 // A receipt is saved before its order is confirmed, and holds the edition that was ordered.
 pub fn save_receipt(order_id: Str, ordered: Edition) {
@@ -39,4 +40,10 @@ pub fn orders_with_receipts() -> List<Text> {
   names
     .filter(name => not name.starts_with("."))
     .filter_map(name => name.strip_suffix(".json").map(id => "{id}"))
+}
+
+pub fn read_receipt(order_id: Str) -> Edition {
+  json.decode_saved<Edition>(read_source("receipts/{order_id}.json")) catch json.Error(e) {
+    fail Mistake { message: "receipts/{order_id}.json is damaged: {e}" }
+  }
 }

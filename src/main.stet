@@ -3,14 +3,17 @@
 // Assembles an edition of a memoir for each household, and orders it from a printer.
 import cli
 import io
+import printf
 import system
-import ./book
+import ./book { Book }
+import ./changes
 import ./deliveries
 import ./folder
 import ./memoir { Mistake }
 import ./ordering { Errand }
 import ./plan
 import ./printer
+import ./slip
 
 // No other code places or cancels an order, so the claims of `advance` cover them all.
 claim never uses printer.Printer.confirm except [ordering.advance]
@@ -23,6 +26,7 @@ type Command =
   | build                // write each household's edition to editions/, to proofread
   | order(OrderOptions)  // order the books, and replace any orders that revisions affect
   | deliveries           // list each household's orders, and how far they've got
+  | slips                // write correction slips to slips/, for books that are already printed
 
 data OrderOptions is cli.Cli {
   wait: Duration = 30m,  // how long to wait for the printer's checks and cancellations
@@ -72,7 +76,10 @@ fn conclude(errand: Errand) -> Ending {
 fn conclude_settled(household: Str, wanted: plan.Job, orders: [plan.Order]) -> Ending {
   for order in orders.filter(order => order.status.is_printed) {
     if order.job.file != wanted.file {
-      ordering.announce(household, "order {order.id} reached the press as an earlier edition")
+      ordering.announce(
+        household,
+        "order {order.id} reached the press as an earlier edition: see `memoir slips`",
+      )
     }
 
     if order.job.address != wanted.address {
@@ -106,11 +113,54 @@ fn list_deliveries() -> Ending {
   :done
 }
 
+// Returns the slip for a printed order, and tells the author what a slip can't mend.
+fn slip_for(order: plan.Order, current: Book) -> Text? {
+  printed = folder.read_receipt(order.id)
+  for chapter in printed.chapters {
+    if current.edition.number_of(chapter.id) is none {
+      ordering.announce(
+        order.household,
+        "order {order.id} was printed with “{chapter.title}”, which is no longer in that "
+          + "edition. No slip mentions it",
+      )
+    }
+  }
+
+  slip.write(current.edition, changes.between(printed, current.edition))
+}
+
+fn write_slips() -> Ending {
+  source = folder.read_memoir()
+  books = book.make_all(source)
+  var slips = List<(Text, Text)>(), summary = List<Text>(), ending = Ending.done
+  for order in printer.connect(source.id).all_orders() {
+    current =
+      books.first_where(each_book => each_book.household.id == order.household) else continue
+    if not order.status.is_printed or order.job.file == current.digest { continue }
+
+    text = slip_for(order, current) catch Mistake(mistake) {
+      ordering.announce(order.household, "can't write a slip: {mistake.message}")
+      ending = :needs_author
+      continue
+    }
+
+    name = "{order.household}-{order.id}"
+    slips.push((name, text else continue))
+    summary.push("slips/{name}.txt: print {plan.copies_text(order.job.copies)}")
+  }
+
+  folder.replace_slips(slips)
+  for line in summary { Console.print(printf.replace_control_chars(line)) }
+  if slips.is_empty() and ending is :done { Console.print("No printed book needs a slip.") }
+  ending
+}
+
 fn run(command: Command) -> Ending {
   match command {
     :build => build()
     :order(options) => order_books(options)
     :deliveries => list_deliveries()
+    :slips => write_slips()
   }
 }
 

@@ -360,3 +360,71 @@ test "a list that can't be read is never taken for an empty one" {
     expect run.exit_code == 3 and run.stdout.is_empty()
   })
 }
+
+// ## Slips
+
+test "a printed book gets a slip, and a queued one is replaced" {
+  with_orders(() => {
+    Peers.set_status("P1", each(plan.Status.printing, plan.Status.delivered))
+    rewrite("sea", "I sailed in June.\n\nI missed the geese of [[farm]].")
+    expect run_command("slips") == CommandResult { stdout: "slips/ann-P1.txt: print 2 copies\n" }
+    expect contents_of("slips/ann-P1.txt") == """
+      Corrections to “The Long Way”
+      For Ann
+
+      CHAPTER 3
+
+      In place of paragraph 1, read:
+
+          I sailed in June.
+
+      """
+
+    expect run_command("order").exit_code == 0
+    expect Peers.summary()[1..] == ["P2 luis 1 canceled", "P3 luis 1 queued"]
+  })
+}
+
+test "a slip drops a chapter once it's withheld, and the author is told" {
+  with_orders(() => {
+    Peers.set_status("P1", :shipped)
+    rewrite("quarrel", "Walter lost the will.")
+    expect run_command("slips").exit_code == 0
+      and contents_of("slips/ann-P1.txt").contains("Walter")
+
+    edit_outline(`{"branches": ["hale"]}`, `{"branches": []}`)
+    expect run_command("slips").stdout.contains("ann: order P1 was printed with “The Quarrel”")
+    text = contents_of("slips/ann-P1.txt")
+    expect not ["Walter", "Quarrel", "will", "Chapter 2", "CHAPTER 2"].any(
+      word => text.contains(word)
+    )
+  })
+}
+
+test "a slip is removed once its revision is undone" {
+  with_orders(() => {
+    Peers.set_status("P2", :shipped)
+    rewrite("sea", "I flew.")
+    expect run_command("slips").exit_code == 0 and read_file("slips/luis-P2.txt") is not none
+
+    rewrite("sea", sample.chapter_source("sea"))
+    expect run_command("slips") == CommandResult { stdout: "No printed book needs a slip.\n" }
+    expect read_file("slips/luis-P2.txt") is none
+  })
+}
+
+test "a lost or damaged receipt holds up only its own slip" {
+  with_orders(() => {
+    for id in ["P1", "P2"] { Peers.set_status(id, :shipped) }
+    if each(true, false) {
+      remove_file("receipts/P1.json")
+    } else {
+      write_file("receipts/P1.json", "[")
+    }
+
+    rewrite("sea", "I flew.")
+    run = run_command("slips")
+    expect run.exit_code == 1 and run.stdout.contains("ann: can't write a slip: receipts/P1.json")
+    expect contents_of("slips/luis-P2.txt").contains("I flew.")
+  })
+}

@@ -30,6 +30,7 @@ type Command =
 
 data OrderOptions is cli.Cli {
   wait: Duration = 30m,  // how long to wait for the printer's checks and cancellations
+  dry_run: Bool,         // only say what would be canceled and ordered
 }
 
 Options is cli.Cli { command as "COMMAND" }
@@ -101,8 +102,18 @@ fn conclude_settled(household: Str, wanted: plan.Job, orders: [plan.Order]) -> E
 }
 
 fn order_books(options: OrderOptions) -> Ending {
+  claim if options.dry_run {
+    printer.Printer.confirm never called and printer.Printer.cancel never called
+  }
+
   source = folder.read_memoir()
-  errands = ordering.run(printer.connect(source.id), source, options.wait)
+  service = printer.connect(source.id)
+  if options.dry_run {
+    ordering.preview(service, source)
+    return :done
+  }
+
+  errands = ordering.run(service, source, options.wait)
   errands.map(errand => conclude(errand)).max_by(ending => Int(ending)) else :done
 }
 

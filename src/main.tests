@@ -118,6 +118,18 @@ test "a revision replaces only the orders that it affects" {
   })
 }
 
+test "a dry run says whose orders a revision affects, and sends nothing" {
+  with_orders(() => {
+    rewrite("quarrel", "Walter lost the will.")
+    since = checkpoint()
+    expect run_command("order --dry-run") == CommandResult {
+      stdout: "ann: would cancel order P1, then order 2 copies\nluis: nothing to do\n",
+    }
+
+    expect since.outgoing_calls("POST").is_empty() and since.outgoing_calls("PUT").is_empty()
+  })
+}
+
 test "outdated orders are canceled before any book is uploaded" {
   with_orders(() => {
     rewrite("sea", "I flew.")

@@ -145,6 +145,25 @@ fn check_history(service: Printer, books: [Book]) {
   }
 }
 
+// Says what `run` would do, and changes nothing.
+pub fn preview(service: Printer, source: Memoir) {
+  books = book.make_all(source)
+  check_history(service, books)
+  for each_book in books {
+    household = each_book.household.id
+    forecast = plan.forecast(each_book.job(), service.orders_of(household))
+    var actions = forecast.to_cancel.map(order => "cancel order {order.id}")
+    if forecast.copies_to_order > 0 {
+      actions.push("order {plan.copies_text(forecast.copies_to_order)}")
+    }
+
+    announce(
+      household,
+      if actions.is_empty() { "nothing to do" } else { "would {actions.join(", then ")}" },
+    )
+  }
+}
+
 pub data RevisedMeanwhile {}
 
 // Works until no household is waiting, or until `patience` runs out.

@@ -114,4 +114,18 @@ pub fn next_step(wanted: Job, orders: [Order]) -> Step {
   if missing > 0 { :draft(Job { ..wanted, copies: u32(missing) }) } else { :finish }
 }
 
+// What a run would do if every cancellation went through.
+pub data Forecast { to_cancel: List<Order>, copies_to_order: Int }
+
+pub fn forecast(wanted: Job, orders: [Order]) -> Forecast {
+  var remaining = copy orders, to_cancel = List<Order>()
+  while order_to_cancel(wanted, remaining) is some(unwanted) {
+    remaining.retain(order => order.id != unwanted.id)
+    to_cancel.push(unwanted)
+  }
+
+  placed = expected_copies(remaining.filter(order => order.status is not :draft))
+  Forecast { to_cancel, copies_to_order: max(wanted.copies - placed, 0) }
+}
+
 pub fn copies_text(count: Int) -> Text { count.with_noun("copy", "copies") }

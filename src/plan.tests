@@ -53,3 +53,39 @@ test "the largest counts add up" {
   orders = [order("a", :shipped, "old", most), order("b", :queued, "new", most)]
   expect next_step(job("new", most), orders) == :cancel(orders[1])
 }
+
+type Few = u32 where 1 <= it <= 3
+data Drawn { status: Status, is_current: Bool, copies: Few }
+
+test "from any orders, the steps come to an end, and do what was forecast" (
+  drawn: List<Drawn>,
+  copies: Few,
+) {
+  wanted = job("new", copies)
+  var orders = List<Order>()
+  for index, item in drawn {
+    orders.push(
+      order("{index}", item.status, if item.is_current { "new" } else { "old" }, item.copies)
+    )
+  }
+
+  expected = forecast(wanted, orders)
+  var done = Forecast { to_cancel: [], copies_to_order: 0 }
+  for _ in 0..drawn.size + 3 {
+    match next_step(wanted, copy orders) {
+      :cancel(unwanted) => {
+        orders[orders.find(unwanted) else panic("it's listed")].status = :canceled
+        done.to_cancel.push(unwanted)
+      }
+      :await_cancellation => orders.retain(each_order => each_order.status is not :canceling)
+      :draft(extra) => orders.push(order("extra", :draft, extra.file, extra.copies))
+      :confirm(draft) => {
+        orders[orders.find(draft) else panic("it's listed")].status = :queued
+        done.copies_to_order += draft.job.copies
+      }
+      :finish => break
+    }
+  }
+
+  expect next_step(wanted, orders) is :finish and done == expected
+}

@@ -70,7 +70,8 @@ fn Outline.check_branches(self, owner: Str, branches: [Id]) {
 
 fn parse_outline(source: Str) -> Outline {
   outline = json.decode_strict<Outline>(source) catch e {
-    place = if e.offset is some(offset) {
+    // A syntax error has no path, and its message gives the line already.
+    place = if e.offset is some(offset) and not e.path.is_empty() {
       "line {scan.position(source, offset).line}: "
     } else {
       ""

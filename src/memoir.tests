@@ -16,6 +16,10 @@ test "a chapter has to say who may read it" {
   expect mistake_after(`"readers": {`, `"reader": {`).starts_with("memoir.json: line 6: ")
 }
 
+test "a syntax error gives its line once" {
+  expect mistake_after(`"copies": 1,`, `"copies": 1`).count("line 11") == 1
+}
+
 test "a misspelled branch is refused" {
   expect mistake_after(`{"branches": ["hale"]}`, `{"branches": ["hail"]}`)
     == `memoir.json: the chapter quarrel names the branch hail, which isn't in "branches"`

@@ -21,3 +21,20 @@
 4. A replacement is ordered only after the printer confirms that the earlier order was canceled.
 5. An order that a revision doesn't affect is left alone.
 6. A book that's already printed gets a correction slip, and is never ordered again.
+
+## Other rules
+- A mistake in memoir.json or in any chapter stops every command, for every household. So does a
+  book that would be empty, or an aside that cites nothing.
+- A rejected book or address holds up only its own household.
+- An outdated order is canceled before its replacement is uploaded, so if the new book is rejected,
+  the household has no order until that's mended.
+- A new name or address replaces an order, as a revision does. After the press, it's only reported.
+- More copies are a second order. Fewer cancel an order, and what's then missing is ordered again.
+- An order that's canceled at the printer, by anyone, is placed again by the next run.
+- `order` stops if the memoir is edited while it waits.
+- `order` refuses to start if a household with uncanceled orders has left memoir.json, or if the
+  printer doesn't list an order that has a receipt. Either could order the same books twice.
+- Rewrapping a paragraph or changing its spaces isn't a revision.
+- A slip has all the changes since its book was printed, in that book's chapter numbers. It gives a
+  new chapter in full, and takes a chapter whose id has changed for a new one.
+- `build` removes any other .html file from editions/, and `slips` any other .txt file from slips/.

@@ -59,6 +59,7 @@ pub fn make_all(source: Memoir) -> List<Book> {
 // What the household should get.
 pub fn Book.job(self) -> Job {
   claim result.file == @digest and result.copies == @household.copies
+  claim result.name == @household.name and result.address == @household.address
 
   Job {
     file: @digest,

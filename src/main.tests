@@ -101,6 +101,18 @@ test "each household's own edition is ordered once it has passed its check" {
   })
 }
 
+test "every line of an address reaches the printer, and a change to any replaces the order" {
+  with_memoir(() => {
+    edit_outline(`["9 Bay Rd"]`, `["9 Bay Rd", "Apt 2", "Key West"]`)
+    expect run_command("order").exit_code == 0
+    expect Peers.orders[1].job.address == ["9 Bay Rd", "Apt 2", "Key West"]
+
+    edit_outline(each("9 Bay Rd", "Apt 2", "Key West"), "Elsewhere")
+    expect run_command("order").exit_code == 0
+    expect Peers.summary() == ["P1 ann 2 queued", "P2 luis 1 canceled", "P3 luis 1 queued"]
+  })
+}
+
 test "a second run sends nothing" {
   with_orders(() => {
     since = checkpoint()

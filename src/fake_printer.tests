@@ -14,12 +14,14 @@ pub shared type FakePrinter {
   check_time: Duration = 8s,
   // What a queued order becomes when it's asked to be canceled.
   after_cancel: Status = :canceled,
+  heeds_reference: Bool = true,
 }
 
 pub fn FakePrinter.new() -> FakePrinter { FakePrinter {} }
 pub fn FakePrinter.add(edit self, order: Order) { @orders.push(order) }
 pub fn FakePrinter.set_check_time(edit self, time: Duration) { @check_time = time }
 pub fn FakePrinter.set_after_cancel(edit self, status: Status) { @after_cancel = status }
+pub fn FakePrinter.ignore_reference(edit self) { @heeds_reference = false }
 
 pub fn FakePrinter.set_requested(edit self, household: Str, copies: Int) {
   @requested[household] = copies
@@ -125,7 +127,7 @@ pub FakePrinter is Peers {
         }
       }
       ["GET", "projects", "long-way", "orders"] => {
-        reference = request.query.get("reference")
+        reference = if @heeds_reference { request.query.get("reference") } else { none }
         orders = @orders.filter(order => reference is none or reference == order.household)
         FakeResponse { body: json.object().put("orders", orders).finish() }
       }

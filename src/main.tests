@@ -240,6 +240,15 @@ test "a printer that ignores a cancellation gets no replacement, and no endless 
   })
 }
 
+test "a printer that lists everyone's orders when asked for one household's does no harm" {
+  with_orders(() => {
+    Peers.ignore_reference()
+    rewrite("quarrel", "Walter lost the will.")
+    expect run_command("order").exit_code == 0
+    expect Peers.summary() == ["P1 ann 2 canceled", "P2 luis 1 queued", "P3 ann 2 queued"]
+  })
+}
+
 test "copies that are printed beyond the request are reported" {
   with_orders(() => {
     Peers.set_status("P1", :shipped)

@@ -67,6 +67,10 @@ fn advance(
       and plan.is_right_to_cancel(order, edition.job(), orders)
   }
 
+  // Whatever the printer lists, no other household's order is touched.
+  claim before Printer.confirm(_, order) { order.household == edition.household.id }
+  claim before Printer.cancel(_, order) { order.household == edition.household.id }
+
   claim if succeeds and result is :settled(orders) {
     last Printer.orders_of(_, edition.household.id) returned orders
       and plan.is_settled(edition.job(), orders)

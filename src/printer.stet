@@ -61,6 +61,16 @@ pub fn Printer.all_orders(self) -> List<Order> { @list("/projects/{@project}/ord
 // The filter is applied here too, since another household's order would look outdated and be
 // canceled.
 pub fn Printer.orders_of(self, household: Str) -> List<Order> {
+  claim if succeeds {
+    every order in result { order.household == household }
+  }
+
+  // None of the household's own orders is left out, or it could be placed again.
+  claim if succeeds {
+    last Printer.list returned listed
+      and result == listed.filter(order => order.household == household)
+  }
+
   @list("/projects/{@project}/orders?reference={household}")
     .filter(order => order.household == household)
 }

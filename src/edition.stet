@@ -51,6 +51,53 @@ spec fn cites_only(spans: [Span], included: [Text]) -> Bool {
   }
 }
 
+spec fn readable_chapters(source: Memoir, household: Household) -> [memoir.Chapter] {
+  source.chapters.filter(chapter => not is_withheld(chapter, household))
+}
+
+spec fn readable_ids(source: Memoir, household: Household) -> [Text] {
+  readable_chapters(source, household).map(chapter => chapter.id)
+}
+
+// A passage that cites a missing chapter goes whole, since its words are what the author would
+// hide.
+spec fn kept_spans(passages: [Passage], included: [Text]) -> [Span] {
+  passages.filter(passage => cites_only(passage.spans, included)).flat_map(passage => passage.spans)
+}
+
+spec fn says_something(spans: [Span]) -> Bool {
+  any span in spans { not (span is :words(text) and text.is_blank()) }
+}
+
+spec fn kept_paragraphs(paragraphs: [Paragraph], included: [Text]) -> [[Span]] {
+  paragraphs
+    .map(paragraph => kept_spans(paragraph.passages, included))
+    .filter(spans => says_something(spans))
+}
+
+// Only an aside cites a missing chapter.
+spec fn can_be_tailored(paragraph: Paragraph, included: [Text]) -> Bool {
+  every passage in paragraph.passages { passage.is_aside or cites_only(passage.spans, included) }
+}
+
+spec fn is_tailored_from(chapter: Chapter, source: memoir.Chapter, included: [Text]) -> Bool {
+  chapter.id == source.id
+    and chapter.title == source.title
+    and chapter.paragraphs == kept_paragraphs(source.paragraphs, included)
+}
+
+// This is the household's edition of the memoir, word for word.
+pub spec fn Edition.is_for(self, household: Household, source: Memoir) -> Bool {
+  readable = readable_chapters(source, household)
+  @title == source.title
+    and @author == source.author
+    and @reader == household.name
+    and @chapters.size == readable.size
+    and every index, chapter in @chapters {
+      is_tailored_from(chapter, readable[index], readable_ids(source, household))
+    }
+}
+
 fn may_read(household: Household, readers: Readers) -> Bool {
   match readers {
     :everyone => true
@@ -79,6 +126,9 @@ fn tailor_paragraph(paragraph: Paragraph, included: [Text]) -> List<Span> {
     every span in result { is_in_paragraph(span, paragraph) }
   }
 
+  claim if succeeds { result == kept_spans(paragraph.passages, included) }
+  claim succeeds == can_be_tailored(paragraph, included)
+
   var spans = List<Span>()
   for passage in paragraph.passages {
     if missing_citation(passage, included) is some(cited) {
@@ -99,6 +149,8 @@ fn tailor_chapter(source: memoir.Chapter, included: [Text]) -> Chapter {
   }
 
   claim if succeeds { is_taken_from(result, source) }
+  claim if succeeds { is_tailored_from(result, source, included) }
+  claim succeeds == every paragraph in source.paragraphs { can_be_tailored(paragraph, included) }
 
   var paragraphs = List<List<Span>>()
   for paragraph in source.paragraphs {
@@ -127,14 +179,36 @@ pub fn assemble(source: Memoir, household: Household) -> Edition {
     }
   }
 
+  // No paragraph is lost, repeated or moved, and each has all the words that this reader may see.
+  claim if succeeds { result.is_for(household, source) }
+
+  // It's only refused if it would be empty, or cites a withheld chapter outside an aside.
+  claim succeeds
+    == ((household.copies == 0 or readable_chapters(source, household).size > 0)
+      and every chapter in readable_chapters(source, household) {
+        every paragraph in chapter.paragraphs {
+          can_be_tailored(paragraph, readable_ids(source, household))
+        }
+      })
+
   readable = source.chapters.filter(chapter => may_read(household, chapter.readers))
   if readable.is_empty() and household.copies > 0 {
     fail Mistake { message: "no chapter is meant for {household.id}, so that book would be empty" }
   }
 
   included = readable.map(chapter => chapter.id)
+  prove identical(readable, readable_chapters(source, household))
+  prove included == readable_ids(source, household)
+
   var chapters = List<Chapter>()
-  for chapter in readable {
+  for index, chapter in readable {
+    invariant chapters.size == index
+    invariant every at in 0..index { is_tailored_from(chapters[at], readable[at], included) }
+    invariant every at in 0..index { is_taken_from(chapters[at], readable[at]) }
+    invariant every at in 0..index {
+      every paragraph in readable[at].paragraphs { can_be_tailored(paragraph, included) }
+    }
+
     chapters.push(tailor_chapter(chapter, included) catch e {
       fail memoir.mistake_in_chapter(
         chapter.id,

@@ -16,6 +16,14 @@ pub type Book {
   pub readonly html: Text,
   pub readonly digest: Text,
 }
+  // The file is made from this edition, and the digest is that file's.
+  claim @html == render(@edition).text()
+  claim @digest == codec.hex(sha256.sha256(@html))
+
+// The book is for one of this memoir's households, and has that household's own edition.
+pub spec fn Book.is_from(self, source: Memoir) -> Bool {
+  source.households.has(@household) and @edition.is_for(@household, source)
+}
 
 fn render(contents: Edition) -> Html {
   var titles = List<Html>(), sections = List<Html>()
@@ -47,12 +55,21 @@ fn render(contents: Edition) -> Html {
 }
 
 pub fn make(source: Memoir, household: Household) -> Book {
+  claim if succeeds {
+    result.household == household and result.edition.is_for(household, source)
+  }
+
   contents = edition.assemble(source, household)
   html = render(contents).text()
   Book { household, edition: contents, html, digest: codec.hex(sha256.sha256(html)) }
 }
 
 pub fn make_all(source: Memoir) -> List<Book> {
+  claim if succeeds { result.map(book => book.household) == source.households }
+  claim if succeeds {
+    every book in result { book.is_from(source) }
+  }
+
   source.households.map(household => make(source, household))
 }
 

@@ -25,6 +25,18 @@ pub spec fn Book.is_from(self, source: Memoir) -> Bool {
   source.households.has(@household) and @edition.is_for(@household, source)
 }
 
+// The job prints this book and sends it to its household, in whose name it's ordered.
+pub spec fn Book.is_printed_by(self, job: Job, household: Str) -> Bool {
+  household == @household.id
+    and job.file == @digest
+    and job.name == @household.name
+    and job.address == @household.address
+}
+
+pub spec fn prints_own_book(job: Job, household: Str, source: Memoir) -> Bool {
+  any book: Book { book.is_from(source) and book.is_printed_by(job, household) }
+}
+
 fn render(contents: Edition) -> Html {
   var titles = List<Html>(), sections = List<Html>()
   for index, chapter in contents.chapters {

@@ -16,8 +16,25 @@ import ./printer
 import ./slip
 
 // No other code places or cancels an order, so the claims of `advance` cover them all.
+claim never uses printer.Printer.upload except [ordering.advance]
+claim never uses printer.Printer.draft except [ordering.advance]
 claim never uses printer.Printer.confirm except [ordering.advance]
 claim never uses printer.Printer.cancel except [ordering.advance]
+
+// What's uploaded and ordered is the household's own book, from the memoir in the folder.
+claim before printer.Printer.upload(_, uploaded) {
+  any folder.read_memoir() returned source { uploaded.is_from(source) }
+}
+
+claim before printer.Printer.draft(_, household, job) {
+  any folder.read_memoir() returned source { book.prints_own_book(job, household, source) }
+}
+
+claim before printer.Printer.confirm(_, order) {
+  any folder.read_memoir() returned source {
+    book.prints_own_book(order.job, order.household, source)
+  }
+}
 
 // Prints a memoir for each household. Run it in the folder that has memoir.json.
 data Options { command: Command }

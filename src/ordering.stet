@@ -67,8 +67,11 @@ fn advance(
       and plan.is_right_to_cancel(order, edition.job(), orders)
   }
 
-  // Whatever the printer lists, no other household's order is touched.
-  claim before Printer.confirm(_, order) { order.household == edition.household.id }
+  // Whatever the printer lists, only this book is ordered, and no other household's order is
+  // touched.
+  claim before Printer.upload(_, uploaded) { uploaded == edition }
+  claim before Printer.draft(_, household, job) { edition.is_printed_by(job, household) }
+  claim before Printer.confirm(_, order) { edition.is_printed_by(order.job, order.household) }
   claim before Printer.cancel(_, order) { order.household == edition.household.id }
 
   claim if succeeds and result is :settled(orders) {
@@ -112,6 +115,17 @@ fn advance(
 
 // Trouble with one household doesn't hold up the others.
 fn advance_all(service: Printer, edit errands: [Errand], only_cancels: Bool) {
+  spec books = (old errands).map(errand => errand.book)
+  claim errands.map(errand => errand.book) == books
+  claim before Printer.upload(_, uploaded) { books.has(uploaded) }
+  claim before Printer.draft(_, household, job) {
+    any edition in books { edition.is_printed_by(job, household) }
+  }
+
+  claim before Printer.confirm(_, order) {
+    any edition in books { edition.is_printed_by(order.job, order.household) }
+  }
+
   for edit errand in errands {
     if errand.progress is not :waiting(_) { continue }
     errand.progress = advance(
@@ -172,6 +186,17 @@ pub data RevisedMeanwhile {}
 
 // Works until no household is waiting, or until `patience` runs out.
 pub fn run(service: Printer, source: Memoir, patience: Duration) -> List<Errand> {
+  claim before Printer.upload(_, uploaded) { uploaded.is_from(source) }
+  claim before Printer.draft(_, household, job) { book.prints_own_book(job, household, source) }
+  claim before Printer.confirm(_, order) {
+    book.prints_own_book(order.job, order.household, source)
+  }
+
+  // It goes no further once it has seen that the memoir was edited.
+  claim before advance_all(_, _, _) {
+    every folder.read_memoir() returned latest { latest == source }
+  }
+
   books = book.make_all(source)
   check_history(service, books)
   var errands = books.map(edition => Errand { book: edition })
@@ -181,6 +206,8 @@ pub fn run(service: Printer, source: Memoir, patience: Duration) -> List<Errand>
 
   started = Clock.monotonic()
   loop {
+    invariant errands.map(errand => errand.book) == books
+
     advance_all(service, edit errands, only_cancels: false)
     time_left = patience - (Clock.monotonic() - started)
     if time_left <= 0s or not errands.any(errand => errand.progress is :waiting(_)) {

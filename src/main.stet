@@ -75,8 +75,17 @@ fn build() -> Ending {
   :done
 }
 
+// The printer listed exactly the household's copies, and each was confirmed.
+spec fn is_served(errand: Errand) -> Bool {
+  errand.progress is :settled(orders)
+    and plan.uncanceled_copies(orders) == errand.book.household.copies
+    and every order in orders { order.status is not :draft | :canceling }
+}
+
 // Says where a household stands at the end of a run.
 fn conclude(errand: Errand) -> Ending {
+  claim (result is :done) == is_served(errand)
+
   household = errand.book.household.id
   match errand.progress {
     :waiting(reason) => {
@@ -121,6 +130,11 @@ fn conclude_settled(household: Str, wanted: plan.Job, orders: [plan.Order]) -> E
 fn order_books(options: OrderOptions) -> Ending {
   claim if options.dry_run {
     printer.Printer.confirm never called and printer.Printer.cancel never called
+  }
+
+  // It only reports success if every household has its copies.
+  claim if succeeds and result is :done and not options.dry_run {
+    last ordering.run returned errands and every errand in errands { is_served(errand) }
   }
 
   source = folder.read_memoir()

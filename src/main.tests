@@ -205,6 +205,17 @@ test "a rejected book or address holds up only its own household" {
   })
 }
 
+test "a household that needs the author counts for more than one that's still waiting" {
+  with_orders(() => {
+    Peers.set_after_cancel(:canceling)
+    Peers.set_status("P1", :shipped)
+    edit_outline(`"copies": 2`, `"copies": 1`)
+    edit_outline("9 Bay Rd", "4 Hill Rd")
+    run = run_command("order --wait 10s")
+    expect run.exit_code == 1 and run.stdout.contains("luis: still waiting")
+  })
+}
+
 test "no replacement is ordered while a cancellation is pending" {
   with_orders(() => {
     Peers.set_after_cancel(:canceling)

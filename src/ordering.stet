@@ -17,6 +17,7 @@ pub type Errand {
   pub readonly progress: Progress = :waiting("its turn"),
   taken: List<Step> = [],
 }
+  claim if @progress is :settled(orders) { plan.is_settled(@book.job(), orders) }
 
 pub fn announce(household: Str, news: Str) {
   Console.print("{household}: {printf.replace_control_chars(news)}")
@@ -186,6 +187,10 @@ pub data RevisedMeanwhile {}
 
 // Works until no household is waiting, or until `patience` runs out.
 pub fn run(service: Printer, source: Memoir, patience: Duration) -> List<Errand> {
+  claim if succeeds {
+    result.map(errand => errand.book.household) == source.households
+  }
+
   claim before Printer.upload(_, uploaded) { uploaded.is_from(source) }
   claim before Printer.draft(_, household, job) { book.prints_own_book(job, household, source) }
   claim before Printer.confirm(_, order) {

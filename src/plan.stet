@@ -27,7 +27,7 @@ pub Order is Json { household as "reference" }
 pub type Step = cancel(Order) | await_cancellation | draft(Job) | confirm(Order) | finish
 
 // The copies in all the orders that the printer hasn't confirmed as canceled.
-spec fn uncanceled_copies(orders: [Order]) -> Int {
+pub spec fn uncanceled_copies(orders: [Order]) -> Int {
   orders.sum(order => if order.status is :canceled { 0 } else { Int(order.job.copies) })
 }
 

@@ -54,7 +54,15 @@ pub fn mistake_in_chapter(id: Str, line: Int, message: Str) -> Mistake {
 
 fn mistake_in_outline(message: Str) -> Mistake { Mistake { message: "memoir.json: {message}" } }
 
+spec fn are_distinct(ids: [Text]) -> Bool {
+  every later in 0..ids.size {
+    every earlier in 0..later { ids[earlier] != ids[later] }
+  }
+}
+
 fn check_distinct(kind: Str, ids: [Text]) {
+  claim if succeeds { are_distinct(ids) }
+
   var seen = Set<Text>()
   for id in ids {
     if seen.has(id) { fail mistake_in_outline("two {kind} have the id {id}") }
@@ -118,6 +126,12 @@ fn Outline.parse_chapter(self, listing: Listing, source: Str) -> Chapter {
 // `source` is the text of memoir.json, and `read_chapter` returns the text of the chapter with an
 // id.
 pub fn parse<E>(source: Str, read_chapter: fn(Str) -> Text fails E) -> Memoir {
+  // With a shared id, a citation could mean a withheld chapter, or two households share orders.
+  claim if succeeds { are_distinct(result.chapters.map(chapter => chapter.id)) }
+  claim if succeeds {
+    are_distinct(result.households.map(household => household.id))
+  }
+
   outline = parse_outline(source)
   Memoir {
     id: outline.id,

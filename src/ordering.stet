@@ -80,6 +80,11 @@ fn advance(
       and plan.is_settled(edition.job(), orders)
   }
 
+  // Nothing is drafted until the printer has accepted its file.
+  claim before Printer.draft(_, _, job) {
+    last Printer.file_check(_, job.file) returned some(check) and check.status is :accepted
+  }
+
   // A book that may get printed can always have a slip written for it.
   claim before Printer.confirm(_, order) {
     folder.save_receipt(order.id, edition.edition) returned _

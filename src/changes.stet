@@ -22,24 +22,56 @@ fn comparable_paragraphs(chapter: Chapter) -> List<Text> {
   chapter.paragraphs.map(spans => edition.paragraph_text(spans, id => "[[{id}]]"))
 }
 
+spec fn Run.fits(self, paragraphs: [Text]) -> Bool { 0 <= @start <= @end <= paragraphs.size }
+
+// What the printed paragraphs become when the corrections are followed. It's none if one of those
+// is out of order, or names a paragraph that isn't there.
+spec fn corrected(printed: [Text], corrections: [Correction], current: [Text]) -> [Text]? {
+  last = corrections.last() else return printed
+  if not (last.printed.fits(printed) and last.current.fits(current)) { return none }
+
+  earlier =
+    try corrected(printed[..last.printed.start], corrections[..corrections.size - 1], current)
+  earlier + current[last.current.start..last.current.end] + printed[last.printed.end..]
+}
+
+fn add_gap(edit corrections: List<Correction>, printed: Run, current: Run) {
+  if not (printed.is_empty() and current.is_empty()) {
+    corrections.push(Correction { printed, current })
+  }
+}
+
 fn find_corrections(printed: [Text], current: [Text]) -> List<Correction> {
+  claim corrected(printed, result, current) == current
+
   var corrections = List<Correction>(), printed_start = 0, current_start = 0
 
   // Each gap between matching paragraphs is a correction, and the chapters' ends close the last.
-  matches = diff.items(printed, current).filter_map(change => {
-    if change is :same(before, after) { (Int(before), Int(after)) } else { none }
-  })
+  for change in diff.items(printed, current) {
+    invariant 0 <= printed_start <= printed.size and 0 <= current_start <= current.size
+    invariant corrected(printed[..printed_start], corrections, current) == current[..current_start]
 
-  for (printed_end, current_end) in matches + [(printed.size, current.size)] {
-    gap = Correction {
-      printed: Run { start: printed_start, end: printed_end },
-      current: Run { start: current_start, end: current_end },
-    }
+    :same(printed_end, current_end) = change else continue
 
-    if not (gap.printed.is_empty() and gap.current.is_empty()) { corrections.push(gap) }
+    // The diff only proposes. Passing over a wrong match could only make a correction longer.
+    is_match = printed_start <= printed_end < printed.size
+      and current_start <= current_end < current.size
+      and printed[printed_end] == current[current_end]
+    if not is_match { continue }
+
+    add_gap(
+      edit corrections,
+      Run { start: printed_start, end: printed_end },
+      Run { start: current_start, end: current_end },
+    )
     (printed_start, current_start) = (printed_end + 1, current_end + 1)
   }
 
+  add_gap(
+    edit corrections,
+    Run { start: printed_start, end: printed.size },
+    Run { start: current_start, end: current.size },
+  )
   corrections
 }
 

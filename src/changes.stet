@@ -75,7 +75,22 @@ fn find_corrections(printed: [Text], current: [Text]) -> List<Correction> {
   corrections
 }
 
+// `kept` finds the chapter in the printed book, and has all that's needed to bring it up to date.
+spec fn is_accounted_for(chapter: Chapter, kept: Kept?, printed: Edition) -> Bool {
+  found = kept else return every original in printed.chapters { original.id != chapter.id }
+  original = printed.chapters.get(found.printed_number - 1) else return false
+  original.id == chapter.id
+    and found.is_retitled == (original.title != chapter.title)
+    and corrected(
+      comparable_paragraphs(original),
+      found.corrections,
+      comparable_paragraphs(chapter),
+    ) == comparable_paragraphs(chapter)
+}
+
 fn compare_chapter(printed: Edition, chapter: Chapter) -> Kept? {
+  claim is_accounted_for(chapter, result, printed)
+
   printed_number = try printed.number_of(chapter.id)
   original = printed.chapters[printed_number - 1]
   Kept {
@@ -86,6 +101,15 @@ fn compare_chapter(printed: Edition, chapter: Chapter) -> Kept? {
 }
 
 pub fn between(printed: Edition, current: Edition) -> Changes {
+  claim result.has_new_title_page
+    == ((printed.title, printed.author, printed.reader)
+      != (current.title, current.author, current.reader))
+
+  claim result.chapters.size == current.chapters.size
+  claim every index, chapter in current.chapters {
+    is_accounted_for(chapter, result.chapters[index], printed)
+  }
+
   Changes {
     has_new_title_page: printed.title != current.title
       or printed.author != current.author

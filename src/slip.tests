@@ -69,6 +69,10 @@ test "new titles and a new order are noted" {
     == "CHAPTER 2\n\nIts title is now “Afloat”."
   expect slip_for(luis, sample.with_outline_edit("Ruth", "Ruby"))
     == "The title page now reads “The Long Way”, by Ruby Hale, for Luis."
+  expect slip_for(luis, sample.with_outline_edit("Long Way", "Way Home"))
+    == "The title page now reads “The Way Home”, by Ruth Hale, for Luis."
+  expect slip_for(luis, sample.with_outline_edit("Luis", "Lou"))
+    == "The title page now reads “The Long Way”, by Ruth Hale, for Lou."
 
   var reordered = sample.unchanged()
   reordered.chapters.swap(0, 2)

@@ -76,6 +76,13 @@ pub fn make(source: Memoir, household: Household) -> Book {
   Book { household, edition: contents, html, digest: codec.hex(sha256.sha256(html)) }
 }
 
+// So a revision of a withheld chapter neither shows in the file nor replaces its order.
+pub proof fn withheld_chapters_change_no_file(one: Memoir, other: Memoir, household: Household) {
+  require edition.look_alike(one, other, household)
+
+  claim if make(one, household) returns book { make(other, household) == book }
+}
+
 pub fn make_all(source: Memoir) -> List<Book> {
   claim if succeeds { result.map(book => book.household) == source.households }
   claim if succeeds {

@@ -117,3 +117,20 @@ pub fn between(printed: Edition, current: Edition) -> Changes {
     chapters: current.chapters.map(chapter => compare_chapter(printed, chapter)),
   }
 }
+
+// The two printed editions differ only in chapters that the current one lacks.
+pub spec fn differ_only_in_dropped(one: Edition, other: Edition, current: Edition) -> Bool {
+  (one.title, one.author, one.reader) == (other.title, other.author, other.reader)
+    and one.chapters.size == other.chapters.size
+    and every index, chapter in one.chapters {
+      chapter == other.chapters[index] or every kept in current.chapters {
+        kept.id != chapter.id and kept.id != other.chapters[index].id
+      }
+    }
+}
+
+pub proof fn dropped_chapters_leave_no_trace(one: Edition, other: Edition, current: Edition) {
+  require differ_only_in_dropped(one, other, current)
+
+  claim between(one, current) == between(other, current)
+}

@@ -221,6 +221,20 @@ pub fn assemble(source: Memoir, household: Household) -> Edition {
   Edition { title: source.title, author: source.author, reader: household.name, chapters }
 }
 
+// The two memoirs differ only in chapters that are withheld from the household. Those may have been
+// rewritten, retitled, moved, added or removed.
+pub spec fn look_alike(one: Memoir, other: Memoir, household: Household) -> Bool {
+  one.title == other.title
+    and one.author == other.author
+    and readable_chapters(one, household) == readable_chapters(other, household)
+}
+
+pub proof fn withheld_chapters_leave_no_trace(one: Memoir, other: Memoir, household: Household) {
+  require look_alike(one, other, household)
+
+  claim if assemble(one, household) returns edition { assemble(other, household) == edition }
+}
+
 // Returns the number that a chapter has in this edition, or none if it isn't there.
 pub fn Edition.number_of(self, id: Str) -> Int? {
   claim (result is none) == every chapter in @chapters { chapter.id != id }

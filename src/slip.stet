@@ -4,6 +4,7 @@ import unicode/wrapping
 import ./chapter_text { Span }
 import ./changes { Changes, Correction, Kept }
 import ./edition { Chapter, Edition }
+import ./memoir { Household, Memoir }
 
 const line_width = 72
 const words_to_quote = 6
@@ -107,4 +108,29 @@ pub fn write(current: Edition, differences: Changes) -> Text? {
 
   if blocks.is_empty() { return none }
   "Corrections to “{current.title}”\nFor {current.reader}\n\n{blocks.join("\n\n")}\n"
+}
+
+// A slip is the same whatever a withheld chapter says now, and whatever it said when it was
+// printed.
+pub proof fn withheld_chapters_change_no_slip(
+  household: Household,
+  source: Memoir,
+  printed: Edition,
+  other_source: Memoir,
+  other_printed: Edition,
+) {
+  require edition.look_alike(source, other_source, household)
+
+  claim if edition.assemble(source, household) returns current
+      and changes.differ_only_in_dropped(printed, other_printed, current) {
+    other_current = edition.assemble(other_source, household)
+    write(current, changes.between(printed, current))
+      == write(other_current, changes.between(other_printed, other_current))
+  }
+
+  edition.withheld_chapters_leave_no_trace(source, other_source, household)
+  if edition.assemble(source, household) returns current
+      and changes.differ_only_in_dropped(printed, other_printed, current) {
+    changes.dropped_chapters_leave_no_trace(printed, other_printed, current)
+  }
 }

@@ -1,4 +1,3 @@
-import ./memoir { Memoir }
 import ./sample
 
 const ann = 0

@@ -65,6 +65,16 @@ fn ending_after(trouble: printer.Trouble) -> Ending {
 }
 
 fn build() -> Ending {
+  claim before folder.replace_editions(files) {
+    any folder.read_memoir() returned source {
+      every file in files {
+        any own: Book {
+          own.is_from(source) and own.household.id == file.0 and own.html == file.1
+        }
+      }
+    }
+  }
+
   books = book.make_all(folder.read_memoir())
   folder.replace_editions(books.map(each_book => (each_book.household.id, each_book.html)))
   for each_book in books {
@@ -157,6 +167,11 @@ fn list_deliveries() -> Ending {
 
 // Returns the slip for a printed order, and tells the author what a slip can't mend.
 fn slip_for(order: plan.Order, current: Book) -> Text? {
+  claim if succeeds {
+    last folder.read_receipt(order.id) returned printed
+      and result == slip.write(current.edition, changes.between(printed, current.edition))
+  }
+
   printed = folder.read_receipt(order.id)
   for chapter in printed.chapters {
     if current.edition.number_of(chapter.id) is none {
@@ -171,11 +186,51 @@ fn slip_for(order: plan.Order, current: Book) -> Text? {
   slip.write(current.edition, changes.between(printed, current.edition))
 }
 
+spec fn is_printed_as_earlier(order: plan.Order, books: [Book]) -> Bool {
+  own = books.first_where(each_book => each_book.household.id == order.household) else return false
+  order.status is :printing | :shipped | :delivered and order.job.file != own.digest
+}
+
 fn write_slips() -> Ending {
+  // No book that was printed as an earlier edition is passed over, and no slip is left unsaved.
+  claim if succeeds {
+    last book.make_all returned made
+      and last printer.Printer.all_orders returned listed
+      and every order in listed {
+        if is_printed_as_earlier(order, made) { slip_for(order, _) called }
+      }
+  }
+
+  claim if succeeds { folder.replace_slips returned _ }
+  claim before folder.replace_slips(files) {
+    every slip_for(_, _) returned text {
+      text is none or any file in files { text == file.1 }
+    }
+  }
+
+  // A slip is made from the book of the order's own household, and saved under that order's name.
+  claim before slip_for(order, current) {
+    current.household.id == order.household
+      and any folder.read_memoir() returned source { current.is_from(source) }
+  }
+
+  claim before folder.replace_slips(files) {
+    every file in files {
+      any slip_for(order, _) returned text {
+        text == file.1 and file.0 == "{order.household}-{order.id}"
+      }
+    }
+  }
+
   source = folder.read_memoir()
   books = book.make_all(source)
   var slips = List<(Text, Text)>(), summary = List<Text>(), ending = Ending.done
-  for order in printer.connect(source.id).all_orders() {
+  orders = printer.connect(source.id).all_orders()
+  for index, order in orders {
+    invariant every earlier in orders[..index] {
+      if is_printed_as_earlier(earlier, books) { slip_for(earlier, _) called }
+    }
+
     current =
       books.first_where(each_book => each_book.household.id == order.household) else continue
     if not order.status.is_printed or order.job.file == current.digest { continue }

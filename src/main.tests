@@ -429,6 +429,37 @@ test "a printed book gets a slip, and a queued one is replaced" {
   })
 }
 
+test "each printed order's slip is for its own household, and its own edition" {
+  with_orders(() => {
+    for id in ["P1", "P2"] { Peers.set_status(id, :shipped) }
+    rewrite("quarrel", "Walter lost the will.")
+    Peers.set_requested("ann", 3)
+    edit_outline(`"copies": 2`, `"copies": 3`)
+    expect run_command("order").exit_code == 0
+
+    Peers.set_status("P3", :printing)
+    rewrite("sea", "I flew.")
+    expect run_command("slips").stdout.lines() == [
+      "slips/ann-P1.txt: print 2 copies",
+      "slips/luis-P2.txt: print 1 copy",
+      "slips/ann-P3.txt: print 1 copy",
+    ]
+
+    slips = ["ann-P1", "luis-P2", "ann-P3"].map(name => contents_of("slips/{name}.txt"))
+    expect slips.all(text => text.contains("I flew."))
+    expect slips.map(text => text.contains("Walter")) == [true, false, false]
+  })
+}
+
+test "a household that has left the memoir gets no slip, and holds up no other" {
+  with_orders(() => {
+    for id in ["P1", "P2"] { Peers.set_status(id, :shipped) }
+    rewrite("sea", "I flew.")
+    edit_outline(`"ann"`, `"anne"`)
+    expect run_command("slips") == CommandResult { stdout: "slips/luis-P2.txt: print 1 copy\n" }
+  })
+}
+
 test "a slip drops a chapter once it's withheld, and the author is told" {
   with_orders(() => {
     Peers.set_status("P1", :shipped)

@@ -1,3 +1,4 @@
+import ./manuscript { Audience, Edits, Reader }
 import ./sample
 
 // Returns the households whose files differ from the sample's.
@@ -47,4 +48,19 @@ test "a revision changes only the books that show it" {
   expect affected_by(sample.with_chapter("sea", sea + ` {{See [[quarrel]].}}`)) == ["ann"]
   expect affected_by(sample.with_outline_edit(`["ortiz"]`, `["hale"]`)) == ["luis"]
   expect affected_by(sample.with_chapter("sea", sea.replace(" ", "  \n"))).is_empty()
+}
+
+test "from the author's files to the printer's, each book reads as the model says" (
+  audiences: [Audience; 3],
+  edits: Edits,
+) {
+  written = manuscript.first_draft(audiences).revised(edits)
+  books = make_all(written.parsed())
+  for reader in Reader.all {
+    html = books[Int(reader)].html
+    expect manuscript.visible_lines(html) == written.volume_for(reader).lines()
+    for slot in 0..4 {
+      expect html.contains(manuscript.mark(slot)) == written.slots_for(reader).has(slot)
+    }
+  }
 }

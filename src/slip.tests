@@ -1,3 +1,5 @@
+import ./manuscript { Audience, Edits, Manuscript, Reader }
+import ./owner
 import ./sample
 
 const ann = 0
@@ -76,4 +78,55 @@ test "new titles and a new order are noted" {
   var reordered = sample.unchanged()
   reordered.chapters.swap(0, 2)
   expect slip_for(ann, reordered) == "Read the chapters in this order: 3, 2, 1."
+}
+
+// ## Drawn revisions
+
+fn slip_between(before: Manuscript, after: Manuscript, reader: Reader) -> Text? {
+  (original, revised) = (before.parsed(), after.parsed())
+  printed = edition.assemble(original, original.households[Int(reader)])
+  current = edition.assemble(revised, revised.households[Int(reader)])
+  write(current, changes.between(printed, current))
+}
+
+test "following a slip turns the printed book into the current one" (
+  audiences: [Audience; 3],
+  earlier: Edits,
+  revision: Edits,
+) {
+  before = manuscript.first_draft(audiences).revised(earlier)
+  after = before.revised(revision)
+  for reader in Reader.all {
+    var dropped = List<Int>()
+    for index, slot in before.slots_for(reader) {
+      if not after.slots_for(reader).has(slot) { dropped.push(index + 1) }
+    }
+
+    (printed, current) = (before.volume_for(reader), after.volume_for(reader))
+    text = slip_between(before, after, reader)
+    expect owner.follow(text else "", printed, dropped) == current
+    expect (text else "").lines().all(line => line.char_count() <= 72)
+    if printed == current { expect text is none }
+  }
+}
+
+// Gives each of these chapters another title and other words.
+fn rewritten(written: Manuscript, slots: [Int]) -> Manuscript {
+  written.revised(slots.flat_map(slot => [:retitle(slot, :rope), :insert(slot, 0, [:long(:mule)])]))
+}
+
+test "a slip has no trace of a chapter that's withheld, even if that was printed" (
+  audiences: [Audience; 3],
+  revision: Edits,
+  withdrawn: manuscript.Slot,
+) {
+  before = manuscript.first_draft(audiences)
+  after = before.revised(revision + [:share(withdrawn, :nobody)])
+  for reader in Reader.all {
+    withheld = [0, 1, 2, 3].filter(slot => not after.slots_for(reader).has(slot))
+    text = slip_between(before, after, reader)
+    expect not withheld.any(slot => (text else "").contains(manuscript.mark(slot)))
+    expect slip_between(rewritten(before, withheld), after, reader) == text
+    expect slip_between(before, rewritten(after, withheld), reader) == text
+  }
 }

@@ -37,11 +37,13 @@ pub fn FakePrinter.summary(self) -> List<Text> {
   @orders.map(order => "{order.id} {order.household} {order.job.copies} {order.status.name}")
 }
 
+pub fn FakePrinter.file_of(self, order: Order) -> Text { @files[order.job.file].html }
+
 // The file of each copy that's confirmed for the household, and not canceled.
 pub fn FakePrinter.copies_for(self, household: Str) -> List<Text> {
   @orders
     .filter(order => order.household == household and order.status is not :draft | :canceled)
-    .flat_map(order => List.filled(order.job.copies, @files[order.job.file].html))
+    .flat_map(order => List.filled(order.job.copies, @file_of(order)))
 }
 
 fn refusal(status: Int, reason: Str) -> FakeResponse {

@@ -22,7 +22,7 @@ pub type Phrases = List<Phrase> where 1 <= it.size <= 3
 pub data Sketch { slot: Slot, title: Word, audience: Audience, paragraphs: List<Phrases> }
 
 // `front` varies the memoir's title, its author and the readers' names, in that order.
-pub data Manuscript { front: [Word; 3], chapters: List<Sketch> }
+pub data Manuscript { front: [Word; 3], chapters: List<Sketch>, copies: [Int; 2] = [2, 1] }
 
 pub type Edit =
   | insert(Slot, Place, Phrases)
@@ -132,9 +132,9 @@ pub fn Manuscript.outline(self) -> Text {
       "chapters": [{listings.join(", ")}],
       "households": [
         \{"id": "ann", "name": "ann {@front[2].name}", "branches": ["hale"],
-          "copies": 2, "address": ["1 Elm St"]},
+          "copies": {@copies[0]}, "address": ["1 Elm St"]},
         \{"id": "luis", "name": "luis {@front[2].name}", "branches": ["other", "ortiz"],
-          "copies": 1, "address": ["9 Bay Rd"]}
+          "copies": {@copies[1]}, "address": ["9 Bay Rd"]}
       ]
     }
     """
@@ -150,6 +150,16 @@ pub data Volume { title: Text, author: Text, reader: Text, sections: List<Sectio
 // The slots of the reader's chapters, in order.
 pub fn Manuscript.slots_for(self, reader: Reader) -> List<Int> {
   @chapters.filter(chapter => chapter.audience.may_read[Int(reader)]).map(chapter => chapter.slot)
+}
+
+// The numbers of the chapters in the reader's book that a revision takes out of it.
+pub fn Manuscript.dropped_by(self, revised: Manuscript, reader: Reader) -> List<Int> {
+  var numbers = List<Int>()
+  for index, slot in @slots_for(reader) {
+    if not revised.slots_for(reader).has(slot) { numbers.push(index + 1) }
+  }
+
+  numbers
 }
 
 pub fn Manuscript.volume_for(self, reader: Reader) -> Volume {

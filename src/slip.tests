@@ -97,14 +97,9 @@ test "following a slip turns the printed book into the current one" (
   before = manuscript.first_draft(audiences).revised(earlier)
   after = before.revised(revision)
   for reader in Reader.all {
-    var dropped = List<Int>()
-    for index, slot in before.slots_for(reader) {
-      if not after.slots_for(reader).has(slot) { dropped.push(index + 1) }
-    }
-
     (printed, current) = (before.volume_for(reader), after.volume_for(reader))
     text = slip_between(before, after, reader)
-    expect owner.follow(text else "", printed, dropped) == current
+    expect owner.follow(text else "", printed, before.dropped_by(after, reader)) == current
     expect (text else "").lines().all(line => line.char_count() <= 72)
     if printed == current { expect text is none }
   }

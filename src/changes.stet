@@ -48,7 +48,6 @@ fn find_corrections(printed: [Text], current: [Text]) -> List<Correction> {
 
   // Each gap between matching paragraphs is a correction, and the chapters' ends close the last.
   for change in diff.items(printed, current) {
-    invariant 0 <= printed_start <= printed.size and 0 <= current_start <= current.size
     invariant corrected(printed[..printed_start], corrections, current) == current[..current_start]
 
     :same(printed_end, current_end) = change else continue

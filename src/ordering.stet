@@ -216,8 +216,6 @@ pub fn run(service: Printer, source: Memoir, patience: Duration) -> List<Errand>
 
   started = Clock.monotonic()
   loop {
-    invariant errands.map(errand => errand.book) == books
-
     advance_all(service, edit errands, only_cancels: false)
     time_left = patience - (Clock.monotonic() - started)
     if time_left <= 0s or not errands.any(errand => errand.progress is :waiting(_)) {

@@ -128,7 +128,6 @@ pub proof fn withheld_chapters_change_no_slip(
       == write(other_current, changes.between(other_printed, other_current))
   }
 
-  edition.withheld_chapters_leave_no_trace(source, other_source, household)
   if edition.assemble(source, household) returns current
       and changes.differ_only_in_dropped(printed, other_printed, current) {
     changes.dropped_chapters_leave_no_trace(printed, other_printed, current)

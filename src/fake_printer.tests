@@ -39,11 +39,13 @@ pub fn FakePrinter.summary(self) -> List<Text> {
 
 pub fn FakePrinter.file_of(self, order: Order) -> Text { @files[order.job.file].html }
 
+fn FakePrinter.confirmed_for(self, household: Str) -> List<Order> {
+  @orders.filter(order => order.household == household and order.status is not :draft | :canceled)
+}
+
 // The file of each copy that's confirmed for the household, and not canceled.
 pub fn FakePrinter.copies_for(self, household: Str) -> List<Text> {
-  @orders
-    .filter(order => order.household == household and order.status is not :draft | :canceled)
-    .flat_map(order => List.filled(order.job.copies, @file_of(order)))
+  @confirmed_for(household).flat_map(order => List.filled(order.job.copies, @file_of(order)))
 }
 
 fn refusal(status: Int, reason: Str) -> FakeResponse {
@@ -92,7 +94,8 @@ fn FakePrinter.confirm(edit self, id: Str) -> FakeResponse {
   })
 
   @set_status(id, :queued)
-  expect @copies_for(order.household).size <= @requested[order.household]
+  expect @confirmed_for(order.household).sum(other => Int(other.job.copies))
+    <= @requested[order.household]
   FakeResponse {}
 }
 

@@ -52,3 +52,28 @@ test "no mark is ever left among the words" (tokens: List<Token>) {
     }
   }
 }
+
+type Stretch = words | citation | aside
+
+test "a paragraph's passages have all that was written, in order" (stretches: List<Stretch>) {
+  var text = "Start"
+  for index, stretch in stretches {
+    text.add(match stretch {
+      :words => " Word {index}."
+      :citation => "[[c{index}]]"
+      :aside => `{{` + " See [[c{index}]], {index}." + `}}`
+    })
+  }
+
+  [paragraph] = parse(text) else panic("it has no blank line")
+  passages = paragraph.passages.map(passage => {
+    spans = passage.spans.map(span => match span {
+      :words(words) => words
+      :citation(id) => "[[{id}]]"
+    })
+
+    if passage.is_aside { `{{` + spans.join("") + `}}` } else { spans.join("") }
+  })
+
+  expect passages.join("") == text
+}

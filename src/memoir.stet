@@ -77,6 +77,8 @@ fn Outline.check_branches(self, owner: Str, branches: [Id]) {
 }
 
 fn parse_outline(source: Str) -> Outline {
+  claim if succeeds { json.decode_strict<Outline>(source) == result }
+
   outline = json.decode_strict<Outline>(source) catch e {
     // A syntax error has no path, and its message gives the line already.
     place = if e.offset is some(offset) and not e.path.is_empty() {
@@ -104,6 +106,8 @@ fn parse_outline(source: Str) -> Outline {
 }
 
 fn Outline.parse_chapter(self, listing: Listing, source: Str) -> Chapter {
+  claim if succeeds { chapter_text.parse(source) == result.paragraphs }
+
   paragraphs = chapter_text.parse(source) catch e {
     fail mistake_in_chapter(listing.id, e.line, e.reason.message)
   }
@@ -126,6 +130,19 @@ fn Outline.parse_chapter(self, listing: Listing, source: Str) -> Chapter {
 // `source` is the text of memoir.json, and `read_chapter` returns the text of the chapter with an
 // id.
 pub fn parse<E>(source: Str, read_chapter: fn(Str) -> Text fails E) -> Memoir {
+  // The households, and who may read each chapter, are just as memoir.json lists them.
+  claim if succeeds {
+    parse_outline(source) returns listed
+      and result.households == listed.households
+      and result.chapters.size == listed.chapters.size
+      and every index, listing in listed.chapters {
+        chapter = result.chapters[index]
+        chapter.id == listing.id
+          and chapter.title == listing.title
+          and chapter.readers == listing.readers
+      }
+  }
+
   // With a shared id, a citation could mean a withheld chapter, or two households share orders.
   claim if succeeds { are_distinct(result.chapters.map(chapter => chapter.id)) }
   claim if succeeds {

@@ -39,8 +39,9 @@ test "a household needs an address and a possible number of copies" {
     .contains("households[1].copies")
 }
 
-test "a title can't cite a chapter" {
-  expect mistake_after("The Sea", "After [[quarrel]]").contains("can't cite a chapter")
+test "a title, a name or an address can't cite a chapter" {
+  line = each("The Sea", "The Long Way", "Ruth Hale", "Luis", "9 Bay Rd")
+  expect mistake_after(line, "After [[quarrel]]").contains("can't cite a chapter")
 }
 
 test "a mistake in a chapter says where it is" {

@@ -35,6 +35,12 @@ test "a book has a title page, its own contents and its own numbering" {
     """
 }
 
+test "a long chapter and a long paragraph are printed in full" {
+  paragraphs = List.filled_by(300, n => "Day {n}.") + [List.filled_by(2000, n => "w{n}").join(" ")]
+  html = make_all(sample.with_chapter("sea", paragraphs.join("\n\n")))[0].html
+  expect manuscript.visible_lines(html).last_items(paragraphs.size) == paragraphs
+}
+
 test "the author's words are never taken for markup" {
   book = make_all(sample.with_chapter("sea", "Salt & <b>rope</b>, señor."))[0]
   expect book.html.contains("<p>Salt &amp; &lt;b&gt;rope&lt;/b&gt;, señor.</p>")

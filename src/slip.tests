@@ -5,12 +5,15 @@ import ./sample
 const ann = 0
 const luis = 1
 
-// Returns the slip, without its heading, for a book that was printed from the sample.
-fn slip_for(household: Int, revised: Memoir) -> Text? {
-  original = sample.unchanged()
+fn slip_between(original: Memoir, revised: Memoir, household: Int) -> Text? {
   printed = edition.assemble(original, original.households[household])
   current = edition.assemble(revised, revised.households[household])
-  text = try write(current, changes.between(printed, current))
+  write(current, changes.between(printed, current))
+}
+
+// Returns the slip, without its heading, for a book that was printed from the sample.
+fn slip_for(household: Int, revised: Memoir) -> Text? {
+  text = try slip_between(sample.unchanged(), revised, household)
   text.cut_text("\n\n").1?.trim_end()
 }
 
@@ -40,6 +43,14 @@ test "paragraphs can be added and left out" {
     == "CHAPTER 3\n\nLeave out paragraph 1."
   expect slip_for(ann, sample.with_chapter("sea", "Ahoy."))
     == "CHAPTER 3\n\nIn place of paragraphs 1 to 2, read:\n\n    Ahoy."
+}
+
+test "the smallest change at the end of a long paragraph gets a correction" {
+  opening = "I sailed on. ".repeat(200)
+  ending = each("señor.", "Señor!", "Senor.", "Señor", "Se ñor.", "Señor. [[farm]]")
+  printed = sample.with_chapter("sea", "{opening}Señor.")
+  revised = sample.with_chapter("sea", opening + ending)
+  expect slip_between(printed, revised, ann)?.contains("In place of paragraph 1, read:") == true
 }
 
 test "a new chapter is given in full, and cited by its title" {
@@ -82,11 +93,8 @@ test "new titles and a new order are noted" {
 
 // ## Drawn revisions
 
-fn slip_between(before: Manuscript, after: Manuscript, reader: Reader) -> Text? {
-  (original, revised) = (before.parsed(), after.parsed())
-  printed = edition.assemble(original, original.households[Int(reader)])
-  current = edition.assemble(revised, revised.households[Int(reader)])
-  write(current, changes.between(printed, current))
+fn drawn_slip(before: Manuscript, after: Manuscript, reader: Reader) -> Text? {
+  slip_between(before.parsed(), after.parsed(), Int(reader))
 }
 
 test "following a slip turns the printed book into the current one" (
@@ -98,7 +106,7 @@ test "following a slip turns the printed book into the current one" (
   after = before.revised(revision)
   for reader in Reader.all {
     (printed, current) = (before.volume_for(reader), after.volume_for(reader))
-    text = slip_between(before, after, reader)
+    text = drawn_slip(before, after, reader)
     expect owner.follow(text else "", printed, before.dropped_by(after, reader)) == current
     expect (text else "").lines().all(line => line.char_count() <= 72)
     if printed == current { expect text is none }
@@ -119,9 +127,9 @@ test "a slip has no trace of a chapter that's withheld, even if that was printed
   after = before.revised(revision + [:share(withdrawn, :nobody)])
   for reader in Reader.all {
     withheld = [0, 1, 2, 3].filter(slot => not after.slots_for(reader).has(slot))
-    text = slip_between(before, after, reader)
+    text = drawn_slip(before, after, reader)
     expect not withheld.any(slot => (text else "").contains(manuscript.mark(slot)))
-    expect slip_between(rewritten(before, withheld), after, reader) == text
-    expect slip_between(before, rewritten(after, withheld), reader) == text
+    expect drawn_slip(rewritten(before, withheld), after, reader) == text
+    expect drawn_slip(before, rewritten(after, withheld), reader) == text
   }
 }

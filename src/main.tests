@@ -391,7 +391,10 @@ test "the printer's failures say whether trying again could help" {
       stderr: "memoir: can't list the orders: the printer answered 401, unknown token\n",
     }
 
-    set_peer("printer", each(scenarios.PeerResponse.down, :stall, :status(503), :status(429)))
+    set_peer(
+      "printer",
+      each(scenarios.PeerResponse.down, :stall, :status(503), :status(408), :status(429)),
+    )
     expect run_command("deliveries").exit_code == 3
   })
 }

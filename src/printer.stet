@@ -52,11 +52,19 @@ fn read_reply<T: Json + Owned>(response: web.Response) -> T {
 data OrderList is Json { orders: List<Order> }
 
 fn Printer.list(self, path: Url) -> List<Order> {
+  claim if succeeds {
+    last read_reply<OrderList>(_) returned reply and result == reply.orders
+  }
+
   read_reply<OrderList>(@call("list the orders", path, web.Request {})).orders
 }
 
 // Returns every order that this memoir has ever had, oldest first.
-pub fn Printer.all_orders(self) -> List<Order> { @list("/projects/{@project}/orders") }
+pub fn Printer.all_orders(self) -> List<Order> {
+  claim if succeeds { last Printer.list returned listed and result == listed }
+
+  @list("/projects/{@project}/orders")
+}
 
 // The filter is applied here too, since another household's order would look outdated and be
 // canceled.
@@ -102,6 +110,10 @@ data NewDraft is Json { reference: Text, job: Job }
 
 // This isn't retried. If the reply is lost, the next run finds the draft in the list.
 pub fn Printer.draft(self, household: Str, job: Job) {
+  claim before Printer.call(_, _, _, request, _) {
+    request.body is :json(sent) and sent == json.encode(NewDraft { reference: household, job })
+  }
+
   body = json.encode(NewDraft { reference: household, job })
   _ = @call("draft an order", "/projects/{@project}/orders", web.Request {
     method: "POST",

@@ -274,8 +274,9 @@ test "copies that are printed beyond the request are reported" {
 
 test "renaming a household can't order its copies again" {
   with_orders(() => {
+    Peers.set_status("P2", each(plan.Status.queued, :canceling, :printing, :delivered))
     edit_outline(`"luis"`, `"lou"`)
-    run = run_command("order")
+    run = run_command(each("order", "order --dry-run"))
     expect run.exit_code == 1 and run.stderr.contains("P2 is for luis, who is no longer in")
     expect Peers.orders.size == 2
   })
@@ -297,6 +298,20 @@ test "nothing is ordered from a printer that has lost the earlier orders" {
     run = run_command("order")
     expect run.exit_code == 1 and run.stderr.contains("the printer doesn't list order P1")
     expect since.outgoing_calls("POST").is_empty()
+  })
+}
+
+test "receipts that can't be listed aren't taken for none" {
+  with_memoir(() => {
+    write_file("receipts", "not a folder")
+    expect run_command("order").exit_code == 3 and Peers.orders.is_empty()
+  })
+}
+
+test "a hidden file among the receipts isn't taken for a lost order" {
+  with_orders(() => {
+    write_file("receipts/._P1.json", "")
+    expect run_command("order").exit_code == 0
   })
 }
 

@@ -147,6 +147,18 @@ fn advance_all(service: Printer, edit errands: [Errand], only_cancels: Bool) {
 
 // Refuses to go on where earlier orders would be overlooked, and so would be placed again.
 fn check_history(service: Printer, books: [Book]) {
+  claim if succeeds {
+    last Printer.all_orders returned all
+      and last folder.orders_with_receipts returned ids
+      and (every id in ids {
+        any order in all { order.id == id }
+      })
+      and every order in all {
+        order.status is :canceled
+          or any each_book in books { each_book.household.id == order.household }
+      }
+  }
+
   // The receipts are read first, so that any that another run adds meanwhile are in the list too.
   receipts = folder.orders_with_receipts()
   orders = service.all_orders()
@@ -201,6 +213,8 @@ pub fn run(service: Printer, source: Memoir, patience: Duration) -> List<Errand>
   claim before Printer.confirm(_, order) {
     book.prints_own_book(order.job, order.household, source)
   }
+
+  claim before advance_all(_, _, _) { check_history returned _ }
 
   // It goes no further once it has seen that the memoir was edited.
   claim before advance_all(_, _, _) {

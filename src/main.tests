@@ -58,6 +58,15 @@ test "build removes the edition of a household that's gone" {
   })
 }
 
+test "build and slips leave other kinds of file alone" {
+  with_memoir(() => {
+    for path in ["editions/ann.txt", "slips/letter.html"] { write_file(path, "Mine.") }
+    expect run_command("build").exit_code == 0 and run_command("slips").exit_code == 0
+    expect contents_of("editions/ann.txt") == "Mine."
+      and contents_of("slips/letter.html") == "Mine."
+  })
+}
+
 test "a mistake in the memoir stops the build before it writes anything" {
   with_memoir(() => {
     rewrite("sea", "Unlike [[quarrel]].")
@@ -393,6 +402,28 @@ test "deliveries lists what's on its way, and what isn't ordered" {
       ann             1  queued       current  C      1 Elm St
       gone            1  delivered    earlier  D      1 Elm St
       luis            1  not ordered
+
+      """
+  })
+}
+
+test "deliveries shows a pending cancellation, a whole address and copies that are partly ordered" {
+  with_memoir(() => {
+    job = Job {
+      ..book.make_all(sample.unchanged())[0].job(),
+      copies: 1,
+      address: ["Elm St", "Ely"],
+    }
+
+    Peers.add(Order { id: "A", household: "ann", status: :queued, job })
+
+    // This has Ann's file, which is current for her alone.
+    Peers.add(Order { id: "B", household: "luis", status: :canceling, job })
+    expect run_command("deliveries").stdout == """
+      Household  Copies  Status       Edition  Order  Address      Tracking
+      ann             1  queued       current  A      Elm St, Ely
+      ann             1  not ordered
+      luis            1  canceling    earlier  B      Elm St, Ely
 
       """
   })

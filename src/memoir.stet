@@ -105,8 +105,13 @@ fn parse_outline(source: Str) -> Outline {
   outline
 }
 
+spec fn is_as_listed(chapter: Chapter, listing: Listing) -> Bool {
+  chapter.id == listing.id and chapter.title == listing.title and chapter.readers == listing.readers
+}
+
 fn Outline.parse_chapter(self, listing: Listing, source: Str) -> Chapter {
   claim if succeeds { chapter_text.parse(source) == result.paragraphs }
+  claim if succeeds { is_as_listed(result, listing) }
 
   paragraphs = chapter_text.parse(source) catch e {
     fail mistake_in_chapter(listing.id, e.line, e.reason.message)
@@ -135,12 +140,7 @@ pub fn parse<E>(source: Str, read_chapter: fn(Str) -> Text fails E) -> Memoir {
     parse_outline(source) returns listed
       and result.households == listed.households
       and result.chapters.size == listed.chapters.size
-      and every index, listing in listed.chapters {
-        chapter = result.chapters[index]
-        chapter.id == listing.id
-          and chapter.title == listing.title
-          and chapter.readers == listing.readers
-      }
+      and every index, listing in listed.chapters { is_as_listed(result.chapters[index], listing) }
   }
 
   // With a shared id, a citation could mean a withheld chapter, or two households share orders.

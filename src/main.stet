@@ -15,7 +15,7 @@ import ./plan
 import ./printer
 import ./slip
 
-// No other code places or cancels an order, so the claims of `advance` cover them all.
+// No other code uploads, orders or cancels a book, so the claims of `advance` cover them all.
 claim never uses printer.Printer.upload except [ordering.advance]
 claim never uses printer.Printer.draft except [ordering.advance]
 claim never uses printer.Printer.confirm except [ordering.advance]
@@ -139,7 +139,10 @@ fn conclude_settled(household: Str, wanted: plan.Job, orders: [plan.Order]) -> E
 
 fn order_books(options: OrderOptions) -> Ending {
   claim if options.dry_run {
-    printer.Printer.confirm never called and printer.Printer.cancel never called
+    printer.Printer.confirm never called
+      and printer.Printer.cancel never called
+      and printer.Printer.upload never called
+      and printer.Printer.draft never called
   }
 
   // It only reports success if every household has its copies.

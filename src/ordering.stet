@@ -214,6 +214,11 @@ pub fn run(service: Printer, source: Memoir, patience: Duration) -> List<Errand>
     book.prints_own_book(order.job, order.household, source)
   }
 
+  // An order is judged to be outdated, or not, against this memoir's own books.
+  claim before advance_all(_, all, _) {
+    every errand in all { errand.book.is_from(source) }
+  }
+
   claim before advance_all(_, _, _) { check_history returned _ }
 
   // It goes no further once it has seen that the memoir was edited.

@@ -10,7 +10,8 @@
 - **What if more copies are printed than are now requested?** They can't be taken back, so the
   program orders no more and reports the surplus.
 - **Should a slip mention a printed chapter that has since been withheld?** It doesn't here, since
-  that would cite it. The author is told instead.
+  that would cite it. The author is told instead. A chapter that's deleted from the memoir is treated
+  the same way, so no slip tells a reader to skip it.
 
 ## Rules that must always hold
 1. Nobody's book contains or cites a chapter that's withheld from them, and nor does their slip.
@@ -28,7 +29,8 @@
 - A rejected book or address holds up only its own household.
 - An outdated order is canceled before its replacement is uploaded, so if the new book is rejected,
   the household has no order until that's mended.
-- A new name or address replaces an order, as a revision does. After the press, it's only reported.
+- A new name or address replaces an order, as a revision does. After the press, a new name gets a
+  slip, and a new address is only reported.
 - More copies are a second order. Fewer cancel an order, and what's then missing is ordered again.
 - An order that's canceled at the printer, by anyone, is placed again by the next run.
 - `order` stops if the memoir is edited while it waits.
@@ -37,4 +39,5 @@
 - Rewrapping a paragraph or changing its spaces isn't a revision.
 - A slip has all the changes since its book was printed, in that book's chapter numbers. It gives a
   new chapter in full, and takes a chapter whose id has changed for a new one.
+- A household that has left memoir.json gets no slip, and `slips` doesn't say so.
 - `build` removes any other .html file from editions/, and `slips` any other .txt file from slips/.

@@ -48,27 +48,56 @@ Citing a withheld chapter outside an aside stops the program, which tells you wh
 Keep receipts/, which has the text of each book as it was ordered. Slips can't be written without it.
 
 ## What's proved and what's tested
-Proved:
-- An assembled edition has exactly the chapters that its household may read, in order. Its chapters'
-  words come from those chapters alone, and each cross-reference is to one of them. Looking a chapter
+Proved, of the books:
+- The households, and who may read each chapter, are as they were decoded from memoir.json. No two
+  chapters or households share an id.
+- An edition has exactly the chapters that its household may read, in order, with no paragraph lost,
+  repeated or moved. An aside that cites a withheld chapter goes whole, and nothing else goes but a
+  paragraph that's then blank. Each cross-reference is to one of its chapters, and looking a chapter
   up gives its position in that edition.
+- An edition is refused only if it cites a withheld chapter outside an aside, or has no chapters
+  though copies are requested.
+- Rewriting, moving, adding or removing a chapter that's withheld from a household changes nothing
+  in that household's file.
+- Each file that's built or uploaded is laid out from its own household's edition. Each order that's
+  drafted or confirmed has that file's digest, and that household's name and whole address.
+
+Proved, of the orders:
+- An order is drafted only after the printer has accepted its file.
 - An order is confirmed only if the printer's latest list for the household shows that every outdated
   order is canceled or at the press, that no cancellation is pending, and that the copies come to no
   more than were requested. Its receipt is saved first.
 - An order is canceled only if that list shows that it's before the press, and is outdated or there
-  are too many copies.
-- A household counts as settled only if that list has exactly its copies, or more that have all
-  reached the press.
-- A dry run confirms and cancels nothing.
+  are too many copies. It's never canceled on behalf of another household, whatever the printer lists.
+- `order` only reports success if, for every household, a list from that run showed exactly its
+  copies, all confirmed, with nothing left to replace.
+- `order` changes nothing at the printer if its first list lacks an order whose receipt was found,
+  or has an uncanceled one for a household that's gone.
+- A dry run uploads, drafts, confirms and cancels nothing.
 
-Those rest on the printer's list being complete and up to date.
+Those rest on the printer's list being complete and up to date, and each is about one run.
+
+Proved, of the slips:
+- Each order that the printer lists as printed from an earlier file is taken up, if its household is
+  still in the memoir. Its slip is made from its own receipt and its own household's current edition,
+  and is saved under its name.
+- A slip's text is the same whatever a withheld chapter's title and words are, now or as printed.
+- Comparing the two editions finds any change to the title page, each new chapter and each new
+  chapter title. The corrections that it lists turn each printed chapter's paragraphs into the
+  current ones. The proof stops at that list, and takes the text of each paragraph as given.
 
 Only tested:
-- Reading memoir.json and the marks, that a sound memoir is assembled with no paragraph lost, and the
-  layout of the book, with the numbers that it prints.
-- The calls to the printer, and that a run which is killed, loses replies or overlaps another still
-  ends with the right copies.
-- The list of deliveries, the dry run's forecast and all of the slips, including that a slip never
-  mentions a withheld chapter.
+- Decoding memoir.json, finding each chapter's file, and reading its paragraphs and marks.
+- Turning a paragraph into text, and the layout of the book, with the numbers that it prints. The
+  books of drawn memoirs are compared with a plain model's.
+- The wording of a slip. Over drawn revisions, a model reader who has only the printed book and the
+  slip ends up with the current book, and is never told of a chapter that was taken out. It's also
+  only tested that a slip leaves unchanged paragraphs alone, and that a receipt reads back as saved.
+- The URLs of the calls to the printer, and reading its replies.
+- That a run which is killed, loses replies or overlaps another still ends with the right copies, as
+  does a drawn history of revisions, new requests, printings and cancellations.
+- The list of deliveries, the dry run's forecast and the messages.
+
+Checked at run time: a receipt that's read back only cites its own chapters.
 
 It has only run against stand-ins for a printer. The largest test has 100 households and 240,000 words.

@@ -194,6 +194,10 @@ spec fn is_printed_as_earlier(order: plan.Order, books: [Book]) -> Bool {
   order.status is :printing | :shipped | :delivered and order.job.file != own.digest
 }
 
+spec fn is_slip_file(file: (Text, Text), order: plan.Order, text: Text?) -> Bool {
+  file.0 == "{order.household}-{order.id}" and text == file.1
+}
+
 fn write_slips() -> Ending {
   // No book that was printed as an earlier edition is passed over, and no slip is left unsaved.
   claim if succeeds {
@@ -206,8 +210,8 @@ fn write_slips() -> Ending {
 
   claim if succeeds { folder.replace_slips returned _ }
   claim before folder.replace_slips(files) {
-    every slip_for(_, _) returned text {
-      text is none or any file in files { text == file.1 }
+    every slip_for(order, _) returned text {
+      text is none or any file in files { is_slip_file(file, order, text) }
     }
   }
 
@@ -219,9 +223,7 @@ fn write_slips() -> Ending {
 
   claim before folder.replace_slips(files) {
     every file in files {
-      any slip_for(order, _) returned text {
-        text == file.1 and file.0 == "{order.household}-{order.id}"
-      }
+      any slip_for(order, _) returned text { is_slip_file(file, order, text) }
     }
   }
 

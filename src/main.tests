@@ -202,6 +202,47 @@ test "a book isn't ordered if the memoir is edited while it's being checked" {
   })
 }
 
+test "a chapter that's withheld during a slow call isn't ordered" {
+  with_memoir(() => {
+    edit_outline(`["ortiz"]`, `["ortiz", "hale"]`)
+    set_peer_behavior("printer", Behavior { path: "/orders/P1/confirm", delay: 20s })
+    process = scenarios.start_command("order")
+
+    // Both books have passed their checks, and Ann's confirmation is under way.
+    scenarios.wait(20s)
+    edit_outline(`["ortiz", "hale"]`, `["ortiz"]`)
+    exit_code = process.wait_for_exit(5m)
+    expect Peers.copies_for("luis").is_empty() and exit_code == 3
+    expect_everyone_served("I sailed")
+    expect not Peers.copies_for("luis")[0].contains("Walter")
+  })
+}
+
+test "a run that began before a revision doesn't undo a later run's orders" {
+  with_orders(() => {
+    set_peer_behavior("printer", Behavior { path: "/projects", delay: 25s })
+    earlier = scenarios.start_command("order")
+    scenarios.wait(1s)
+    set_peer("printer", :ok)
+    rewrite("sea", "I flew.")
+    expect run_command("order").exit_code == 0
+
+    replaced = Peers.summary()
+    exit_code = earlier.wait_for_exit(5m)
+    expect Peers.summary() == replaced and exit_code == 3
+  })
+}
+
+test "a run doesn't report success for a memoir that was edited during its last call" {
+  with_memoir(() => {
+    set_peer_behavior("printer", Behavior { path: "/orders/P2/confirm", delay: 20s })
+    process = scenarios.start_command("order")
+    scenarios.wait(20s)
+    rewrite("sea", "I flew.")
+    expect process.wait_for_exit(5m) == 3
+  })
+}
+
 test "a rejected book or address holds up only its own household" {
   with_memoir(() => {
     rewrite("quarrel", "A smudge.")

@@ -202,6 +202,13 @@ pub fn preview(service: Printer, source: Memoir) {
 
 pub data RevisedMeanwhile {}
 
+// The folder had this memoir after the printer's latest list, so no order in that list comes from a
+// later revision.
+spec fn is_still_current(source: Memoir) -> Bool {
+  (last folder.read_memoir() returned latest and latest == source)
+    and after Printer.orders_of(_, _) returned _ { folder.read_memoir() returned _ }
+}
+
 // Works until no household is waiting, or until `patience` runs out.
 pub fn run(service: Printer, source: Memoir, patience: Duration) -> List<Errand> {
   claim if succeeds {
@@ -225,6 +232,11 @@ pub fn run(service: Printer, source: Memoir, patience: Duration) -> List<Errand>
   claim before advance_all(_, _, _) {
     every folder.read_memoir() returned latest { latest == source }
   }
+
+  // Nothing is confirmed, canceled or reported on the strength of a memoir that's out of date.
+  claim before Printer.confirm(_, _) { is_still_current(source) }
+  claim before Printer.cancel(_, _) { is_still_current(source) }
+  claim if succeeds { is_still_current(source) }
 
   books = book.make_all(source)
   check_history(service, books)

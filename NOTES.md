@@ -33,7 +33,8 @@
   slip, and a new address is only reported.
 - More copies are a second order. Fewer cancel an order, and what's then missing is ordered again.
 - An order that's canceled at the printer, by anyone, is placed again by the next run.
-- `order` stops if the memoir is edited while it waits.
+- `order` stops if the memoir is edited while it runs. It looks before each confirmation and
+  cancellation, after each wait, and at the end.
 - `order` refuses to start if a household with uncanceled orders has left memoir.json, or if the
   printer doesn't list an order that has a receipt. Either could order the same books twice.
 - Rewrapping a paragraph or changing its spaces isn't a revision.

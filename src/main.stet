@@ -278,7 +278,7 @@ fn main() -> u8 {
       printer.BadSetting(setting) => stop(:bad_setting, setting.message)
       printer.Trouble(trouble) => stop(ending_after(trouble), trouble.message)
       ordering.RevisedMeanwhile(_) =>
-        stop(:unfinished, "the memoir was edited during the wait, so run this again")
+        stop(:unfinished, "the memoir was edited during the run, so run this again")
       io.Error(failure) => stop(:unfinished, failure.unquoted())
     }
   }

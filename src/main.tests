@@ -197,7 +197,7 @@ test "a book isn't ordered if the memoir is edited while it's being checked" {
     process = scenarios.start_command("order")
     scenarios.wait(7s)
     edit_outline(`{"branches": ["hale"]}`, `{"branches": []}`)
-    expect process.wait_for_exit(1m) == 3 and process.stderr().contains("edited during the wait")
+    expect process.wait_for_exit(1m) == 3 and process.stderr().contains("edited during the run")
     expect Peers.orders.is_empty()
   })
 }

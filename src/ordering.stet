@@ -50,9 +50,24 @@ fn note_step(edit taken: List<Step>, step: Step) {
   taken.push(step)
 }
 
+pub data RevisedMeanwhile {}
+
+// The folder had this memoir after the printer's latest list, so no order in that list comes from a
+// later revision.
+spec fn is_still_current(source: Memoir) -> Bool {
+  (last folder.read_memoir() returned latest and latest == source)
+    and after Printer.orders_of(_, _) returned _ { folder.read_memoir() returned _ }
+}
+
+// Any call or wait can be long, and the author may have withheld a chapter during it.
+fn check_unrevised(source: Memoir) {
+  if folder.read_memoir() != source { fail RevisedMeanwhile {} }
+}
+
 // Takes steps until the household is settled or has to wait. Each is decided from a fresh list.
 fn advance(
   service: Printer,
+  source: Memoir,
   edition: Book,
   edit taken: List<Step>,
   only_cancels: Bool,
@@ -101,6 +116,7 @@ fn advance(
       :draft(_) | :confirm(_) if only_cancels => return :waiting("its turn")
       :cancel(order) => {
         note_step(edit taken, step)
+        check_unrevised(source)
         service.cancel(order)
         announce(household, "asked to cancel order {order.id}")
       }
@@ -112,6 +128,7 @@ fn advance(
       :confirm(order) => {
         note_step(edit taken, step)
         folder.save_receipt(order.id, edition.edition)
+        check_unrevised(source)
         service.confirm(order)
         announce(household, "placed order {order.id} for {plan.copies_text(order.job.copies)}")
       }
@@ -120,7 +137,7 @@ fn advance(
 }
 
 // Trouble with one household doesn't hold up the others.
-fn advance_all(service: Printer, edit errands: [Errand], only_cancels: Bool) {
+fn advance_all(service: Printer, source: Memoir, edit errands: [Errand], only_cancels: Bool) {
   spec books = (old errands).map(errand => errand.book)
   claim errands.map(errand => errand.book) == books
   claim before Printer.upload(_, uploaded) { books.has(uploaded) }
@@ -136,6 +153,7 @@ fn advance_all(service: Printer, edit errands: [Errand], only_cancels: Bool) {
     if errand.progress is not :waiting(_) { continue }
     errand.progress = advance(
       service,
+      source,
       errand.book,
       edit errand.taken,
       only_cancels,
@@ -200,15 +218,6 @@ pub fn preview(service: Printer, source: Memoir) {
   }
 }
 
-pub data RevisedMeanwhile {}
-
-// The folder had this memoir after the printer's latest list, so no order in that list comes from a
-// later revision.
-spec fn is_still_current(source: Memoir) -> Bool {
-  (last folder.read_memoir() returned latest and latest == source)
-    and after Printer.orders_of(_, _) returned _ { folder.read_memoir() returned _ }
-}
-
 // Works until no household is waiting, or until `patience` runs out.
 pub fn run(service: Printer, source: Memoir, patience: Duration) -> List<Errand> {
   claim if succeeds {
@@ -222,14 +231,14 @@ pub fn run(service: Printer, source: Memoir, patience: Duration) -> List<Errand>
   }
 
   // An order is judged to be outdated, or not, against this memoir's own books.
-  claim before advance_all(_, all, _) {
+  claim before advance_all(_, _, all, _) {
     every errand in all { errand.book.is_from(source) }
   }
 
-  claim before advance_all(_, _, _) { check_history returned _ }
+  claim before advance_all(_, _, _, _) { check_history returned _ }
 
   // It goes no further once it has seen that the memoir was edited.
-  claim before advance_all(_, _, _) {
+  claim before advance_all(_, _, _, _) {
     every folder.read_memoir() returned latest { latest == source }
   }
 
@@ -243,19 +252,17 @@ pub fn run(service: Printer, source: Memoir, patience: Duration) -> List<Errand>
   var errands = books.map(edition => Errand { book: edition })
 
   // An outdated order may reach the press at any moment, so no upload comes before a cancellation.
-  advance_all(service, edit errands, only_cancels: true)
+  advance_all(service, source, edit errands, only_cancels: true)
 
   started = Clock.monotonic()
   loop {
-    advance_all(service, edit errands, only_cancels: false)
+    advance_all(service, source, edit errands, only_cancels: false)
     time_left = patience - (Clock.monotonic() - started)
-    if time_left <= 0s or not errands.any(errand => errand.progress is :waiting(_)) {
-      return errands
-    }
-
-    if tasks.sleep(min(poll_interval, time_left)) is not :woke { return errands }
-
-    // The wait can be long, and the author may have withheld a chapter during it.
-    if folder.read_memoir() != source { fail RevisedMeanwhile {} }
+    if time_left <= 0s or not errands.any(errand => errand.progress is :waiting(_)) { break }
+    if tasks.sleep(min(poll_interval, time_left)) is not :woke { break }
+    check_unrevised(source)
   }
+
+  check_unrevised(source)
+  errands
 }

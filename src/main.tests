@@ -580,6 +580,21 @@ test "a slip is removed once its revision is undone" {
   })
 }
 
+test "a list that lacks the earlier orders removes no slip, and isn't shown as the deliveries" {
+  with_orders(() => {
+    Peers.set_status("P2", :shipped)
+    rewrite("sea", "I flew.")
+    expect run_command("slips").exit_code == 0
+
+    // This is what the printer says after a change to the memoir's id, or of account.
+    set_peer_behavior("printer", Behavior { path: "/projects", body: `{"orders": []}` })
+    run = run_command(each("slips", "deliveries"))
+    expect run.stdout == "" and run.exit_code == 1
+    expect run.stderr.contains("the printer doesn't list order P1")
+    expect contents_of("slips/luis-P2.txt").contains("I flew.")
+  })
+}
+
 test "a lost or damaged receipt holds up only its own slip" {
   with_orders(() => {
     for id in ["P1", "P2"] { Peers.set_status(id, :shipped) }

@@ -258,6 +258,10 @@ fn write_slips() -> Ending {
 }
 
 fn run(command: Command) -> Ending {
+  // No command takes a list that lacks an earlier order for the whole story.
+  claim if succeeds and command is not :build { ordering.has_listed_every_receipt() }
+  claim before folder.replace_slips(_) { ordering.has_listed_every_receipt() }
+
   match command {
     :build => build()
     :order(options) => order_books(options)

@@ -163,6 +163,15 @@ fn advance_all(service: Printer, source: Memoir, edit errands: [Errand], only_ca
   }
 }
 
+// The latest list of all the orders has each one whose receipt was found.
+pub spec fn has_listed_every_receipt() -> Bool {
+  last Printer.all_orders returned all
+    and last folder.orders_with_receipts returned ids
+    and every id in ids {
+      any order in all { order.id == id }
+    }
+}
+
 // Refuses to go on where earlier orders would be overlooked, and so would be placed again.
 fn check_history(service: Printer, books: [Book]) {
   claim if succeeds {

@@ -35,8 +35,9 @@
 - An order that's canceled at the printer, by anyone, is placed again by the next run.
 - `order` stops if the memoir is edited while it runs. It looks before each confirmation and
   cancellation, after each wait, and at the end.
-- `order` refuses to start if a household with uncanceled orders has left memoir.json, or if the
-  printer doesn't list an order that has a receipt. Either could order the same books twice.
+- `order` refuses to start if a household with uncanceled orders has left memoir.json, since it could
+  order the same books twice.
+- Every command but `build` refuses to start if the printer doesn't list an order that has a receipt.
 - Rewrapping a paragraph or changing its spaces isn't a revision.
 - A slip has all the changes since its book was printed, in that book's chapter numbers. It gives a
   new chapter in full, and takes a chapter whose id has changed for a new one.

@@ -164,7 +164,7 @@ fn order_books(options: OrderOptions) -> Ending {
 fn list_deliveries() -> Ending {
   source = folder.read_memoir()
   books = book.make_all(source)
-  Console.print(deliveries.listing(books, printer.connect(source.id).all_orders()))
+  Console.print(deliveries.listing(books, ordering.history(printer.connect(source.id))))
   :done
 }
 
@@ -230,7 +230,7 @@ fn write_slips() -> Ending {
   source = folder.read_memoir()
   books = book.make_all(source)
   var slips = List<(Text, Text)>(), summary = List<Text>(), ending = Ending.done
-  orders = printer.connect(source.id).all_orders()
+  orders = ordering.history(printer.connect(source.id))
   for index, order in orders {
     invariant every earlier in orders[..index] {
       if is_printed_as_earlier(earlier, books) { slip_for(earlier, _) called }

@@ -172,18 +172,10 @@ pub spec fn has_listed_every_receipt() -> Bool {
     }
 }
 
-// Refuses to go on where earlier orders would be overlooked, and so would be placed again.
-fn check_history(service: Printer, books: [Book]) {
+// Returns all of the memoir's orders, and refuses a list that's seen to lack one.
+pub fn history(service: Printer) -> List<Order> {
   claim if succeeds {
-    last Printer.all_orders returned all
-      and last folder.orders_with_receipts returned ids
-      and (every id in ids {
-        any order in all { order.id == id }
-      })
-      and every order in all {
-        order.status is :canceled
-          or any each_book in books { each_book.household.id == order.household }
-      }
+    has_listed_every_receipt() and last Printer.all_orders returned result
   }
 
   // The receipts are read first, so that any that another run adds meanwhile are in the list too.
@@ -197,8 +189,21 @@ fn check_history(service: Printer, books: [Book]) {
     }
   }
 
+  orders
+}
+
+// Refuses to go on where earlier orders would be overlooked, and so would be placed again.
+fn check_history(service: Printer, books: [Book]) {
+  claim if succeeds { has_listed_every_receipt() }
+  claim if succeeds {
+    last Printer.all_orders returned all and every order in all {
+      order.status is :canceled
+        or any each_book in books { each_book.household.id == order.household }
+    }
+  }
+
   households = Set.of(books.map(each_book => "{each_book.household.id}"))
-  for order in orders {
+  for order in history(service) {
     if order.status is not :canceled and not households.has(order.household) {
       fail Mistake {
         message: "order {order.id} is for {order.household}, who is no longer in memoir.json. "

@@ -543,12 +543,19 @@ test "each printed order's slip is for its own household, and its own edition" {
   })
 }
 
-test "a household that has left the memoir gets no slip, and holds up no other" {
+test "the author is told of a printed book whose household has left, and it holds up no other slip" {
   with_orders(() => {
     for id in ["P1", "P2"] { Peers.set_status(id, :shipped) }
     rewrite("sea", "I flew.")
     edit_outline(`"ann"`, `"anne"`)
-    expect run_command("slips") == CommandResult { stdout: "slips/luis-P2.txt: print 1 copy\n" }
+    expect run_command("slips") == CommandResult {
+      exit_code: 1,
+      stdout: """
+        ann: can't write a slip: order P1 was printed, but ann is no longer in memoir.json
+        slips/luis-P2.txt: print 1 copy
+
+        """,
+    }
   })
 }
 

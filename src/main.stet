@@ -194,6 +194,15 @@ spec fn is_printed_as_earlier(order: plan.Order, books: [Book]) -> Bool {
   order.status is :printing | :shipped | :delivered and order.job.file != own.digest
 }
 
+// The order isn't printed, or is its household's current book, or has been compared with that book.
+spec fn is_seen_to(order: plan.Order, books: [Book]) -> Bool {
+  order.status is not :printing | :shipped | :delivered
+    or (any own in books {
+      own.household.id == order.household and own.digest == order.job.file
+    })
+    or slip_for(order, _) returned _
+}
+
 spec fn is_slip_file(file: (Text, Text), order: plan.Order, text: Text?) -> Bool {
   file.0 == "{order.household}-{order.id}" and text == file.1
 }
@@ -206,6 +215,13 @@ fn write_slips() -> Ending {
       and every order in listed {
         if is_printed_as_earlier(order, made) { slip_for(order, _) called }
       }
+  }
+
+  // It only reports success if no printed book at all is left out.
+  claim if succeeds and result is :done {
+    last book.make_all returned made
+      and last printer.Printer.all_orders returned listed
+      and every order in listed { is_seen_to(order, made) }
   }
 
   claim if succeeds { folder.replace_slips returned _ }
@@ -234,6 +250,10 @@ fn write_slips() -> Ending {
   for index, order in orders {
     invariant every earlier in orders[..index] {
       if is_printed_as_earlier(earlier, books) { slip_for(earlier, _) called }
+    }
+
+    invariant if ending is :done {
+      every earlier in orders[..index] { is_seen_to(earlier, books) }
     }
 
     current =

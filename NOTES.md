@@ -41,5 +41,6 @@
 - Rewrapping a paragraph or changing its spaces isn't a revision.
 - A slip has all the changes since its book was printed, in that book's chapter numbers. It gives a
   new chapter in full, and takes a chapter whose id has changed for a new one.
-- A household that has left memoir.json gets no slip, and `slips` doesn't say so.
+- A household that has left memoir.json gets no slip. `slips` reports its printed orders, and exits
+  with 1.
 - `build` removes any other .html file from editions/, and `slips` any other .txt file from slips/.

@@ -256,9 +256,18 @@ fn write_slips() -> Ending {
       every earlier in orders[..index] { is_seen_to(earlier, books) }
     }
 
-    current =
-      books.first_where(each_book => each_book.household.id == order.household) else continue
-    if not order.status.is_printed or order.job.file == current.digest { continue }
+    if not order.status.is_printed { continue }
+    current = books.first_where(each_book => each_book.household.id == order.household) else {
+      ordering.announce(
+        order.household,
+        "can't write a slip: order {order.id} was printed, but {order.household} is no longer in "
+          + "memoir.json",
+      )
+      ending = :needs_author
+      continue
+    }
+
+    if order.job.file == current.digest { continue }
 
     text = slip_for(order, current) catch Mistake(mistake) {
       ordering.announce(order.household, "can't write a slip: {mistake.message}")

@@ -58,12 +58,18 @@ test "build removes the edition of a household that's gone" {
   })
 }
 
-test "build and slips leave other kinds of file alone" {
+test "build and slips leave the author's own files alone" {
   with_memoir(() => {
-    for path in ["editions/ann.txt", "slips/letter.html"] { write_file(path, "Mine.") }
+    path = each(
+      "editions/ann.txt",
+      "editions/cover.html",
+      "editions/old.html/ann.html",
+      "slips/letter.html",
+      "slips/cover letter.txt",
+    )
+    write_file(path, "Mine.")
     expect run_command("build").exit_code == 0 and run_command("slips").exit_code == 0
-    expect contents_of("editions/ann.txt") == "Mine."
-      and contents_of("slips/letter.html") == "Mine."
+    expect read_file(path) == "Mine."
   })
 }
 

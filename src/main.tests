@@ -624,6 +624,43 @@ test "a lost or damaged receipt holds up only its own slip" {
   })
 }
 
+// ## Drawn files
+
+table Affix  | text: Str {
+  nothing    | ""
+  word       | "old"
+  spaced     | " sent "
+  hyphenated | "-2-"
+  capital    | "P1"
+}
+
+test "nothing is removed that the program couldn't have written under that name" (
+  prefix: Affix,
+  suffix: Affix,
+  is_copy: Bool,
+) {
+  with_orders(() => {
+    Peers.set_status("P1", :shipped)
+    rewrite("sea", "I flew.")
+    expect run_command("build").exit_code == 0 and run_command("slips").exit_code == 0
+
+    edition_path = "editions/{prefix.text}ann{suffix.text}.html"
+    slip_path = "slips/{prefix.text}ann-P1{suffix.text}.txt"
+    edition_text = if is_copy { contents_of("editions/ann.html") } else { "<!doctype html>\nMine." }
+    slip_text = if is_copy { contents_of("slips/ann-P1.txt") } else { "Mine." }
+    write_file(edition_path, edition_text)
+    write_file(slip_path, slip_text)
+
+    // Ann's edition and her slip are now left over.
+    edit_outline(`"ann"`, `"anne"`)
+    expect run_command("build").exit_code == 0 and run_command("slips").exit_code == 1
+
+    is_like_an_id = [prefix, suffix].all(affix => affix is not :spaced | :capital)
+    expect read_file(edition_path) == if is_copy and is_like_an_id { none } else { edition_text }
+    expect read_file(slip_path) == if slip_path == "slips/ann-P1.txt" { none } else { slip_text }
+  })
+}
+
 // ## Drawn histories
 
 type Copies = Int where 0 <= it <= 3

@@ -43,4 +43,6 @@
   new chapter in full, and takes a chapter whose id has changed for a new one.
 - A household that has left memoir.json gets no slip. `slips` reports its printed orders, and exits
   with 1.
-- `build` removes any other .html file from editions/, and `slips` any other .txt file from slips/.
+- `build` removes from editions/ any other book that it laid out, if its name could be a household's
+  id, as ann-old.html could. `slips` removes a listed order's slip that it didn't write this time.
+  Other files in those folders are left alone, even if they show a chapter that's now withheld.

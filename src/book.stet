@@ -66,6 +66,11 @@ fn render(contents: Edition) -> Html {
     """
 }
 
+// Whether a file has the title page and the contents that `render` gives every book.
+pub fn is_laid_out_as_book(html: [u8]) -> Bool {
+  html.contains("</i></p>\n</header>\n<nav>\n<h2>Contents</h2>\n")
+}
+
 pub fn make(source: Memoir, household: Household) -> Book {
   claim if succeeds {
     result.household == household and result.edition.is_for(household, source)

@@ -1,6 +1,7 @@
 // The memoir's folder, which is the one that the command runs in.
 import io
 import json
+import ./book
 import ./edition { Edition }
 import ./memoir { Memoir, Mistake }
 
@@ -12,20 +13,42 @@ pub fn read_memoir() -> Memoir {
   memoir.parse(read_source("memoir.json"), id => read_source("chapters/{id}.txt"))
 }
 
-// Saves these files, each a name and its text, and removes the folder's other files with that
-// ending. One left over from an earlier run might show a chapter that has since been withheld.
-fn replace_files(folder: Path, ending: Str, files: [(Text, Text)]) {
+// Saves these files, each a name and its text, and removes any left over from an earlier run, which
+// might show a chapter that has since been withheld. `is_ours` tells those from the author's own.
+fn replace_files<E>(
+  folder: Path,
+  ending: Str,
+  files: [(Text, Text)],
+  is_ours: fn(Str) -> Bool fails E,
+) {
   io.make_folders(folder)
   for name in io.list_names(folder) {
-    is_current = files.any(((stem, _)) => stem + ending == name)
-    if name.ends_with(ending) and not is_current { io.remove("{folder}/{name}") }
+    found = name.strip_suffix(ending) else continue
+    is_current = files.any(((stem, _)) => stem == found)
+    if not is_current and is_ours(found) { io.remove("{folder}/{name}") }
   }
 
   for (stem, text) in files { io.save("{folder}/{stem}{ending}", text) }
 }
 
-pub fn replace_editions(files: [(Text, Text)]) { replace_files("editions", ".html", files) }
-pub fn replace_slips(files: [(Text, Text)]) { replace_files("slips", ".txt", files) }
+// Nothing lists the households that have left, so their editions are known by sight.
+fn is_edition(stem: Str) -> Bool {
+  if not memoir.is_id(stem) { return false }
+  html = io.read("editions/{stem}.html") catch io.Error { reason: :is_folder | :missing, .. } {
+    return false
+  }
+
+  book.is_laid_out_as_book(html)
+}
+
+pub fn replace_editions(files: [(Text, Text)]) {
+  replace_files("editions", ".html", files, stem => is_edition(stem))
+}
+
+// `possible` has the name that each order's slip would have.
+pub fn replace_slips(files: [(Text, Text)], possible: [Text]) {
+  replace_files("slips", ".txt", files, stem => possible.has(stem))
+}
 
 // A receipt is saved before its order is confirmed, and holds the edition that was ordered.
 pub fn save_receipt(order_id: Str, ordered: Edition) {

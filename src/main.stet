@@ -168,6 +168,8 @@ fn list_deliveries() -> Ending {
   :done
 }
 
+fn slip_name(order: plan.Order) -> Text { "{order.household}-{order.id}" }
+
 // Returns the slip for a printed order, and tells the author what a slip can't mend.
 fn slip_for(order: plan.Order, current: Book) -> Text? {
   claim if succeeds {
@@ -225,7 +227,7 @@ fn write_slips() -> Ending {
   }
 
   claim if succeeds { folder.replace_slips returned _ }
-  claim before folder.replace_slips(files) {
+  claim before folder.replace_slips(files, _) {
     every slip_for(order, _) returned text {
       text is none or any file in files { is_slip_file(file, order, text) }
     }
@@ -237,7 +239,7 @@ fn write_slips() -> Ending {
       and any folder.read_memoir() returned source { current.is_from(source) }
   }
 
-  claim before folder.replace_slips(files) {
+  claim before folder.replace_slips(files, _) {
     every file in files {
       any slip_for(order, _) returned text { is_slip_file(file, order, text) }
     }
@@ -275,12 +277,12 @@ fn write_slips() -> Ending {
       continue
     }
 
-    name = "{order.household}-{order.id}"
+    name = slip_name(order)
     slips.push((name, text else continue))
     summary.push("slips/{name}.txt: print {plan.copies_text(order.job.copies)}")
   }
 
-  folder.replace_slips(slips)
+  folder.replace_slips(slips, orders.map(slip_name))
   for line in summary { Console.print(printf.replace_control_chars(line)) }
   if slips.is_empty() and ending is :done { Console.print("No printed book needs a slip.") }
   ending
@@ -289,7 +291,7 @@ fn write_slips() -> Ending {
 fn run(command: Command) -> Ending {
   // No command takes a list that lacks an earlier order for the whole story.
   claim if succeeds and command is not :build { ordering.has_listed_every_receipt() }
-  claim before folder.replace_slips(_) { ordering.has_listed_every_receipt() }
+  claim before folder.replace_slips(_, _) { ordering.has_listed_every_receipt() }
 
   match command {
     :build => build()

@@ -6,7 +6,7 @@ import ./chapter_text { Paragraph }
 // An id names a file, so it's kept to what every file system tells apart.
 pub type Id = Text where is_id(it), "must be lower-case letters, digits and hyphens"
 
-fn is_id(text: Str) -> Bool {
+pub fn is_id(text: Str) -> Bool {
   not text.is_empty() and text.bytes.all(byte => byte is 'a'..='z' | '0'..='9' | '-')
 }
 

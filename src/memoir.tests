@@ -44,6 +44,11 @@ test "a title, a name or an address can't cite a chapter" {
   expect mistake_after(line, "After [[quarrel]]").contains("can't cite a chapter")
 }
 
+test "a title can't have an aside, which everyone would read" {
+  expect mistake_after("The Sea", `The Sea{{, after Walter hid the will}}`)
+    .contains("can't cite a chapter or have an aside")
+}
+
 test "a mistake in a chapter says where it is" {
   expect sample.with_chapter("sea", "Fine.\n\nSee [[fram]].") fails Mistake {
     message: "chapters/sea.txt, paragraph at line 3: no chapter has the id [[fram]]",

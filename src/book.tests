@@ -1,4 +1,5 @@
 import ./manuscript { Audience, Edits, Reader }
+import ./memoir
 import ./sample
 
 // Returns the households whose files differ from the sample's.
@@ -44,6 +45,28 @@ test "a long chapter and a long paragraph are printed in full" {
 test "the author's words are never taken for markup" {
   book = make_all(sample.with_chapter("sea", "Salt & <b>rope</b>, señor."))[0]
   expect book.html.contains("<p>Salt &amp; &lt;b&gt;rope&lt;/b&gt;, señor.</p>")
+}
+
+table Token     | text: Str {
+  word          | "farm"
+  bracket       | "["
+  brace         | "}"
+  open_citation | "[["
+  end_citation  | "]]"
+  open_aside    | `{{`
+  end_aside     | `}}`
+}
+
+test "a line of memoir.json is printed as it stands, unless it has a mark" (tokens: List<Token>) {
+  line = "On " + tokens.map(token => token.text).join("")
+  has_mark = ["[[", "]]", `{{`, `}}`].any(mark => line.contains(mark))
+  place = each("The Sea", "The Long Way", "Ruth Hale", "Luis")
+  source = sample.with_outline_edit(place, line) catch memoir.Mistake(_) {
+    expect has_mark
+    return
+  }
+
+  expect not has_mark and make_all(source)[1].html.contains(line)
 }
 
 test "a revision changes only the books that show it" {

@@ -25,7 +25,7 @@
 
 ## Other rules
 - A mistake in memoir.json or in any chapter stops every command, for every household. So does a
-  book that would be empty, or an aside that cites nothing.
+  book that would have no chapters, an aside that cites nothing, or a mark in a title, name or address.
 - A rejected book or address holds up only its own household.
 - An outdated order is canceled before its replacement is uploaded, so if the new book is rejected,
   the household has no order until that's mended.

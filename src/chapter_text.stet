@@ -18,6 +18,10 @@ pub table MarkupError | message: Str {
 
 pub data BadMarkup { line: Int, reason: MarkupError }
 
+pub fn has_mark(text: Str) -> Bool {
+  text.contains("[[") or text.contains("]]") or text.contains(`{{`) or text.contains(`}}`)
+}
+
 // Text between a pair of marks, or between one pair and the next.
 data Piece { text: Str, is_enclosed: Bool }
 

@@ -10,9 +10,10 @@ pub fn is_id(text: Str) -> Bool {
   not text.is_empty() and text.bytes.all(byte => byte is 'a'..='z' | '0'..='9' | '-')
 }
 
-// A title or a name is printed as it stands, so a citation in one would show its id to everyone.
+// A title or a name is printed as it stands, so everyone would see a citation's id or an aside.
 type Line = Text
-  where not it.is_blank(), "can't be blank", not it.contains("[["), "can't cite a chapter"
+  where not it.is_blank(), "can't be blank",
+    not chapter_text.has_mark(it), "can't cite a chapter or have an aside"
 
 type Address = List<Line> where not it.is_empty(), "can't be empty"
 

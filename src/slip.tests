@@ -69,6 +69,32 @@ test "a new chapter is given in full, and cited by its title" {
     """
 }
 
+test "new chapters that share a title can be told apart" {
+  var revised = sample.unchanged()
+  for (id, text) in [("out", "Answered in [[home]]."), ("home", "This answers [[out]].")] {
+    revised.chapters.push(memoir.Chapter {
+      id,
+      title: "Letters",
+      readers: :everyone,
+      paragraphs: chapter_text.parse(text),
+    })
+  }
+
+  expect slip_for(luis, revised) == """
+    A NEW CHAPTER (no. 1): Letters
+
+    Read this after Chapter 2.
+
+        Answered in the new chapter (no. 2) “Letters”.
+
+    A NEW CHAPTER (no. 2): Letters
+
+    Read this after the new chapter (no. 1) “Letters”.
+
+        This answers the new chapter (no. 1) “Letters”.
+    """
+}
+
 test "a chapter that's withheld after printing isn't mentioned, and the rest keep their printed numbers" {
   var revised = sample.with_chapter("farm", "We kept ducks until [[sea]].\n\nI left in [[sea]].")
   revised.chapters[1].readers = :branches([])

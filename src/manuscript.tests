@@ -22,7 +22,12 @@ pub type Phrases = List<Phrase> where 1 <= it.size <= 3
 pub data Sketch { slot: Slot, title: Word, audience: Audience, paragraphs: List<Phrases> }
 
 // `front` varies the memoir's title, its author and the readers' names, in that order.
-pub data Manuscript { front: [Word; 3], chapters: List<Sketch>, copies: [Int; 2] = [2, 1] }
+pub data Manuscript {
+  front: [Word; 3],
+  chapters: List<Sketch>,
+  copies: [Int; 2] = [2, 1],
+  has_marked_titles: Bool = true,  // Without their marks, two titles can be the same.
+}
 
 pub type Edit =
   | insert(Slot, Place, Phrases)
@@ -92,7 +97,9 @@ pub fn Manuscript.revised(self, edits: [Edit]) -> Manuscript {
 // Each word and title has the mark of its chapter, and an aside has those of the chapters it cites.
 pub fn mark(slot: Int) -> Text { "#{slot}" }
 
-fn Sketch.heading(self) -> Text { "On {@title.name}{mark(@slot)}" }
+fn Manuscript.heading(self, chapter: Sketch) -> Text {
+  "On {chapter.title.name}" + if @has_marked_titles { mark(chapter.slot) } else { "" }
+}
 
 fn Sketch.wording(self, phrase: Phrase, cite: fn(Int) -> Text) -> Text {
   match phrase {
@@ -121,7 +128,7 @@ pub fn Manuscript.chapter_file(self, id: Str) -> Text {
 
 pub fn Manuscript.outline(self) -> Text {
   listings = @chapters.map(chapter => {
-    "\{\"id\": \"c{chapter.slot}\", \"title\": \"{chapter.heading()}\", "
+    "\{\"id\": \"c{chapter.slot}\", \"title\": \"{@heading(chapter)}\", "
       + "\"readers\": {chapter.audience.readers}}"
   })
 
@@ -185,7 +192,7 @@ pub fn Manuscript.volume_for(self, reader: Reader) -> Volume {
       if not words.is_empty() { paragraphs.push(words.join(" ")) }
     }
 
-    sections.push(Section { title: chapter.heading(), paragraphs })
+    sections.push(Section { title: @heading(chapter), paragraphs })
   }
 
   Volume {

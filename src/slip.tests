@@ -139,6 +139,18 @@ test "following a slip turns the printed book into the current one" (
   }
 }
 
+test "a slip with several new chapters can be followed, whatever their titles" (
+  audiences: [Audience; 3],
+  revision: Edits,
+) {
+  before = Manuscript { ..manuscript.first_draft(audiences), has_marked_titles: false }
+  after = before.revised(revision + [:share(1, :both), :share(2, :both), :share(3, :both)])
+  for reader in Reader.all {
+    expect owner.follow(drawn_slip(before, after, reader) else "", before.volume_for(reader), [])
+      == after.volume_for(reader)
+  }
+}
+
 // Gives each of these chapters another title and other words.
 fn rewritten(written: Manuscript, slots: [Int]) -> Manuscript {
   written.revised(slots.flat_map(slot => [:retitle(slot, :rope), :insert(slot, 0, [:long(:mule)])]))

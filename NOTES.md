@@ -40,7 +40,8 @@
 - Every command but `build` refuses to start if the printer doesn't list an order that has a receipt.
 - Rewrapping a paragraph or changing its spaces isn't a revision.
 - A slip has all the changes since its book was printed, in that book's chapter numbers. It gives a
-  new chapter in full, and takes a chapter whose id has changed for a new one.
+  new chapter in full and cites it by its title, with a number if another new one has that title. It
+  takes a chapter whose id has changed for a new one.
 - A household that has left memoir.json gets no slip. `slips` reports its printed orders, and exits
   with 1.
 - `build` removes from editions/ any other book that it laid out, if its name could be a household's

@@ -90,7 +90,7 @@ pub fn follow(slip: Str, printed: Volume, dropped: [Int]) -> Volume {
   }
 
   // `growth` is how far the corrections so far have moved the open chapter's later paragraphs.
-  var open_chapter = 0, growth = 0, new_title = ""
+  var open_chapter = 0, growth = 0, new_title = "", new_name = ""
   for instruction in instructions_in(slip) {
     words = instruction.words
     if words.starts_with("Corrections to ") or words.is_empty() { continue }
@@ -99,12 +99,13 @@ pub fn follow(slip: Str, printed: Volume, dropped: [Int]) -> Volume {
       volume = Volume { title, author, reader, sections: [] }
     } else if blanks_in(words, "Read the chapters in this order: *.") is some([numbers]) {
       entries = numbers.split_text(", ").map(n => entries[position_of(entries, "Chapter {n}")])
-    } else if words.strip_prefix("A NEW CHAPTER: ") is some(title) {
-      new_title = title
-    } else if blanks_in(words, "Read this *.") is some([place]) {
+    } else if words.strip_prefix("A NEW CHAPTER") is some(heading) {
+      (tiebreak, some(title)) = heading.cut_text(": ") else panic("no title: {words}")
+      (new_title, new_name) = (title, "the new chapter{tiebreak} “{title}”")
+    } else if words.strip_prefix("Read this ")?.strip_suffix(".") is some(place) {
       at = if place == "first" { 0 } else { position_of(entries, place.trim_prefix("after ")) + 1 }
       section = Section { title: new_title, paragraphs: instruction.quoted }
-      entries.insert(at, Entry { name: "the new chapter “{new_title}”", section })
+      entries.insert(at, Entry { name: new_name, section })
     } else if words.strip_prefix("CHAPTER ") is some(heading) {
       (open_chapter, growth) = (number(heading), 0)
     } else {

@@ -11,10 +11,26 @@ const words_to_quote = 6
 
 data Revision { current: read Edition, changes: read Changes }
 
+// Titles that look the same on a slip have the same key.
+fn title_key(chapter: Chapter) -> Text {
+  unicode.name_key(unicode.words(chapter.title).list().join(" "))
+}
+
+// A new chapter goes by its title, so those that share one are numbered. This is empty otherwise.
+fn Revision.tiebreak(self, index: Int) -> Text {
+  key = title_key(@current.chapters[index])
+  var namesakes = List<Int>()
+  for other, chapter in @current.chapters {
+    if @changes.chapters[other] is none and title_key(chapter) == key { namesakes.push(other) }
+  }
+
+  if namesakes.size > 1 { " (no. {namesakes.count(other => other <= index)})" } else { "" }
+}
+
 // Names a chapter of the current edition as the owner of the printed book knows it.
 fn Revision.name_of(self, index: Int) -> Text {
   if @changes.chapters[index] is some(kept) { return "Chapter {kept.printed_number}" }
-  "the new chapter “{@current.chapters[index].title}”"
+  "the new chapter{@tiebreak(index)} “{@current.chapters[index].title}”"
 }
 
 fn Revision.text_of(self, spans: [Span]) -> Text {
@@ -75,7 +91,10 @@ fn Revision.corrections(self, chapter: Chapter, kept: Kept) -> List<Text> {
 
 fn Revision.new_chapter(self, index: Int, chapter: Chapter) -> List<Text> {
   place = if index == 0 { "first" } else { "after {@name_of(index - 1)}" }
-  heading: List<Text> = [wrapped("A NEW CHAPTER: {chapter.title}"), wrapped("Read this {place}.")]
+  heading: List<Text> = [
+    wrapped("A NEW CHAPTER{@tiebreak(index)}: {chapter.title}"),
+    wrapped("Read this {place}."),
+  ]
   heading + @quoted(chapter.paragraphs)
 }
 

@@ -11,6 +11,10 @@ test "a file from a Windows editor reads the same" {
   expect parse("\u{feff}One\r\ntwo.\r\n\r\nThree.\r\n") == parse("One\ntwo.\n\nThree.")
 }
 
+test "a file from an older Mac, whose lines end with CR, reads the same" {
+  expect parse("One\rtwo.\r\rThree.\r") == parse("One\ntwo.\n\nThree.")
+}
+
 test "citations and asides are picked out" {
   expect parse(`See [[farm]].{{ And [[ war ]].}}`)[0].passages == [
     Passage { spans: [:words("See "), :citation("farm"), :words(".")] },

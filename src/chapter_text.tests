@@ -15,6 +15,11 @@ test "a file from an older Mac, whose lines end with CR, reads the same" {
   expect parse("One\rtwo.\r\rThree.\r") == parse("One\ntwo.\n\nThree.")
 }
 
+test "the paragraphs and their line numbers don't depend on how lines end" (is_blank: List<Bool>) {
+  lines = List.filled_by(is_blank.size, n => if is_blank[n] { "" } else { "Line {n}." })
+  expect parse(lines.join(each("\r\n", "\r"))) == parse(lines.join("\n"))
+}
+
 test "citations and asides are picked out" {
   expect parse(`See [[farm]].{{ And [[ war ]].}}`)[0].passages == [
     Passage { spans: [:words("See "), :citation("farm"), :words(".")] },

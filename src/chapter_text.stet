@@ -61,7 +61,8 @@ fn parse_passages(text: Str) -> List<Passage> {
 
 pub fn parse(source: Str) -> List<Paragraph> {
   var paragraphs = List<Paragraph>(), first_line = 1
-  for lines in source.trim_prefix("\u{feff}").lines().split_where(line => line.is_blank()) {
+  text = source.trim_prefix("\u{feff}").replace("\r\n", "\n").replace("\r", "\n")
+  for lines in text.lines().split_where(line => line.is_blank()) {
     if not lines.is_empty() {
       passages = parse_passages(lines.join(" ")) catch reason {
         fail BadMarkup { line: first_line, reason }

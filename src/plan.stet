@@ -52,11 +52,20 @@ pub spec fn is_safe_to_confirm(order: Order, wanted: Job, orders: [Order]) -> Bo
     and uncanceled_copies(orders) <= wanted.copies
 }
 
+// Copies that are on their way to being canceled are no reason to cancel others.
+spec fn standing_copies(orders: [Order]) -> Int {
+  orders.sum(order => if order.status is :canceling | :canceled {
+    0
+  } else {
+    Int(order.job.copies)
+  })
+}
+
 // Only a revision or a surplus is a reason to cancel, and only before the press.
 pub spec fn is_right_to_cancel(order: Order, wanted: Job, orders: [Order]) -> Bool {
   orders.has(order)
     and order.status is :draft | :queued
-    and (not is_up_to_date(order.job, wanted) or uncanceled_copies(orders) > wanted.copies)
+    and (not is_up_to_date(order.job, wanted) or standing_copies(orders) > wanted.copies)
 }
 
 // The household gets exactly its copies, unless more than that have already reached the press.

@@ -42,6 +42,11 @@ test "fewer copies cancel the order that's nearest to the surplus" {
   expect next_step(job("new", 2), orders) == :cancel(orders[1])
 }
 
+test "an order isn't canceled for a surplus that's already being canceled" {
+  orders = [order("a", :canceling, "new", 2), order("b", :queued, "new", 1)]
+  expect next_step(job("new", 1), orders) == :await_cancellation
+}
+
 test "of two equal orders, a draft goes first, and otherwise the newer" {
   drafts = [order("a", :draft, "new", 2), order("b", :draft, "new", 2)]
   expect next_step(job("new", 2), drafts) == :cancel(drafts[1])

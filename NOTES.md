@@ -5,13 +5,23 @@
   upload a file, wait for its check, make a draft order, confirm it. It takes the printer's list of
   orders to be complete and up to date. A real printer will need its own client.
 - **What counts as citing a chapter?** Only a marked cross-reference. The program can't tell that
-  plain words, such as "as I said about the farm", point to a withheld chapter.
+  plain words, such as "as I said about the farm", point to a withheld chapter. Even a typed
+  "Chapter 2" or a withheld chapter's title is printed as it stands. It could refuse those two, but
+  would then also refuse "Chapter 11 bankruptcy".
 - **Is a household in two branches allowed a chapter that's meant for one of them?** It is here.
 - **What if more copies are printed than are now requested?** They can't be taken back, so the
-  program orders no more and reports the surplus.
+  program orders no more and reports the surplus. So a household with a printed book can't be
+  removed, or set to 0 copies, without `order` exiting with 1 from then on.
 - **Should a slip mention a printed chapter that has since been withheld?** It doesn't here, since
   that would cite it. The author is told instead. A chapter that's deleted from the memoir is treated
-  the same way, so no slip tells a reader to skip it.
+  the same way, so no slip tells a reader to skip it. So is one whose id has changed, which the slip
+  then gives again in full, leaving the reader with both versions. A slip could say "Skip Chapter 2"
+  where the id has left memoir.json, but that would also point at a chapter that was deleted to hide it.
+- **Should the program remember which slips were sent?** It doesn't. A second slip repeats the first
+  without saying that it replaces it, and if a revision is undone, nothing withdraws its slip.
+- **Should a chapter whose every paragraph is a dropped aside be refused?** It's printed as a heading
+  over an empty page.
+- **Should a file in chapters/ that memoir.json doesn't list get a warning?** It's left out silently.
 
 ## Rules that must always hold
 1. Nobody's book contains or cites a chapter that's withheld from them, and nor does their slip.
@@ -38,6 +48,7 @@
 - `order` refuses to start if a household with uncanceled orders has left memoir.json, since it could
   order the same books twice.
 - Every command but `build` refuses to start if the printer doesn't list an order that has a receipt.
+- A failure to write a file exits with 3, even if running again won't help until the author mends it.
 - Rewrapping a paragraph or changing its spaces isn't a revision.
 - A slip has all the changes since its book was printed, in that book's chapter numbers. It gives a
   new chapter in full and cites it by its title, with a number if another new one has that title. It

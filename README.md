@@ -43,9 +43,14 @@ chapters/ID.txt, with a blank line between paragraphs, and two marks:
 
 `[[sea]]` becomes "Chapter 3", or whatever that chapter's number is in the reader's book. The words
 in `{{ }}` are an aside, which is left out for anyone who doesn't get every chapter that it cites.
-Citing a withheld chapter outside an aside stops the program, which tells you where.
+Citing a withheld chapter outside an aside stops the program, which tells you where. Put the space
+before an aside inside it, as above, so that leaving it out leaves no gap.
 
-Keep receipts/, which has the text of each book as it was ordered. Slips can't be written without it.
+Only these marks count. If you type "Chapter 2" or a chapter's title as plain words, every reader
+gets them just as you typed them.
+
+Keep receipts/, which has the text of each book as it was ordered. Slips can't be written without it,
+and a receipt that's edited or renamed gives a wrong slip.
 
 ## What's proved and what's tested
 Proved, of the books:
@@ -68,11 +73,16 @@ Proved, of the orders:
   order is canceled or at the press, that no cancellation is pending, and that the copies come to no
   more than were requested. Its receipt is saved first.
 - An order is canceled only if that list shows that it's before the press, and is outdated or there
-  are too many copies. It's never canceled on behalf of another household, whatever the printer lists.
+  are too many copies without those that are being canceled. It's never canceled on behalf of another
+  household, whatever the printer lists.
+- Before each confirmation or cancellation, and before reporting success, `order` has read the memoir
+  again since the printer's latest list, and found it unchanged. An edit made while a call is under
+  way can't stop that call.
 - `order` only reports success if, for every household, a list from that run showed exactly its
   copies, all confirmed, with nothing left to replace.
 - `order` changes nothing at the printer if its first list lacks an order whose receipt was found,
-  or has an uncanceled one for a household that's gone.
+  or has an uncanceled one for a household that's gone. `deliveries` and `slips` also fail if such
+  an order is missing, and no slip is then changed.
 - A dry run uploads, drafts, confirms and cancels nothing.
 
 Those rest on the printer's list being complete and up to date, and each is about one run.
@@ -81,10 +91,13 @@ Proved, of the slips:
 - Each order that the printer lists as printed from an earlier file is taken up, if its household is
   still in the memoir. Its slip is made from its own receipt and its own household's current edition,
   and is saved under its name.
+- `slips` only reports success if every printed order is its household's current book, or has been
+  compared with that book.
 - A slip's text is the same whatever a withheld chapter's title and words are, now or as printed.
 - Comparing the two editions finds any change to the title page, each new chapter and each new
   chapter title. The corrections that it lists turn each printed chapter's paragraphs into the
-  current ones. The proof stops at that list, and takes the text of each paragraph as given.
+  current ones. The proof stops at that list, and takes the text of each paragraph as given. A chapter
+  that was taken out isn't among the changes.
 
 Only tested:
 - Decoding memoir.json, finding each chapter's file, and reading its paragraphs and marks.
@@ -93,6 +106,7 @@ Only tested:
 - The wording of a slip. Over drawn revisions, a model reader who has only the printed book and the
   slip ends up with the current book, and is never told of a chapter that was taken out. It's also
   only tested that a slip leaves unchanged paragraphs alone, and that a receipt reads back as saved.
+- Finding the receipts, and which files `build` and `slips` remove.
 - The URLs of the calls to the printer, and reading its replies.
 - That a run which is killed, loses replies or overlaps another still ends with the right copies, as
   does a drawn history of revisions, new requests, printings and cancellations.

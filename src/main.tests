@@ -88,6 +88,43 @@ test "a mistake in the memoir stops the build before it writes anything" {
   })
 }
 
+fn expect_every_command_to_stop(message: Str) {
+  since = checkpoint()
+  for command in ["build", "order", "order --dry-run", "deliveries", "slips"] {
+    expect run_command(command) == CommandResult { exit_code: 1, stderr: "memoir: {message}\n" }
+  }
+
+  expect read_file("editions/ann.html") is none and since.outgoing_calls("PUT").is_empty()
+}
+
+fn set_plain_words(list: Str) {
+  edit_outline(`"author"`, `"plain_words": ` + list + `, "author"`)
+}
+
+test "a typed chapter number stops every command" {
+  with_memoir(() => {
+    rewrite("sea", "I sailed in May.\n\nAs I told in CHAPTER\n2, it was hard.\n")
+    expect_every_command_to_stop(
+      "chapters/sea.txt, paragraph at line 3: “CHAPTER 2” is a typed chapter number, "
+        + `so cite the chapter with [[ and ]], or add those words to "plain_words" in memoir.json`
+    )
+  })
+}
+
+test "a typed number is let through if plain_words has exactly those words" {
+  with_memoir(() => {
+    rewrite("sea", "The line went into Chapter 11, and I came home.\n")
+    entry = each("Chapter 11", "Chapter 1", "chapter 11", "into Chapter 11", "")
+    set_plain_words("[\"{entry}\"]")
+    run = run_command("build")
+    if entry == "Chapter 11" {
+      expect run.exit_code == 0 and contents_of("editions/luis.html").contains("into Chapter 11,")
+    } else {
+      expect run.exit_code == 1 and run.stderr.contains("“Chapter 11” is a typed chapter number")
+    }
+  })
+}
+
 // ## Ordering
 
 // Starts with P1 queued for Ann, and P2 for Luis.

@@ -1,0 +1,101 @@
+// Drawn paragraphs go from the author's files to the books, and a plain model says which should be
+// refused. The model shares no code with the program.
+import ./book
+import ./memoir
+import ./sample
+
+table Token  | text: Str {
+  chapter    | " Chapter"
+  plural     | "chapterS "
+  number     | " 2"
+  digit      | "1"
+  letter     | "é"
+  comma      | ","
+  wrapped    | "\n3"
+  wide_space | "\t\u{a0} "
+}
+
+// An aside cites the quarrel between its tokens, so only Ann gets it.
+type Stretch = typed(Token, Token) | citation | aside(Token?, Token?)
+type Stretches = List<Stretch> where it.size <= 5
+
+fn joined(stretches: [Stretch], farm: Str, quarrel: Str, aside: fn(Str) -> Text) -> Text {
+  parts = stretches.map(stretch => match stretch {
+    :typed(one, other) => "{one.text}{other.text}"
+    :citation => "{farm}"
+    :aside(one, other) => aside("{one?.text else ""}{quarrel}{other?.text else ""}")
+  })
+
+  "So,{parts.join("")}"
+}
+
+// The paragraph as the author writes it.
+fn source_of(stretches: [Stretch]) -> Text {
+  joined(stretches, "[[farm]]", "[[quarrel]]", words => `{{` + words + `}}`)
+}
+
+// Splits text into words, single spaces and punctuation.
+fn pieces_of(text: Str) -> List<Text> {
+  var pieces = List<Text>(), was_in_word = false
+  for char in text.chars {
+    is_in_word = not char.is_space() and char is not ',' | '.'
+    if char.is_space() {
+      if pieces.last() != " " { pieces.push(" ") }
+    } else if is_in_word and was_in_word {
+      pieces[pieces.size - 1].push_char(char)
+    } else {
+      pieces.push("{char}")
+    }
+
+    was_in_word = is_in_word
+  }
+
+  pieces
+}
+
+// The chapter numbers that are typed in Ann's book or in Luis's.
+fn typed_numbers(stretches: [Stretch]) -> List<Text> {
+  var numbers = List<Text>()
+  for has_asides in [true, false] {
+    pieces = pieces_of(joined(stretches, ".", ".", words => if has_asides { words } else { "" }))
+    for at in 0..pieces.size {
+      [word, " ", next, ..] = pieces[at..] else continue
+      digits = next[..next.bytes.find_where(byte => not byte.is_digit()) else next.size]
+      if word.lower_ascii() is "chapter" | "chapters" and not digits.is_empty() {
+        numbers.push("{word} {digits}")
+      }
+    }
+  }
+
+  numbers
+}
+
+// Returns the mistake that stops the books, if the last chapter has this text.
+fn mistake_in(sea: Str, plain_words: [Text] = [], outline: Str = sample.outline) -> Text? {
+  entries = plain_words.map(words => "\"{words}\"").join(", ")
+  listed = if plain_words.is_empty() { "" } else { "\"plain_words\": [{entries}], " }
+  _ = book.make_all(memoir.parse(outline.replace(`"author"`, listed + `"author"`), id => {
+    if id == "sea" { sea } else { sample.chapter_source(id) }
+  })) catch memoir.Mistake(mistake) {
+    return mistake.message
+  }
+
+  none
+}
+
+test "a paragraph is refused just if somebody's book would have a typed chapter number" (
+  paragraphs: [Stretches; 20],
+) {
+  for stretches in paragraphs {
+    // The author lets the numbers through one at a time, so each has to be found.
+    var left = typed_numbers(stretches), plain_words = List<Text>()
+    while mistake_in(source_of(stretches), plain_words) is some(message) {
+      found =
+        copy (left.first_where(words => message.contains("“{words}”")) else panic("{message}"))
+      left.retain(words => words != found)
+      plain_words.push(found)
+    }
+
+    expect left == []
+  }
+}

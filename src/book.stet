@@ -20,9 +20,12 @@ pub type Book {
   claim @html == render(@edition).text()
   claim @digest == codec.hex(sha256.sha256(@html))
 
-// The book is for one of this memoir's households, and has that household's own edition.
+// The book is for one of this memoir's households, and has that household's own edition, in which
+// no typed reference is to be found.
 pub spec fn Book.is_from(self, source: Memoir) -> Bool {
-  source.households.has(@household) and @edition.is_for(@household, source)
+  source.households.has(@household)
+    and @edition.is_for(@household, source)
+    and @edition.has_no_typed_reference(source)
 }
 
 // The job prints this book and sends it to its household, in whose name it's ordered.
@@ -71,7 +74,7 @@ pub fn is_laid_out_as_book(html: [u8]) -> Bool {
   html.contains("</i></p>\n</header>\n<nav>\n<h2>Contents</h2>\n")
 }
 
-pub fn make(source: Memoir, household: Household) -> Book {
+fn make(source: Memoir, household: Household) -> Book {
   claim if succeeds {
     result.household == household and result.edition.is_for(household, source)
   }
@@ -94,7 +97,9 @@ pub fn make_all(source: Memoir) -> List<Book> {
     every book in result { book.is_from(source) }
   }
 
-  source.households.map(household => make(source, household))
+  books = source.households.map(household => make(source, household))
+  for book in books { book.edition.check_typed_references(source) }
+  books
 }
 
 // What the household should get.

@@ -2,6 +2,7 @@
 import json { Json }
 import ./chapter_text { Paragraph, Passage, Span }
 import ./memoir { Household, Memoir, Mistake, Readers }
+import ./typed_references
 
 // A citation keeps its chapter's id until it's printed, so editions can be compared whatever their
 // numbering.
@@ -266,4 +267,38 @@ pub fn Edition.printed_text(self, spans: [Span]) -> Text {
     number = @number_of(id) else panic("an edition only cites its own chapters")
     "Chapter {number}"
   })
+}
+
+// Returns the line of a chapter's file where one of this edition's paragraphs starts.
+fn Edition.line_of(self, spans: [Span], chapter_id: Str, source: Memoir) -> Int {
+  included = @chapters.map(chapter => chapter.id)
+  for chapter in source.chapters.filter(chapter => chapter.id == chapter_id) {
+    for paragraph in chapter.paragraphs {
+      kept = paragraph.passages.filter(passage => missing_citation(passage, included) is none)
+      if kept.flat_map(passage => passage.spans) == spans { return paragraph.line }
+    }
+  }
+
+  panic("an edition only has its memoir's paragraphs")
+}
+
+pub spec fn Edition.has_no_typed_reference(self, source: Memoir) -> Bool {
+  every chapter in @chapters {
+    every spans in chapter.paragraphs {
+      typed_references.find_number(spans, source.plain_words) is none
+    }
+  }
+}
+
+// This looks at the finished paragraphs, since leaving out an aside brings other words together.
+pub fn Edition.check_typed_references(self, source: Memoir) {
+  claim succeeds == @has_no_typed_reference(source)
+
+  for chapter in @chapters {
+    for spans in chapter.paragraphs {
+      if typed_references.find_number(spans, source.plain_words) is some(found) {
+        fail memoir.typed_number(chapter.id, @line_of(spans, chapter.id, source), found)
+      }
+    }
+  }
 }

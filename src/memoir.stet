@@ -2,6 +2,7 @@
 import json { Json }
 import scan
 import ./chapter_text { Paragraph }
+import ./typed_references
 
 // An id names a file, so it's kept to what every file system tells apart.
 pub type Id = Text where is_id(it), "must be lower-case letters, digits and hyphens"
@@ -32,6 +33,7 @@ data Outline {
   branches: List<Id>,
   chapters: List<Listing>,
   households: List<Household>,
+  plain_words: List<Text> = [],
 }
 
 Outline is Json
@@ -44,6 +46,7 @@ pub data Memoir {
   author: Text,
   chapters: List<Chapter>,
   households: List<Household>,
+  plain_words: List<Text>,  // These may look like a reference to a chapter, but aren't one.
 }
 
 // Something that the author has to put right.
@@ -51,6 +54,16 @@ pub data Mistake { message: Text }
 
 pub fn mistake_in_chapter(id: Str, line: Int, message: Str) -> Mistake {
   Mistake { message: "chapters/{id}.txt, paragraph at line {line}: {message}" }
+}
+
+pub const or_plain_words: Str = `or add those words to "plain_words" in memoir.json`
+
+pub fn typed_number(id: Str, line: Int, found: Str) -> Mistake {
+  mistake_in_chapter(
+    id,
+    line,
+    "“{found}” is a typed chapter number, so cite the chapter with [[ and ]], {or_plain_words}",
+  )
 }
 
 fn mistake_in_outline(message: Str) -> Mistake { Mistake { message: "memoir.json: {message}" } }
@@ -123,10 +136,15 @@ fn Outline.parse_chapter(self, listing: Listing, source: Str) -> Chapter {
   }
 
   for paragraph in paragraphs {
-    for span in paragraph.passages.flat_map(passage => passage.spans) {
+    spans = paragraph.passages.flat_map(passage => passage.spans)
+    for span in spans {
       if span is :citation(id) and not @chapters.any(chapter => chapter.id == id) {
         fail mistake_in_chapter(listing.id, paragraph.line, "no chapter has the id [[{id}]]")
       }
+    }
+
+    if typed_references.find_number(spans, @plain_words) is some(found) {
+      fail typed_number(listing.id, paragraph.line, found)
     }
   }
 
@@ -159,5 +177,6 @@ pub fn parse<E>(source: Str, read_chapter: fn(Str) -> Text fails E) -> Memoir {
       listing => outline.parse_chapter(listing, read_chapter(listing.id))
     ),
     households: outline.households,
+    plain_words: outline.plain_words,
   }
 }

@@ -125,6 +125,21 @@ test "a typed number is let through if plain_words has exactly those words" {
   })
 }
 
+test "a withheld chapter's title stops every command, unless it's in plain_words" {
+  with_memoir(() => {
+    edit_outline("The Quarrel", "What Walter Did")
+    rewrite("sea", "I sailed in May.\n\nI left because of What\nWalter  Did.\n")
+    expect_every_command_to_stop(
+      "chapters/sea.txt, paragraph at line 3: “What Walter Did” is the title of a chapter that's "
+        + "withheld from luis, so put it in an aside that cites [[quarrel]], "
+        + `or add those words to "plain_words" in memoir.json`
+    )
+
+    set_plain_words(`["What Walter Did"]`)
+    expect run_command("build").exit_code == 0
+  })
+}
+
 // ## Ordering
 
 // Starts with P1 queued for Ann, and P2 for Luis.

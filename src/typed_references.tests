@@ -7,6 +7,10 @@ import ./sample
 table Token  | text: Str {
   chapter    | " Chapter"
   plural     | "chapterS "
+  the        | " The"
+  quarrel    | "Quarrel"
+  spaced     | " Quarrel"
+  lower_case | " quarrel"
   number     | " 2"
   digit      | "1"
   letter     | "é"
@@ -70,6 +74,27 @@ fn typed_numbers(stretches: [Stretch]) -> List<Text> {
   numbers
 }
 
+table Title | text: Str {
+  plain     | "The Quarrel"
+  one_word  | "Quarrel"
+  repeated  | " The  The"
+  numbered  | "Chapter 1"
+  shared    | "The"
+}
+
+// The quarrel's title, if it's in Luis's book. He has a chapter of his own that's called "The".
+fn typed_titles(stretches: [Stretch], title: Title) -> List<Text> {
+  printed = pieces_of(joined(stretches, "Chapter 1", "", _ => ""))
+  wanted = pieces_of(title.text.trim())
+  for at in 0..printed.size {
+    if printed[at..].first_items(wanted.size) == wanted and title is not :shared {
+      return [wanted.join("")]
+    }
+  }
+
+  []
+}
+
 // Returns the mistake that stops the books, if the last chapter has this text.
 fn mistake_in(sea: Str, plain_words: [Text] = [], outline: Str = sample.outline) -> Text? {
   entries = plain_words.map(words => "\"{words}\"").join(", ")
@@ -83,17 +108,18 @@ fn mistake_in(sea: Str, plain_words: [Text] = [], outline: Str = sample.outline)
   none
 }
 
-test "a paragraph is refused just if somebody's book would have a typed chapter number" (
+test "a paragraph is refused just if a book would have a typed number or a withheld title" (
   paragraphs: [Stretches; 20],
+  title: Title,
 ) {
+  outline = sample.outline.replace("The Quarrel", title.text).replace("The Farm", "The")
   for stretches in paragraphs {
-    // The author lets the numbers through one at a time, so each has to be found.
-    var left = typed_numbers(stretches), plain_words = List<Text>()
-    while mistake_in(source_of(stretches), plain_words) is some(message) {
-      found =
-        copy (left.first_where(words => message.contains("“{words}”")) else panic("{message}"))
-      left.retain(words => words != found)
-      plain_words.push(found)
+    // The author lets the words through one find at a time, so each has to be found.
+    var left = typed_numbers(stretches) + typed_titles(stretches, title), plain_words = List<Text>()
+    while mistake_in(source_of(stretches), plain_words, outline) is some(message) {
+      found = left.find_where(words => message.contains("“{words}”")) else panic("{message}")
+      plain_words.push(left[found])
+      left.retain(words => not plain_words.has(words))
     }
 
     expect left == []

@@ -32,7 +32,8 @@
 4. A replacement is ordered only after the printer confirms that the earlier order was canceled.
 5. An order that a revision doesn't affect is left alone.
 6. A book that's already printed gets a correction slip, and is never ordered again.
-7. Nobody's book has a typed chapter number in a paragraph, unless it's in `plain_words`.
+7. Nobody's book has a typed chapter number, or a withheld chapter's title, in a paragraph, unless
+   those words are in `plain_words` or that book has a chapter with the same title.
 
 ## Other rules
 - A mistake in memoir.json or in any chapter stops every command, for every household. So does a

@@ -25,7 +25,7 @@ pub type Book {
 pub spec fn Book.is_from(self, source: Memoir) -> Bool {
   source.households.has(@household)
     and @edition.is_for(@household, source)
-    and @edition.has_no_typed_reference(source)
+    and @edition.has_no_typed_reference(@household, source)
 }
 
 // The job prints this book and sends it to its household, in whose name it's ordered.
@@ -98,7 +98,7 @@ pub fn make_all(source: Memoir) -> List<Book> {
   }
 
   books = source.households.map(household => make(source, household))
-  for book in books { book.edition.check_typed_references(source) }
+  for book in books { book.edition.check_typed_references(book.household, source) }
   books
 }
 

@@ -4,6 +4,19 @@
 
 pub type Span = words(Text) | citation(Text)
 
+// Puts spans together, with `cite` wording each citation.
+pub fn join(spans: [Span], cite: fn(Str) -> Text) -> Text {
+  var text = ""
+  for span in spans {
+    match span {
+      :words(words) => text.add(words)
+      :citation(id) => text.add(cite(id))
+    }
+  }
+
+  text
+}
+
 // A stretch of a paragraph that an edition has in full or not at all.
 pub data Passage { spans: List<Span>, is_aside: Bool = false }
 

@@ -2,7 +2,7 @@
 import json { Json }
 import ./chapter_text { Paragraph, Passage, Span }
 import ./memoir { Household, Memoir, Mistake, Readers }
-import ./typed_references
+import ./typed_references { Title }
 
 // A citation keeps its chapter's id until it's printed, so editions can be compared whatever their
 // numbering.
@@ -250,23 +250,22 @@ pub fn Edition.number_of(self, id: Str) -> Int? {
 // Writes a paragraph out, with `cite` wording each citation. Runs of spaces become one, so that
 // rewrapping a paragraph, or adding an aside that this reader doesn't get, changes nothing.
 pub fn paragraph_text(spans: [Span], cite: fn(Str) -> Text) -> Text {
-  var text = ""
-  for span in spans {
-    match span {
-      :words(words) => text.add(words)
-      :citation(id) => text.add(cite(id))
-    }
-  }
+  chapter_text.join(spans, cite).words().list().join(" ")
+}
 
-  text.words().list().join(" ")
+fn Edition.citation(self, id: Str) -> Text {
+  number = @number_of(id) else panic("an edition only cites its own chapters")
+  "Chapter {number}"
 }
 
 // Returns a paragraph of this edition as it's printed.
 pub fn Edition.printed_text(self, spans: [Span]) -> Text {
-  paragraph_text(spans, id => {
-    number = @number_of(id) else panic("an edition only cites its own chapters")
-    "Chapter {number}"
-  })
+  paragraph_text(spans, id => @citation(id))
+}
+
+// The same with its spaces as they were typed, which is much quicker, and does as well to search.
+fn Edition.searched_text(self, spans: [Span]) -> Text {
+  chapter_text.join(spans, id => @citation(id))
 }
 
 // Returns the line of a chapter's file where one of this edition's paragraphs starts.
@@ -282,22 +281,52 @@ fn Edition.line_of(self, spans: [Span], chapter_id: Str, source: Memoir) -> Int 
   panic("an edition only has its memoir's paragraphs")
 }
 
-pub spec fn Edition.has_no_typed_reference(self, source: Memoir) -> Bool {
+// The titles that the household's paragraphs mustn't have.
+fn withheld_titles(source: Memoir, household: Household) -> List<Title> {
+  var withheld = List<Title>(), allowed = copy source.plain_words
+  for chapter in source.chapters {
+    for title in typed_references.spellings(chapter.id, chapter.title) {
+      if may_read(household, chapter.readers) {
+        allowed.push(title.text())
+      } else {
+        withheld.push(title)
+      }
+    }
+  }
+
+  withheld.filter(title => not allowed.has(title.text()))
+}
+
+pub spec fn Edition.has_no_typed_reference(self, household: Household, source: Memoir) -> Bool {
   every chapter in @chapters {
     every spans in chapter.paragraphs {
       typed_references.find_number(spans, source.plain_words) is none
+        and every title in withheld_titles(source, household) {
+          not title.is_in(@searched_text(spans))
+        }
     }
   }
 }
 
 // This looks at the finished paragraphs, since leaving out an aside brings other words together.
-pub fn Edition.check_typed_references(self, source: Memoir) {
-  claim succeeds == @has_no_typed_reference(source)
+pub fn Edition.check_typed_references(self, household: Household, source: Memoir) {
+  claim succeeds == @has_no_typed_reference(household, source)
 
+  titles = withheld_titles(source, household)
   for chapter in @chapters {
     for spans in chapter.paragraphs {
       if typed_references.find_number(spans, source.plain_words) is some(found) {
         fail memoir.typed_number(chapter.id, @line_of(spans, chapter.id, source), found)
+      }
+
+      text = @searched_text(spans)
+      if titles.first_where(title => title.is_in(text)) is some(found) {
+        fail memoir.mistake_in_chapter(
+          chapter.id,
+          @line_of(spans, chapter.id, source),
+          "“{found.text()}” is the title of a chapter that's withheld from {household.id}, "
+            + "so put it in an aside that cites [[{found.chapter_id}]], {memoir.or_plain_words}",
+        )
       }
     }
   }

@@ -27,23 +27,58 @@ fn places_of(opening: Str, text: Str) -> List<Int> {
   places
 }
 
+// Returns none unless the text begins with a space.
+fn after_spaces(text: Str) -> Str? {
+  (spaces, rest) = unicode.split_prefix_where(text, char => char.is_space())
+  if spaces.is_empty() { none } else { rest }
+}
+
 // Returns the first words such as "Chapter 2" that are typed in a paragraph.
 pub fn find_number(spans: [Span], plain_words: [Text]) -> Text? {
-  var text = ""
-  for span in spans {
-    text.add(if span is :words(words) { words } else { "[[]]" })
-  }
-
+  text = chapter_text.join(spans, _ => "[[]]")
   lower = text.lower_ascii()
   for at in places_of("chapter", lower) {
     end = at + if lower[at..].starts_with("chapters") { "chapters".size } else { "chapter".size }
-    (spaces, rest) = unicode.split_prefix_where(text[end..], char => char.is_space())
+    rest = after_spaces(text[end..]) else continue
     (digits, _) = unicode.split_prefix_where(rest, unicode.is_digit)
-    if spaces.is_empty() or digits.is_empty() { continue }
+    if digits.is_empty() { continue }
 
     found = "{text[at..end]} {digits}"
     if not plain_words.has(found) { return found }
   }
 
   none
+}
+
+// One way to type a chapter's title.
+pub data Title { chapter_id: Text, words: List<Text> }
+
+// An apostrophe or an accent can be typed in two ways, which read the same.
+pub fn spellings(chapter_id: Str, title: Str) -> List<Title> {
+  var titles = List<Title>()
+  for text in ["{title}", title.replace("’", "'"), title.replace("'", "’")] {
+    for form in [text, unicode.nfc(text), unicode.nfd(text)] {
+      titles.push_unique(Title { chapter_id, words: unicode.words(form).map(word => "{word}") })
+    }
+  }
+
+  titles
+}
+
+pub fn Title.text(self) -> Text { @words.join(" ") }
+
+// Whether the text has the title as whole words, with the same capitals.
+pub fn Title.is_in(self, text: Str) -> Bool {
+  // This rules out nearly every paragraph quickly.
+  if not @words.all(word => text.contains(word)) { return false }
+
+  first = @words.first() else panic("a title isn't blank")
+  places_of(first, text).any(at => {
+    var rest = text[at + first.size..]
+    for word in @words[1..] {
+      rest = after_spaces(rest)?.strip_prefix(word) else return false
+    }
+
+    not is_inside_word(text, text.size - rest.size)
+  })
 }

@@ -74,16 +74,16 @@ fn typed_numbers(stretches: [Stretch]) -> List<Text> {
   numbers
 }
 
-table Title | text: Str {
-  plain     | "The Quarrel"
-  one_word  | "Quarrel"
-  repeated  | " The  The"
-  numbered  | "Chapter 1"
-  shared    | "The"
+table Heading | text: Str {
+  plain       | "The Quarrel"
+  one_word    | "Quarrel"
+  repeated    | " The  The"
+  numbered    | "Chapter 1"
+  shared      | "The"
 }
 
 // The quarrel's title, if it's in Luis's book. He has a chapter of his own that's called "The".
-fn typed_titles(stretches: [Stretch], title: Title) -> List<Text> {
+fn typed_titles(stretches: [Stretch], title: Heading) -> List<Text> {
   printed = pieces_of(joined(stretches, "Chapter 1", "", _ => ""))
   wanted = pieces_of(title.text.trim())
   for at in 0..printed.size {
@@ -110,7 +110,7 @@ fn mistake_in(sea: Str, plain_words: [Text] = [], outline: Str = sample.outline)
 
 test "a paragraph is refused just if a book would have a typed number or a withheld title" (
   paragraphs: [Stretches; 20],
-  title: Title,
+  title: Heading,
 ) {
   outline = sample.outline.replace("The Quarrel", title.text).replace("The Farm", "The")
   for stretches in paragraphs {
@@ -124,4 +124,61 @@ test "a paragraph is refused just if a book would have a typed number or a withh
 
     expect left == []
   }
+}
+
+// ## Examples
+
+// Returns the words that the mistake quotes.
+fn found_in(sea: Str, quarrel_title: Str = "What Walter Did", plain_words: [Text] = []) -> Text? {
+  message = try mistake_in(sea, plain_words, sample.outline.replace("The Quarrel", quarrel_title))
+  quoted = message.cut_text("“").1 else panic("{message}")
+  quoted.cut_text("”").0
+}
+
+expect found_in("As I told in Chapter 2, What Walter Did, it was hard.") == "Chapter 2"
+expect found_in("See—chapters\u{a0}12–14.") == "chapters 12"
+expect found_in(`See chapter{{ [[quarrel]] or}} 1.`) == "chapter 1"
+expect found_in(`See chapter {{2, or [[quarrel]]}}.`) == "chapter 2"
+expect found_in("Chapter 11 and Chapter 1.", plain_words: ["Chapter 11"]) == "Chapter 1"
+expect found_in("A new chapter began in 1961. Subchapter 5, chapter two, chapter [[farm]].") is none
+
+expect found_in("What Walter Didn't, and _What Walter Did_.") == "What Walter Did"
+expect found_in(`What {{[[quarrel]] says }}Walter Did.`) == "What Walter Did"
+expect found_in("Oslo Oslo", "lo Oslo") is none
+expect found_in("SoNo No No", "No No") == "No No"
+expect found_in("So…And Then?He left.", "…And Then?") == "…And Then?"
+expect found_in("I never forgot what Walter did, or What Walter Didn't.") is none
+expect found_in(`I left.{{ See [[quarrel]], What Walter Did.}}`) is none
+
+test "a title is found however its apostrophes and accents are typed" {
+  spellings = ["Zoë’s Day", "Zoë's Day", "Zoe\u{308}’s Day", "Zoe\u{308}'s Day"]
+  (typed, title) = (each(spellings), each(spellings))
+  expect found_in("See {typed}.", title) == typed
+  expect found_in("See {typed}.", title, [typed]) is none
+}
+
+test "a title that's only a space is blank, so every title has a word to look for" {
+  for code in 0..=0xffff {
+    char = Char.of(u32(code)) else continue
+    if char.is_space() { expect "{char}".is_blank() }
+  }
+}
+
+test "a withheld title is no mistake in a book that has its own chapter of that title" {
+  outline = sample.outline.replace(
+    `"chapters": [`,
+    `"chapters": [{"id": "gentler", "title": "The Quarrel", "readers": {"branches": ["ortiz"]}},`,
+  )
+  expect mistake_in("I left because of The Quarrel.", outline: outline) is none
+}
+
+test "a number is refused even where no book would have it" {
+  unread = sample.outline.replace(`{"branches": ["hale"]}`, `{"branches": []}`)
+  message = mistake_in(`I left.{{ See [[quarrel]] and Chapter 1.}}`, outline: unread)
+  expect message?.contains("“Chapter 1” is a typed chapter number") == true
+}
+
+test "the line is the file's, even after a paragraph that the book leaves out" {
+  message = mistake_in(`{{See [[quarrel]].}}` + "\n\nCalm\nseas.\n\nThe Quarrel.\n\nThe end.")
+  expect message?.starts_with("chapters/sea.txt, paragraph at line 6: ") == true
 }

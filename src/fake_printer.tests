@@ -15,6 +15,8 @@ pub shared type FakePrinter {
   // What a queued order becomes when it's asked to be canceled.
   after_cancel: Status = :canceled,
   heeds_reference: Bool = true,
+  // What follows the status in the reply to a file check.
+  after_status: Text = `, "reason": "it's smudged"`,
 }
 
 pub fn FakePrinter.new() -> FakePrinter { FakePrinter {} }
@@ -22,6 +24,7 @@ pub fn FakePrinter.add(edit self, order: Order) { @orders.push(order) }
 pub fn FakePrinter.set_check_time(edit self, time: Duration) { @check_time = time }
 pub fn FakePrinter.set_after_cancel(edit self, status: Status) { @after_cancel = status }
 pub fn FakePrinter.ignore_reference(edit self) { @heeds_reference = false }
+pub fn FakePrinter.set_after_status(edit self, members: Str) { @after_status = members }
 
 pub fn FakePrinter.set_requested(edit self, household: Str, copies: Int) {
   @requested[household] = copies
@@ -124,12 +127,7 @@ pub FakePrinter is Peers {
       }
       ["GET", "files", digest] => {
         upload = @files.get(digest) else return refusal(404, "not found")
-        FakeResponse {
-          body: json.object()
-            .put("status", verdict(upload, request.at))
-            .put("reason", "it's smudged")
-            .finish(),
-        }
+        FakeResponse { body: "\{\"status\": \"{verdict(upload, request.at)}\"{@after_status}}" }
       }
       ["GET", "projects", "long-way", "orders"] => {
         reference = if @heeds_reference { request.query.get("reference") } else { none }

@@ -315,6 +315,13 @@ test "a rejected book or address holds up only its own household" {
   })
 }
 
+test "a book that's accepted with a null reason is ordered" {
+  with_memoir(() => {
+    Peers.set_after_status(`, "reason": null`)
+    expect_everyone_served("I sailed")
+  })
+}
+
 test "a household that needs the author counts for more than one that's still waiting" {
   with_orders(() => {
     Peers.set_after_cancel(:canceling)

@@ -1,5 +1,6 @@
 // These tests run the real main on a simulated machine, which starts with the sample memoir,
 // against a fake printer.
+import json
 import tasks
 import server/scenarios {
   Behavior, CommandResult, Peers, checkpoint, peer_address, read_file, remove_file, run_command,
@@ -319,6 +320,32 @@ test "a book that's accepted with a null reason is ordered" {
   with_memoir(() => {
     Peers.set_after_status(`, "reason": null`)
     expect_everyone_served("I sailed")
+  })
+}
+
+test "what the printer may leave out can also be null, whatever the status" {
+  with_memoir(() => {
+    is_null = each(true, false)
+    Peers.set_after_status(if is_null { `, "reason": null` } else { "" })
+    rewrite("quarrel", "A smudge.")
+
+    // Both books are being checked at first. Then Ann's is rejected, and Luis's is accepted.
+    run = run_command("order")
+    expect run.exit_code == 1 and Peers.summary() == ["P1 luis 1 queued"]
+    expect run.stdout.contains("the printer rejected the book: no reason was given\n")
+
+    order = json.encode(Peers.orders[0]).trim_suffix("}")
+      + if is_null { `, "tracking": null` } else { "" }
+    set_peer_behavior("printer", Behavior { body: `{"orders": [` + order + "}]}" })
+    expect run_command("deliveries").stdout.contains("queued")
+
+    set_peer_behavior("printer", Behavior {
+      response: :status(403),
+      body: if is_null { `{"error": null}` } else { `{}` },
+    })
+
+    expect run_command("deliveries").stderr
+      == "memoir: can't list the orders: the printer answered 403\n"
   })
 }
 

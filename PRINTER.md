@@ -6,7 +6,7 @@ its bearer token. A refusal is a 4xx, and may explain itself as `{"error": "…"
 |-|-|
 | `GET /projects/{memoir}/orders` | Returns `{"orders": […]}`, oldest first. A project that's new has none. With `?reference={household}`, it returns just that household's. |
 | `PUT /files/{sha256}` | Takes a book as HTML, and starts to check it. It refuses a body whose SHA-256 isn't the one in the path. |
-| `GET /files/{sha256}` | Returns `{"status": …}`, which is `checking`, `accepted` or `rejected`, the last with a `reason`. It's a 404 if there's no such file. |
+| `GET /files/{sha256}` | Returns `{"status": …}`, which is `checking`, `accepted` or `rejected`, the last with any `reason`. A null reason, whatever the status, means that none was given. It's a 404 if there's no such file. |
 | `POST /projects/{memoir}/orders` | Takes `{"reference": …, "job": …}` for an accepted file, and makes a draft. A draft is never printed or charged for. |
 | `POST /orders/{id}/confirm` | Queues a draft. Repeating it does nothing more, and it's a 409 if the order is canceled. |
 | `POST /orders/{id}/cancel` | Starts to cancel an order. Repeating it does nothing more, and it's a 409 if the order has reached the press. |

@@ -35,7 +35,7 @@ fn is_accepted(service: Printer, edition: Book) -> Bool {
     :checking => false
     :accepted => true
     :rejected => fail Trouble {
-      message: "the printer rejected the book: {check.reason}",
+      message: "the printer rejected the book: {check.reason else "no reason was given"}",
       is_refusal: true,
     }
   }

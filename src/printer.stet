@@ -84,7 +84,7 @@ pub fn Printer.orders_of(self, household: Str) -> List<Order> {
 }
 
 pub type CheckStatus = checking | accepted | rejected
-pub data FileCheck is Json { status: CheckStatus, reason: Text = "no reason was given" }
+pub data FileCheck is Json { status: CheckStatus, reason: Text? = none }
 
 // Returns none if the printer doesn't have the file.
 pub fn Printer.file_check(self, digest: Str) -> FileCheck? {

@@ -141,6 +141,13 @@ test "a withheld chapter's title stops every command, unless it's in plain_words
   })
 }
 
+test "a chapter that would be empty for a household stops every command" {
+  with_memoir(() => {
+    rewrite("sea", `{{See [[quarrel]].}}`)
+    expect_every_command_to_stop("chapters/sea.txt would have no paragraph in the book for luis")
+  })
+}
+
 // ## Ordering
 
 // Starts with P1 queued for Ann, and P2 for Luis.

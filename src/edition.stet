@@ -183,6 +183,13 @@ pub fn assemble(source: Memoir, household: Household) -> Edition {
   // No paragraph is lost, repeated or moved, and each has all the words that this reader may see.
   claim if succeeds { result.is_for(household, source) }
 
+  // No heading stands over an empty page.
+  claim if succeeds {
+    every chapter in result.chapters {
+      any spans in chapter.paragraphs { says_something(spans) }
+    }
+  }
+
   // It's only refused if it would be empty, or cites a withheld chapter outside an aside.
   claim succeeds
     == ((household.copies == 0 or readable_chapters(source, household).size > 0)

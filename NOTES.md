@@ -38,6 +38,8 @@
 ## Other rules
 - A mistake in memoir.json or in any chapter stops every command, for every household. So does a
   book that would have no chapters, an aside that cites nothing, or a mark in a title, name or address.
+- A household with 0 copies still has an edition, so an empty chapter or a withheld title in it is a
+  mistake too.
 - A rejected book or address holds up only its own household.
 - An outdated order is canceled before its replacement is uploaded, so if the new book is rejected,
   the household has no order until that's mended.

@@ -93,3 +93,26 @@ test "from the author's files to the printer's, each book reads as the model say
     }
   }
 }
+
+test "a memoir is refused just if a chapter would be empty for someone, even with no copies" (
+  audiences: [Audience; 3],
+  edits: Edits,
+  short: manuscript.Slot,
+  only: manuscript.Phrase,
+) {
+  var written = manuscript.first_draft(audiences).edited(edits)
+  written.chapter(short).paragraphs = [[only]]
+  written.copies = [each(0, 1); 2]
+  mistakes = Reader.all.flat_map(reader => {
+    written.empty_slots(reader).map(slot => {
+      "chapters/c{slot}.txt would have no paragraph in the book for {reader.name}"
+    })
+  })
+
+  _ = make_all(written.parsed()) catch memoir.Mistake(mistake) {
+    expect mistakes.has(mistake.message)
+    return
+  }
+
+  expect mistakes == []
+}

@@ -190,13 +190,15 @@ pub fn assemble(source: Memoir, household: Household) -> Edition {
     }
   }
 
-  // It's only refused if it would be empty, or cites a withheld chapter outside an aside.
+  // It's only refused if it or a chapter would be empty, or if it cites a withheld chapter outside
+  // an aside.
   claim succeeds
     == ((household.copies == 0 or readable_chapters(source, household).size > 0)
       and every chapter in readable_chapters(source, household) {
-        every paragraph in chapter.paragraphs {
-          can_be_tailored(paragraph, readable_ids(source, household))
-        }
+        kept_paragraphs(chapter.paragraphs, readable_ids(source, household)).size > 0
+          and every paragraph in chapter.paragraphs {
+            can_be_tailored(paragraph, readable_ids(source, household))
+          }
       })
 
   readable = source.chapters.filter(chapter => may_read(household, chapter.readers))
@@ -217,13 +219,21 @@ pub fn assemble(source: Memoir, household: Household) -> Edition {
       every paragraph in readable[at].paragraphs { can_be_tailored(paragraph, included) }
     }
 
-    chapters.push(tailor_chapter(chapter, included) catch e {
+    tailored = tailor_chapter(chapter, included) catch e {
       fail memoir.mistake_in_chapter(
         chapter.id,
         e.line,
         "[[{e.cited}]] is withheld from {household.id}, so put its mention in \{\{ and }}",
       )
-    })
+    }
+
+    if tailored.paragraphs.is_empty() {
+      fail Mistake {
+        message: "chapters/{chapter.id}.txt would have no paragraph in the book for {household.id}",
+      }
+    }
+
+    chapters.push(tailored)
   }
 
   Edition { title: source.title, author: source.author, reader: household.name, chapters }

@@ -86,10 +86,18 @@ fn Manuscript.apply(edit self, change: Edit) {
   }
 }
 
+// This may leave a chapter with nothing but asides that one of its readers doesn't get.
+pub fn Manuscript.edited(self, edits: [Edit]) -> Manuscript {
+  var edited = copy self
+  for change in edits { edited.apply(change) }
+  edited
+}
+
+// Here the author then adds a paragraph to any such chapter, so that the memoir can be printed.
 pub fn Manuscript.revised(self, edits: [Edit]) -> Manuscript {
-  var revised = copy self
-  for change in edits { revised.apply(change) }
-  revised
+  edited = @edited(edits)
+  empty = Reader.all.flat_map(reader => edited.empty_slots(reader))
+  edited.edited(empty.map(slot => Edit.insert(slot, 0, [:word(:rope)])))
 }
 
 // ## The author's files
@@ -201,6 +209,16 @@ pub fn Manuscript.volume_for(self, reader: Reader) -> Volume {
     reader: "{reader.name} {@front[2].name}",
     sections,
   }
+}
+
+// The slots of the chapters that have no paragraph for the reader.
+pub fn Manuscript.empty_slots(self, reader: Reader) -> List<Int> {
+  var empty = List<Int>()
+  for index, section in @volume_for(reader).sections {
+    if section.paragraphs.is_empty() { empty.push(@slots_for(reader)[index]) }
+  }
+
+  empty
 }
 
 // The file's lines after its styles, without their tags.

@@ -148,6 +148,20 @@ test "a chapter that would be empty for a household stops every command" {
   })
 }
 
+fn warning_of(name: Str) -> Text {
+  "memoir: warning: chapters/{name} isn't listed in memoir.json, so it's in nobody's book\n"
+}
+
+test "build warns of a chapter's file that isn't listed, and goes on" {
+  with_memoir(() => {
+    rewrite("war", "Then the war came.")
+    expect run_command("build") == CommandResult {
+      stdout: "editions/ann.html: 3 chapters\neditions/luis.html: 2 chapters\n",
+      stderr: warning_of("war.txt"),
+    }
+  })
+}
+
 // ## Ordering
 
 // Starts with P1 queued for Ann, and P2 for Luis.

@@ -768,6 +768,32 @@ test "nothing is removed that the program couldn't have written under that name"
   })
 }
 
+table Stray         | path: Str         | is_text_file: Bool {
+  chapter           | "war.txt"         | true
+  not_an_id         | "The War.txt"     | true
+  near_a_listed     | "sea.txt.txt"     | true
+  backup            | "sea.txt.bak"     | false
+  no_ending         | "txt"             | false
+  in_a_folder       | "drafts/war.txt"  | false
+  named_like_a_file | "old.txt/war.txt" | false
+}
+
+test "each unlisted text file gets one warning, and nothing else changes" (strays: List<Stray>) {
+  command = each("build", "order", "order --dry-run", "deliveries", "slips")
+  with_orders(() => {
+    usual = run_command(command)
+    var warnings = List<Text>()
+    for stray in strays {
+      write_file("chapters/{stray.path}", "See Chapter 2 and [[nothing.")
+      if stray.is_text_file and command is not "deliveries" | "slips" {
+        warnings.push_unique(warning_of(stray.path))
+      }
+    }
+
+    expect run_command(command) == CommandResult { ..usual, stderr: warnings.sorted().join("") }
+  })
+}
+
 // ## Drawn histories
 
 type Copies = Int where 0 <= it <= 3

@@ -13,6 +13,16 @@ pub fn read_memoir() -> Memoir {
   memoir.parse(read_source("memoir.json"), id => read_source("chapters/{id}.txt"))
 }
 
+// Returns the names of the text files in chapters/ that the memoir leaves out.
+pub fn unlisted_chapters(source: Memoir) -> List<Text> {
+  entries = io.list("chapters") catch io.Error { reason: :missing, .. } { return [] }
+  entries.filter_map(entry => {
+    id = try entry.name.strip_suffix(".txt")
+    is_listed = source.chapters.any(chapter => chapter.id == id)
+    if is_listed or entry.stat.kind is :folder { none } else { entry.name }
+  })
+}
+
 // Saves these files, each a name and its text, and removes any left over from an earlier run, which
 // might show a chapter that has since been withheld. `is_ours` tells those from the author's own.
 fn replace_files<E>(

@@ -9,7 +9,7 @@ import ./book { Book }
 import ./changes
 import ./deliveries
 import ./folder
-import ./memoir { Mistake }
+import ./memoir { Memoir, Mistake }
 import ./ordering { Errand }
 import ./plan
 import ./printer
@@ -64,6 +64,18 @@ fn ending_after(trouble: printer.Trouble) -> Ending {
   if trouble.is_refusal { :needs_author } else { :unfinished }
 }
 
+fn warn(message: Str) { Log.line("memoir: warning: {system.unquoted_line(message)}") }
+
+fn warn_of_unlisted(source: Memoir) {
+  names = folder.unlisted_chapters(source) catch e {
+    return warn("can't look for unlisted chapters: {e.unquoted()}")
+  }
+
+  for name in names {
+    warn("chapters/{name} isn't listed in memoir.json, so it's in nobody's book")
+  }
+}
+
 fn build() -> Ending {
   claim before folder.replace_editions(files) {
     any folder.read_memoir() returned source {
@@ -75,7 +87,9 @@ fn build() -> Ending {
     }
   }
 
-  books = book.make_all(folder.read_memoir())
+  source = folder.read_memoir()
+  warn_of_unlisted(source)
+  books = book.make_all(source)
   folder.replace_editions(books.map(each_book => (each_book.household.id, each_book.html)))
   for each_book in books {
     chapters = each_book.edition.chapters.size.with_noun("chapter", "chapters")
@@ -151,6 +165,7 @@ fn order_books(options: OrderOptions) -> Ending {
   }
 
   source = folder.read_memoir()
+  warn_of_unlisted(source)
   service = printer.connect(source.id)
   if options.dry_run {
     ordering.preview(service, source)

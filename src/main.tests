@@ -204,6 +204,15 @@ test "every line of an address reaches the printer, and a change to any replaces
   })
 }
 
+test "order warns of an unlisted chapter once, however often it rereads the memoir" {
+  with_memoir(() => {
+    rewrite("war", "Then the war came.")
+    run = run_command("order")
+    expect run.exit_code == 0 and run.stderr == warning_of("war.txt")
+    expect Peers.summary() == ["P1 ann 2 queued", "P2 luis 1 queued"]
+  })
+}
+
 test "a second run sends nothing" {
   with_orders(() => {
     since = checkpoint()

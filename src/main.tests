@@ -740,6 +740,46 @@ test "a lost or damaged receipt holds up only its own slip" {
   })
 }
 
+fn refusal_of(household: Str, id: Str) -> Text {
+  "{household}: can't write a slip: receipts/{id}.json isn't the book that order {id} printed. "
+    + "Has it been edited, or swapped with another?\n"
+}
+
+test "receipts that were swapped give no slips" {
+  with_orders(() => {
+    for id in ["P1", "P2"] { Peers.set_status(id, :shipped) }
+    (first, second) = (contents_of("receipts/P1.json"), contents_of("receipts/P2.json"))
+    write_file("receipts/P1.json", second)
+    write_file("receipts/P2.json", first)
+    rewrite("sea", sample.chapter_source("sea") + "\n\nAhoy.")
+    expect run_command("slips")
+      == CommandResult { exit_code: 1, stdout: refusal_of("ann", "P1") + refusal_of("luis", "P2") }
+    expect read_file("slips/ann-P1.txt") is none and read_file("slips/luis-P2.txt") is none
+  })
+}
+
+// The receipt and the digest are from a version that let a typed reference and an empty chapter be
+// printed. If a change of layout fails this test, it would stop the slips for every printed book.
+test "a receipt from an earlier version of the program still gives its slip" {
+  with_memoir(() => {
+    file = "9b30860e24b8213a63011392d0965d92529b14736cbeb9fe30897a46fdd74780"
+    job = Job { file, copies: 1, name: "Luis", address: ["9 Bay Rd"] }
+    Peers.add(Order { id: "P1", household: "luis", status: :shipped, job })
+    write_file(
+      "receipts/P1.json",
+      `{"title":"The Long Way","author":"Ruth Hale","reader":"Luis","chapters":[`
+        + `{"id":"farm","title":"The Farm","paragraphs":[`
+        + `[{"words":"Pa's geese & mule are in Chapter 2, The Quarrel."}],`
+        + `[{"words":"I left in "},{"citation":"sea"},{"words":"."}]]},`
+        + `{"id":"sea","title":"The Sea","paragraphs":[]}]}`,
+    )
+    expect run_command("slips") == CommandResult { stdout: "slips/luis-P1.txt: print 1 copy\n" }
+    text = contents_of("slips/luis-P1.txt")
+    expect text.contains("In place of paragraph 1, read:\n\n    We kept geese.\n")
+    expect text.contains("CHAPTER 2\n\nAt the start, add:") and not text.contains("Quarrel")
+  })
+}
+
 // ## Drawn files
 
 table Affix  | text: Str {

@@ -19,6 +19,7 @@ pub type Book {
   // The file is made from this edition, and the digest is that file's.
   claim @html == render(@edition).text()
   claim @digest == codec.hex(sha256.sha256(@html))
+  claim @digest == digest_of(@edition)
 
 // The book is for one of this memoir's households, and has that household's own edition, in which
 // no typed reference is to be found.
@@ -68,6 +69,9 @@ fn render(contents: Edition) -> Html {
     {sections}
     """
 }
+
+// Returns the name by which the printer knows an edition's file.
+pub fn digest_of(contents: Edition) -> Text { codec.hex(sha256.sha256(render(contents).text())) }
 
 // Whether a file has the title page and the contents that `render` gives every book.
 pub fn is_laid_out_as_book(html: [u8]) -> Bool {

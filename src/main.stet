@@ -187,8 +187,10 @@ fn slip_name(order: plan.Order) -> Text { "{order.household}-{order.id}" }
 
 // Returns the slip for a printed order, and tells the author what a slip can't mend.
 fn slip_for(order: plan.Order, current: Book) -> Text? {
+  // The slip corrects the very book that the order printed.
   claim if succeeds {
     last folder.read_receipt(order.id) returned printed
+      and book.digest_of(printed) == order.job.file
       and result == slip.write(current.edition, changes.between(printed, current.edition))
   }
 
@@ -246,6 +248,11 @@ fn write_slips() -> Ending {
     every slip_for(order, _) returned text {
       text is none or any file in files { is_slip_file(file, order, text) }
     }
+  }
+
+  // It's the printer who says which file an order printed.
+  claim before slip_for(order, _) {
+    last printer.Printer.all_orders returned listed and listed.has(order)
   }
 
   // A slip is made from the book of the order's own household, and saved under that order's name.

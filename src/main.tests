@@ -758,6 +758,33 @@ test "receipts that were swapped give no slips" {
   })
 }
 
+test "any edit to what a receipt prints withdraws its slip, and holds up no other" {
+  with_orders(() => {
+    for id in ["P1", "P2"] { Peers.set_status(id, :shipped) }
+    rewrite("sea", "I flew.")
+    expect run_command("slips").exit_code == 0
+
+    (before, after) = each(
+      ("Long", "Short"),
+      ("Ruth", "Ruby"),
+      ("Ann", "Anne"),
+      ("The Sea", "The sea"),
+      ("May.", "May!"),
+      (`{"citation":"sea"}`, `{"citation":"farm"}`),
+      (`May."}],[`, `May."},`),
+    )
+    write_file("receipts/P1.json", contents_of("receipts/P1.json").replace(before, after))
+    rewrite("sea", "I swam.")
+    expect run_command("slips") == CommandResult {
+      exit_code: 1,
+      stdout: refusal_of("ann", "P1") + "slips/luis-P2.txt: print 1 copy\n",
+    }
+
+    expect read_file("slips/ann-P1.txt") is none
+    expect contents_of("slips/luis-P2.txt").contains("I swam.")
+  })
+}
+
 // The receipt and the digest are from a version that let a typed reference and an empty chapter be
 // printed. If a change of layout fails this test, it would stop the slips for every printed book.
 test "a receipt from an earlier version of the program still gives its slip" {

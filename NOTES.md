@@ -34,6 +34,9 @@
 6. A book that's already printed gets a correction slip, and is never ordered again.
 7. Nobody's book has a typed chapter number, or a withheld chapter's title, in a paragraph, unless
    those words are in `plain_words` or that book has a chapter with the same title.
+8. No slip is written from a receipt that differs from the printed book.
+9. A memoir that's still accepted gives exactly the same books as it did in earlier versions of the
+   program, so that no order is replaced, and their receipts still give slips.
 
 ## Other rules
 - A mistake in memoir.json or in any chapter stops every command, for every household. So does a
@@ -57,6 +60,8 @@
 - A slip has all the changes since its book was printed, in that book's chapter numbers. It gives a
   new chapter in full and cites it by its title, with a number if another new one has that title. It
   takes a chapter whose id has changed for a new one.
+- A receipt is only checked if its order was printed as an earlier edition. If it's wrong, any slip
+  that an earlier run wrote for that order is removed.
 - A household that has left memoir.json gets no slip. `slips` reports its printed orders, and exits
   with 1.
 - `build` removes from editions/ any other book that it laid out, if its name could be a household's

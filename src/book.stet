@@ -7,7 +7,8 @@ import ./memoir { Household, Memoir }
 import ./plan { Job }
 
 // An order is replaced whenever its file's digest changes, so a change of style or layout replaces
-// every order that hasn't reached the press.
+// every order that hasn't reached the press. A receipt is checked by laying it out again, so the
+// books that are already printed would need the old layout kept for their slips.
 const style: Html = embed "book_style.html"
 
 pub type Book {

@@ -195,6 +195,13 @@ fn slip_for(order: plan.Order, current: Book) -> Text? {
   }
 
   printed = folder.read_receipt(order.id)
+  if book.digest_of(printed) != order.job.file {
+    fail Mistake {
+      message: "receipts/{order.id}.json isn't the book that order {order.id} printed. "
+        + "Has it been edited, or swapped with another?",
+    }
+  }
+
   for chapter in printed.chapters {
     if current.edition.number_of(chapter.id) is none {
       ordering.announce(

@@ -629,6 +629,7 @@ test "a printed book gets a slip, and a queued one is replaced" {
     expect contents_of("slips/ann-P1.txt") == """
       Corrections to “The Long Way”
       For Ann
+      This slip replaces any earlier slip for this book.
 
       CHAPTER 3
 

@@ -126,7 +126,8 @@ pub fn write(current: Edition, differences: Changes) -> Text? {
   }
 
   if blocks.is_empty() { return none }
-  "Corrections to “{current.title}”\nFor {current.reader}\n\n{blocks.join("\n\n")}\n"
+  "Corrections to “{current.title}”\nFor {current.reader}\n"
+    + "This slip replaces any earlier slip for this book.\n\n{blocks.join("\n\n")}\n"
 }
 
 // A slip is the same whatever a withheld chapter says now, and whatever it said when it was

@@ -142,7 +142,8 @@ fn conclude_settled(household: Str, wanted: plan.Job, orders: [plan.Order]) -> E
   if copies > wanted.copies {
     ordering.announce(
       household,
-      "{plan.copies_text(copies)} already printed, though memoir.json asks for {wanted.copies}",
+      "{plan.copies_text(copies)} already printed, though memoir.json asks for {wanted.copies}. "
+        + ordering.advice_to_keep(copies),
     )
     return :needs_author
   }
@@ -292,7 +293,7 @@ fn write_slips() -> Ending {
       ordering.announce(
         order.household,
         "can't write a slip: order {order.id} was printed, but {order.household} is no longer in "
-          + "memoir.json",
+          + "memoir.json. {ordering.advice_to_keep(plan.printed_copies(order.household, orders))}",
       )
       ending = :needs_author
       continue

@@ -444,6 +444,44 @@ test "copies that are printed beyond the request are reported" {
   })
 }
 
+test "the author is told to keep a household with all its printed copies, and that mends it" {
+  with_orders(() => {
+    // Ann's first order is still queued, and three copies in two later ones are printed.
+    job = Peers.orders[0].job
+    Peers.set_status("P2", :shipped)
+    Peers.add(Order { id: "P3", household: "ann", status: :delivered, job })
+    Peers.add(Order {
+      id: "P4",
+      household: "ann",
+      status: :printing,
+      job: Job { ..job, copies: 1 },
+    })
+
+    advice = `Keep that household, with "copies" set to 3, the number printed`
+
+    edit_outline(`"ann"`, `"anne"`)
+    for command in ["order", "order --dry-run", "slips"] {
+      run = run_command(command)
+      expect run.exit_code == 1 and (run.stdout + run.stderr).contains(advice)
+    }
+
+    edit_outline(`"anne"`, `"ann"`)
+    surplus = run_command("order")
+    expect surplus.exit_code == 1 and surplus.stdout.contains(advice)
+
+    edit_outline(`"copies": 2`, `"copies": 3`)
+    expect run_command("order").exit_code == 0 and run_command("slips").exit_code == 0
+  })
+}
+
+test "a household that has left with nothing printed can still be set to 0 copies" {
+  with_orders(() => {
+    Peers.set_status("P1", :shipped)
+    edit_outline(`"luis"`, `"lou"`)
+    expect run_command("order").stderr.contains("Put that household back, with 0 copies")
+  })
+}
+
 test "renaming a household can't order its copies again" {
   with_orders(() => {
     Peers.set_status("P2", each(plan.Status.queued, :canceling, :printing, :delivered))
@@ -673,11 +711,9 @@ test "the author is told of a printed book whose household has left, and it hold
     edit_outline(`"ann"`, `"anne"`)
     expect run_command("slips") == CommandResult {
       exit_code: 1,
-      stdout: """
-        ann: can't write a slip: order P1 was printed, but ann is no longer in memoir.json
-        slips/luis-P2.txt: print 1 copy
-
-        """,
+      stdout: "ann: can't write a slip: order P1 was printed, but ann is no longer in memoir.json. "
+        + "Keep that household, with \"copies\" set to 2, the number printed\n"
+        + "slips/luis-P2.txt: print 1 copy\n",
     }
   })
 }

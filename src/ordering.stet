@@ -23,6 +23,11 @@ pub fn announce(household: Str, news: Str) {
   Console.print("{household}: {printf.replace_control_chars(news)}")
 }
 
+// Printed copies can't be taken back, so memoir.json has to go on asking for them.
+pub fn advice_to_keep(printed: Int) -> Text {
+  "Keep that household, with \"copies\" set to {printed}, the number printed"
+}
+
 // Uploads the book if the printer doesn't have it, and says whether it has passed its check.
 fn is_accepted(service: Printer, edition: Book) -> Bool {
   check = service.file_check(edition.digest) else {
@@ -203,11 +208,19 @@ fn check_history(service: Printer, books: [Book]) {
   }
 
   households = Set.of(books.map(each_book => "{each_book.household.id}"))
-  for order in history(service) {
+  orders = history(service)
+  for order in orders {
     if order.status is not :canceled and not households.has(order.household) {
+      printed = plan.printed_copies(order.household, orders)
+      advice = if printed > 0 {
+        advice_to_keep(printed)
+      } else {
+        "Put that household back, with 0 copies if it's to be canceled"
+      }
+
       fail Mistake {
         message: "order {order.id} is for {order.household}, who is no longer in memoir.json. "
-          + "Put that household back, with 0 copies if it's to be canceled",
+          + advice,
       }
     }
   }

@@ -87,6 +87,12 @@ pub fn expected_copies(orders: [Order]) -> Int {
   })
 }
 
+pub fn printed_copies(household: Str, orders: [Order]) -> Int {
+  orders.sum(order => {
+    if order.household == household and order.status.is_printed { Int(order.job.copies) } else { 0 }
+  })
+}
+
 // Returns an order that has to go, because it's out of date or there are too many copies.
 fn order_to_cancel(wanted: Job, orders: [Order]) -> Order? {
   open = orders.filter(order => order.status.is_open)

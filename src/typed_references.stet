@@ -3,9 +3,9 @@
 import unicode
 import ./chapter_text { Span }
 
-// A letter, a digit or an accent.
+// A letter, a digit or an accent. A footnote's raised number is no part of its word.
 fn is_in_word(char: Char?) -> Bool {
-  char is some(found) and unicode.category(found).label[0] is 'L' | 'N' | 'M'
+  char is some(found) and (unicode.is_digit(found) or unicode.category(found).label[0] is 'L' | 'M')
 }
 
 fn is_inside_word(text: Str, at: Int) -> Bool {

@@ -144,6 +144,7 @@ expect found_in("A new chapter began in 1961. Subchapter 5, chapter two, chapter
 
 expect found_in("What Walter Didn't, and _What Walter Did_.") == "What Walter Did"
 expect found_in(`What {{[[quarrel]] says }}Walter Did.`) == "What Walter Did"
+expect found_in("It was What Walter Did¹.") == "What Walter Did"
 expect found_in("Oslo Oslo", "lo Oslo") is none
 expect found_in("SoNo No No", "No No") == "No No"
 expect found_in("So…And Then?He left.", "…And Then?") == "…And Then?"

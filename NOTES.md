@@ -1,27 +1,8 @@
 # Notes
 
 ## Open questions
-- **Which printer?** The spec names none, so the program assumes a small API of the usual shape:
-  upload a file, wait for its check, make a draft order, confirm it. It takes the printer's list of
-  orders to be complete and up to date. A real printer will need its own client.
-- **What counts as citing a chapter?** Only a marked cross-reference. The program can't tell that
-  plain words, such as "as I said about the farm", point to a withheld chapter. Even a typed
-  "Chapter 2" or a withheld chapter's title is printed as it stands. It could refuse those two, but
-  would then also refuse "Chapter 11 bankruptcy".
-- **Is a household in two branches allowed a chapter that's meant for one of them?** It is here.
-- **What if more copies are printed than are now requested?** They can't be taken back, so the
-  program orders no more and reports the surplus. So a household with a printed book can't be
-  removed, or set to 0 copies, without `order` exiting with 1 from then on.
-- **Should a slip mention a printed chapter that has since been withheld?** It doesn't here, since
-  that would cite it. The author is told instead. A chapter that's deleted from the memoir is treated
-  the same way, so no slip tells a reader to skip it. So is one whose id has changed, which the slip
-  then gives again in full, leaving the reader with both versions. A slip could say "Skip Chapter 2"
-  where the id has left memoir.json, but that would also point at a chapter that was deleted to hide it.
-- **Should the program remember which slips were sent?** It doesn't. A second slip repeats the first
-  without saying that it replaces it, and if a revision is undone, nothing withdraws its slip.
-- **Should a chapter whose every paragraph is a dropped aside be refused?** It's printed as a heading
-  over an empty page.
-- **Should a file in chapters/ that memoir.json doesn't list get a warning?** It's left out silently.
+- **Should titles be searched for typed references too?** Only paragraphs are, so a chapter that's
+  called "After What Walter Did" or "More on Chapter 2" is printed for all its readers.
 
 ## Rules that must always hold
 1. Nobody's book contains or cites a chapter that's withheld from them, and nor does their slip.
@@ -39,10 +20,28 @@
    program, so that no order is replaced, and their receipts still give slips.
 
 ## Other rules
+The owner has settled these:
+- The printer has the API in PRINTER.md, and its list of orders is taken to be complete and up to
+  date. A real printer will need its own client.
+- A household in two branches gets a chapter that's meant for either.
+- Printed copies can't be taken back. If there are more than are now requested, or their household
+  has left memoir.json, `order` exits with 1, and says to keep it with `copies` set to the number printed.
+- No slip mentions a printed chapter that has since been withheld or deleted. The author is told
+  instead. A chapter whose id has changed counts as one deleted and one new, so the slip gives it again
+  in full, and the reader has both versions.
+- The program doesn't remember which slips were sent. Each says that it replaces any earlier one, and
+  if a revision is undone, nothing withdraws a slip that was sent.
+
+And the rest:
 - A mistake in memoir.json or in any chapter stops every command, for every household. So does a
   book that would have no chapters, an aside that cites nothing, or a mark in a title, name or address.
 - A household with 0 copies still has an edition, so an empty chapter or a withheld title in it is a
   mistake too.
+- A typed number is a mistake even in a chapter or an aside that nobody gets, or if it only forms once
+  an aside is left out.
+- A word is a run of letters, digits and accents, so the title "Walter" is found in "Walter's". A
+  no-break space is a space. A title is found with straight or curly apostrophes, and however its
+  accents are encoded. An entry in `plain_words` has to be as the message quotes it.
 - A rejected book or address holds up only its own household.
 - An outdated order is canceled before its replacement is uploaded, so if the new book is rejected,
   the household has no order until that's mended.
@@ -58,12 +57,11 @@
 - A failure to write a file exits with 3, even if running again won't help until the author mends it.
 - Rewrapping a paragraph or changing its spaces isn't a revision.
 - A slip has all the changes since its book was printed, in that book's chapter numbers. It gives a
-  new chapter in full and cites it by its title, with a number if another new one has that title. It
-  takes a chapter whose id has changed for a new one.
+  new chapter in full and cites it by its title, with a number if another new one has that title.
 - A receipt is only checked if its order was printed as an earlier edition. If it's wrong, any slip
   that an earlier run wrote for that order is removed.
-- A household that has left memoir.json gets no slip. `slips` reports its printed orders, and exits
-  with 1.
+- A household that has left memoir.json gets no slip. `slips` reports its printed orders, with the
+  same advice as `order`, and exits with 1.
 - `build` removes from editions/ any other book that it laid out, if its name could be a household's
   id, as ann-old.html could. `slips` removes a listed order's slip that it didn't write this time.
   Other files in those folders are left alone, even if they show a chapter that's now withheld.

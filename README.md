@@ -46,11 +46,21 @@ in `{{ }}` are an aside, which is left out for anyone who doesn't get every chap
 Citing a withheld chapter outside an aside stops the program, which tells you where. Put the space
 before an aside inside it, as above, so that leaving it out leaves no gap.
 
-Only these marks count. If you type "Chapter 2" or a chapter's title as plain words, every reader
-gets them just as you typed them.
+These are mistakes too, and stop every command:
+- A typed number, such as "Chapter 2" or "chapters 3", since each book is numbered differently.
+- The title of a withheld chapter, as whole words with the same capitals, in a paragraph that the
+  household would get. It's fine if their book has a chapter with the same title.
+- A chapter that would have no paragraph in some household's book.
 
-Keep receipts/, which has the text of each book as it was ordered. Slips can't be written without it,
-and a receipt that's edited or renamed gives a wrong slip.
+If the words are innocent, list them in memoir.json just as the message quotes them, as in
+`"plain_words": ["Chapter 11"]`. Numbers that are spelled out ("chapter two") and paraphrases ("as I
+said of Walter") aren't noticed, so every reader gets those as you typed them.
+
+`build` and `order` warn of each .txt file directly in chapters/ that memoir.json doesn't list.
+
+Keep receipts/, which has the text of each book as it was ordered. Slips can't be written without it.
+If a receipt isn't the book that was printed, `slips` says so, writes the other slips and exits with 1.
+A chapter's id isn't printed, so an edit to just the ids in a receipt isn't noticed.
 
 ## What's proved and what's tested
 Proved, of the books:
@@ -60,10 +70,13 @@ Proved, of the books:
   repeated or moved. An aside that cites a withheld chapter goes whole, and nothing else goes but a
   paragraph that's then blank. Each cross-reference is to one of its chapters, and looking a chapter
   up gives its position in that edition.
-- An edition is refused only if it cites a withheld chapter outside an aside, or has no chapters
-  though copies are requested.
+- Every chapter of an edition has a paragraph that isn't blank.
+- No book is built, uploaded or ordered if a search of any of its paragraphs finds a typed number or a
+  withheld title. The search itself, and which titles it looks for, are only tested.
+- An edition is refused only if it cites a withheld chapter outside an aside, has an empty chapter,
+  has no chapters though copies are requested, or fails that search.
 - Rewriting, moving, adding or removing a chapter that's withheld from a household changes nothing
-  in that household's file.
+  in that household's file, though a new title can make the search refuse it.
 - Each file that's built or uploaded is laid out from its own household's edition. Each order that's
   drafted or confirmed has that file's digest, and that household's name and whole address.
 
@@ -91,6 +104,8 @@ Proved, of the slips:
 - Each order that the printer lists as printed from an earlier file is taken up, if its household is
   still in the memoir. Its slip is made from its own receipt and its own household's current edition,
   and is saved under its name.
+- A slip is only made from a receipt that, laid out as a book, has the SHA-256 that the printer lists
+  for that order's file.
 - `slips` only reports success if every printed order is its household's current book, or has been
   compared with that book.
 - A slip's text is the same whatever a withheld chapter's title and words are, now or as printed.
@@ -101,12 +116,14 @@ Proved, of the slips:
 
 Only tested:
 - Decoding memoir.json, finding each chapter's file, and reading its paragraphs and marks.
+- Finding typed numbers and withheld titles, and letting `plain_words` through. Drawn paragraphs are
+  compared with a plain model.
 - Turning a paragraph into text, and the layout of the book, with the numbers that it prints. The
   books of drawn memoirs are compared with a plain model's.
 - The wording of a slip. Over drawn revisions, a model reader who has only the printed book and the
   slip ends up with the current book, and is never told of a chapter that was taken out. It's also
   only tested that a slip leaves unchanged paragraphs alone, and that a receipt reads back as saved.
-- Finding the receipts, and which files `build` and `slips` remove.
+- Finding the receipts and unlisted chapters, and which files `build` and `slips` remove.
 - The URLs of the calls to the printer, and reading its replies.
 - That a run which is killed, loses replies or overlaps another still ends with the right copies, as
   does a drawn history of revisions, new requests, printings and cancellations.

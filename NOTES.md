@@ -1,8 +1,7 @@
 # Notes
 
 ## Open questions
-- **Should titles be searched for typed references too?** Only paragraphs are, so a chapter that's
-  called "After What Walter Did" or "More on Chapter 2" is printed for all its readers.
+None.
 
 ## Rules that must always hold
 1. Nobody's book contains or cites a chapter that's withheld from them, and nor does their slip.
@@ -13,11 +12,16 @@
 4. A replacement is ordered only after the printer confirms that the earlier order was canceled.
 5. An order that a revision doesn't affect is left alone.
 6. A book that's already printed gets a correction slip, and is never ordered again.
-7. Nobody's book has a typed chapter number, or a withheld chapter's title, in a paragraph, unless
-   those words are in `plain_words` or that book has a chapter with the same title.
+7. Nobody's book has a typed number, or a withheld chapter's title, in a paragraph, a caption or a
+   chapter's title, unless those words are in `plain_words` or that book has a chapter with the same
+   title. A photograph's number only counts if memoir.json lists any photographs.
 8. No slip is written from a receipt that differs from the printed book.
 9. A memoir that's still accepted gives exactly the same books as it did in earlier versions of the
-   program, so that no order is replaced, and their receipts still give slips.
+   program, so that no order is replaced, and their receipts still give slips. One without
+   photographs gives exactly the same slips too.
+10. No book or slip shows or cites a photograph that's withheld from its reader, and changing its
+    picture or caption never replaces their order.
+11. Every citation of a photograph gives the number that it has in that reader's book.
 
 ## Other rules
 The owner has settled these:
@@ -31,17 +35,27 @@ The owner has settled these:
   in full, and the reader has both versions.
 - The program doesn't remember which slips were sent. Each says that it replaces any earlier one, and
   if a revision is undone, nothing withdraws a slip that was sent.
+- No slip mentions a printed photograph that has since been withheld or deleted. The author is told
+  instead. Moving a photograph needs no correction.
+- Printed photographs keep their printed numbers on a slip, and new ones are numbered on from the
+  printed book's last. Paragraph numbers and quoted openings skip photographs.
+- A slip that gives a picture is .html, and any other is .txt. An order never has both.
+- Changing a picture's contents is a revision, and renaming its file isn't.
+- With 20 households and 50 pictures of 2 MB each, every command stays under 2 GB of memory.
 
 And the rest:
 - A mistake in memoir.json or in any chapter stops every command, for every household. So does a
   book that would have no chapters, an aside that cites nothing, or a mark in a title, name or address.
 - A household with 0 copies still has an edition, so an empty chapter or a withheld title in it is a
   mistake too.
-- A typed number is a mistake even in a chapter or an aside that nobody gets, or if it only forms once
-  an aside is left out.
+- A typed number is a mistake even in a chapter, a title, a caption or an aside that nobody gets, or if
+  it only forms once an aside is left out. The memoir's own title isn't searched.
 - A word is a run of letters, digits and accents, so the title "Walter" is found in "Walter's". A
   no-break space is a space. A title is found with straight or curly apostrophes, and however its
   accents are encoded. An entry in `plain_words` has to be as the message quotes it.
+- A photograph may have a chapter's id, or another photograph's file. Each has its own readers.
+- A picture's format and size come from its header, so damage further on isn't noticed. Its metadata
+  goes to the printer with it.
 - A rejected book or address holds up only its own household.
 - An outdated order is canceled before its replacement is uploaded, so if the new book is rejected,
   the household has no order until that's mended.
@@ -58,6 +72,8 @@ And the rest:
 - Rewrapping a paragraph or changing its spaces isn't a revision.
 - A slip has all the changes since its book was printed, in that book's chapter numbers. It gives a
   new chapter in full and cites it by its title, with a number if another new one has that title.
+- A slip gives photographs after its chapters. It names a new one's chapter, but no place in it. A
+  photograph whose id has changed counts as one deleted and one new.
 - A receipt is only checked if its order was printed as an earlier edition. If it's wrong, any slip
   that an earlier run wrote for that order is removed.
 - A household that has left memoir.json gets no slip. `slips` reports its printed orders, with the

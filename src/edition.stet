@@ -298,7 +298,7 @@ fn Edition.line_of(self, spans: [Span], chapter_id: Str, source: Memoir) -> Int 
   panic("an edition only has its memoir's paragraphs")
 }
 
-// The titles that the household's paragraphs mustn't have.
+// The titles that the household's book mustn't have.
 fn withheld_titles(source: Memoir, household: Household) -> List<Title> {
   var withheld = List<Title>(), allowed = copy source.plain_words
   for chapter in source.chapters {
@@ -316,13 +316,18 @@ fn withheld_titles(source: Memoir, household: Household) -> List<Title> {
 
 pub spec fn Edition.has_no_typed_reference(self, household: Household, source: Memoir) -> Bool {
   every chapter in @chapters {
-    every spans in chapter.paragraphs {
-      typed_references.find_number(spans, source.plain_words) is none
-        and every title in withheld_titles(source, household) {
-          not title.is_in(@searched_text(spans))
-        }
-    }
+    (every title in withheld_titles(source, household) { not title.is_in(chapter.title) })
+      and every spans in chapter.paragraphs {
+        typed_references.find_number(spans, source.plain_words) is none
+          and every title in withheld_titles(source, household) {
+            not title.is_in(@searched_text(spans))
+          }
+      }
   }
+}
+
+fn withheld_title(found: Title, household: Household) -> Text {
+  "“{found.text()}” is the title of a chapter that's withheld from {household.id}"
 }
 
 // This looks at the finished paragraphs, since leaving out an aside brings other words together.
@@ -331,6 +336,13 @@ pub fn Edition.check_typed_references(self, household: Household, source: Memoir
 
   titles = withheld_titles(source, household)
   for chapter in @chapters {
+    if titles.first_where(title => title.is_in(chapter.title)) is some(found) {
+      fail memoir.mistake_in_title(
+        chapter.id,
+        "{withheld_title(found, household)}, so reword it, {memoir.or_plain_words}",
+      )
+    }
+
     for spans in chapter.paragraphs {
       if typed_references.find_number(spans, source.plain_words) is some(found) {
         fail memoir.typed_number(chapter.id, @line_of(spans, chapter.id, source), found)
@@ -341,7 +353,7 @@ pub fn Edition.check_typed_references(self, household: Household, source: Memoir
         fail memoir.mistake_in_chapter(
           chapter.id,
           @line_of(spans, chapter.id, source),
-          "“{found.text()}” is the title of a chapter that's withheld from {household.id}, "
+          "{withheld_title(found, household)}, "
             + "so put it in an aside that cites [[{found.chapter_id}]], {memoir.or_plain_words}",
         )
       }

@@ -141,6 +141,23 @@ test "a withheld chapter's title stops every command, unless it's in plain_words
   })
 }
 
+test "a title with a typed number or a withheld title stops every command" {
+  with_memoir(() => {
+    (words, problem) = each(
+      ("Chapter 2", "a typed number"),
+      ("The Quarrel", "the title of a chapter that's withheld from luis"),
+    )
+    edit_outline("The Sea", "After {words}")
+    expect_every_command_to_stop(
+      "memoir.json: the title of the chapter sea: “{words}” is {problem}, so reword it, "
+        + `or add those words to "plain_words" in memoir.json`
+    )
+
+    set_plain_words("[\"{words}\"]")
+    expect run_command("build").exit_code == 0
+  })
+}
+
 test "a chapter that would be empty for a household stops every command" {
   with_memoir(() => {
     rewrite("sea", `{{See [[quarrel]].}}`)

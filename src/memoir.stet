@@ -56,6 +56,10 @@ pub fn mistake_in_chapter(id: Str, line: Int, message: Str) -> Mistake {
   Mistake { message: "chapters/{id}.txt, paragraph at line {line}: {message}" }
 }
 
+pub fn mistake_in_title(id: Str, message: Str) -> Mistake {
+  mistake_in_outline("the title of the chapter {id}: {message}")
+}
+
 pub const or_plain_words: Str = `or add those words to "plain_words" in memoir.json`
 
 pub fn typed_number(id: Str, line: Int, found: Str) -> Mistake {
@@ -126,6 +130,13 @@ spec fn is_as_listed(chapter: Chapter, listing: Listing) -> Bool {
 fn Outline.parse_chapter(self, listing: Listing, source: Str) -> Chapter {
   claim if succeeds { chapter_text.parse(source) == result.paragraphs }
   claim if succeeds { is_as_listed(result, listing) }
+  claim if succeeds {
+    typed_references.find_number([:words(result.title)], @plain_words) is none
+  }
+
+  if typed_references.find_number([:words(listing.title)], @plain_words) is some(found) {
+    fail mistake_in_title(listing.id, "“{found}” is a typed number, so reword it, {or_plain_words}")
+  }
 
   paragraphs = chapter_text.parse(source) catch e {
     fail mistake_in_chapter(listing.id, e.line, e.reason.message)

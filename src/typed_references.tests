@@ -1,5 +1,6 @@
 // Drawn paragraphs go from the author's files to the books, and a plain model says which should be
 // refused. The model shares no code with the program.
+import json
 import ./book
 import ./memoir
 import ./sample
@@ -116,7 +117,27 @@ test "a paragraph is refused just if a book would have a typed number or a withh
   for stretches in paragraphs {
     // The author lets the words through one find at a time, so each has to be found.
     var left = typed_numbers(stretches) + typed_titles(stretches, title), plain_words = List<Text>()
+    if title is :numbered { left.push(title.text) }
     while mistake_in(source_of(stretches), plain_words, outline) is some(message) {
+      found = left.find_where(words => message.contains("“{words}”")) else panic("{message}")
+      plain_words.push(left[found])
+      left.retain(words => not plain_words.has(words))
+    }
+
+    expect left == []
+  }
+}
+
+type Pairs = List<(Token, Token)> where it.size <= 3
+
+test "a chapter's title is searched just as a paragraph is" (titles: [Pairs; 20], title: Heading) {
+  outline = sample.outline.replace("The Quarrel", title.text).replace("The Farm", "The")
+  for pairs in titles {
+    stretches = pairs.map(((one, other)) => Stretch.typed(one, other))
+    retitled = outline.replace(`"The Sea"`, json.quote(source_of(stretches)))
+    var left = typed_numbers(stretches) + typed_titles(stretches, title), plain_words = List<Text>()
+    if title is :numbered { left.push(title.text) }
+    while mistake_in("Calm.", plain_words, retitled) is some(message) {
       found = left.find_where(words => message.contains("“{words}”")) else panic("{message}")
       plain_words.push(left[found])
       left.retain(words => not plain_words.has(words))
@@ -171,12 +192,16 @@ test "a withheld title is no mistake in a book that has its own chapter of that 
     `"chapters": [{"id": "gentler", "title": "The Quarrel", "readers": {"branches": ["ortiz"]}},`,
   )
   expect mistake_in("I left because of The Quarrel.", outline: outline) is none
+  expect mistake_in("Calm.", outline: outline.replace("The Sea", "After The Quarrel")) is none
 }
 
 test "a number is refused even where no book would have it" {
   unread = sample.outline.replace(`{"branches": ["hale"]}`, `{"branches": []}`)
   message = mistake_in(`I left.{{ See [[quarrel]] and Chapter 1.}}`, outline: unread)
   expect message?.contains("“Chapter 1” is a typed chapter number") == true
+
+  in_title = mistake_in("Calm.", outline: unread.replace("The Quarrel", "More on Chapter 1"))
+  expect in_title?.contains("the title of the chapter quarrel: “Chapter 1”") == true
 }
 
 test "the line is the file's, even after a paragraph that the book leaves out" {

@@ -318,7 +318,7 @@ pub spec fn Edition.has_no_typed_reference(self, household: Household, source: M
   every chapter in @chapters {
     (every title in withheld_titles(source, household) { not title.is_in(chapter.title) })
       and every spans in chapter.paragraphs {
-        typed_references.find_number(spans, source.plain_words) is none
+        source.find_typed_number(spans) is none
           and every title in withheld_titles(source, household) {
             not title.is_in(@searched_text(spans))
           }
@@ -344,7 +344,7 @@ pub fn Edition.check_typed_references(self, household: Household, source: Memoir
     }
 
     for spans in chapter.paragraphs {
-      if typed_references.find_number(spans, source.plain_words) is some(found) {
+      if source.find_typed_number(spans) is some(found) {
         fail memoir.typed_number(chapter.id, @line_of(spans, chapter.id, source), found)
       }
 

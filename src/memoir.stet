@@ -1,8 +1,9 @@
-// The memoir as its author wrote it: the chapters, who may read each, and the households.
+// The memoir as its author wrote it: the chapters and photographs, who may see each, and the
+// households.
 import json { Json }
 import scan
-import ./chapter_text { Paragraph }
-import ./typed_references
+import ./chapter_text { Paragraph, Span }
+import ./typed_references { TypedNumber }
 
 // An id names a file, so it's kept to what every file system tells apart.
 pub type Id = Text where is_id(it), "must be lower-case letters, digits and hyphens"
@@ -25,6 +26,11 @@ pub data Household { id: Id, name: Line, branches: List<Id>, copies: u32, addres
 // `readers` has no default, so that forgetting it can't publish a private chapter.
 data Listing { id: Id, title: Line, readers: Readers }
 
+type FileName = Text
+  where it is not "" | "." | ".." and not it.has('/'), "must name a file directly in photos/"
+
+pub data Photo { id: Id, file: FileName, readers: Readers }
+
 // The contents of memoir.json.
 data Outline {
   id: Id,
@@ -32,6 +38,7 @@ data Outline {
   author: Line,
   branches: List<Id>,
   chapters: List<Listing>,
+  photos: List<Photo> = [],
   households: List<Household>,
   plain_words: List<Text> = [],
 }
@@ -45,8 +52,13 @@ pub data Memoir {
   title: Text,
   author: Text,
   chapters: List<Chapter>,
+  photos: List<Photo>,
   households: List<Household>,
-  plain_words: List<Text>,  // These may look like a reference to a chapter, but aren't one.
+  plain_words: List<Text>,  // These may look like a reference, but aren't one.
+}
+
+pub fn Memoir.find_typed_number(self, spans: [Span]) -> TypedNumber? {
+  typed_references.find_number(spans, @plain_words, has_photos: not @photos.is_empty())
 }
 
 // Something that the author has to put right.
@@ -62,11 +74,12 @@ pub fn mistake_in_title(id: Str, message: Str) -> Mistake {
 
 pub const or_plain_words: Str = `or add those words to "plain_words" in memoir.json`
 
-pub fn typed_number(id: Str, line: Int, found: Str) -> Mistake {
+pub fn typed_number(id: Str, line: Int, found: TypedNumber) -> Mistake {
   mistake_in_chapter(
     id,
     line,
-    "“{found}” is a typed chapter number, so cite the chapter with [[ and ]], {or_plain_words}",
+    "“{found.words}” is a typed {found.noun.means} number, so cite the {found.noun.means} with "
+      + "{found.noun.opening_mark} and ]], {or_plain_words}",
   )
 }
 
@@ -109,6 +122,7 @@ fn parse_outline(source: Str) -> Outline {
   }
 
   check_distinct("chapters", outline.chapters.map(chapter => chapter.id))
+  check_distinct("photographs", outline.photos.map(photo => photo.id))
   check_distinct("households", outline.households.map(household => household.id))
   for household in outline.households {
     outline.check_branches("the household {household.id}", household.branches)
@@ -120,6 +134,12 @@ fn parse_outline(source: Str) -> Outline {
     }
   }
 
+  for photo in outline.photos {
+    if photo.readers is :branches(branches) {
+      outline.check_branches("the photograph {photo.id}", branches)
+    }
+  }
+
   outline
 }
 
@@ -127,15 +147,19 @@ spec fn is_as_listed(chapter: Chapter, listing: Listing) -> Bool {
   chapter.id == listing.id and chapter.title == listing.title and chapter.readers == listing.readers
 }
 
+fn Outline.find_typed_number(self, spans: [Span]) -> TypedNumber? {
+  typed_references.find_number(spans, @plain_words, has_photos: not @photos.is_empty())
+}
+
 fn Outline.parse_chapter(self, listing: Listing, source: Str) -> Chapter {
   claim if succeeds { chapter_text.parse(source) == result.paragraphs }
   claim if succeeds { is_as_listed(result, listing) }
-  claim if succeeds {
-    typed_references.find_number([:words(result.title)], @plain_words) is none
-  }
 
-  if typed_references.find_number([:words(listing.title)], @plain_words) is some(found) {
-    fail mistake_in_title(listing.id, "“{found}” is a typed number, so reword it, {or_plain_words}")
+  if @find_typed_number([:words(listing.title)]) is some(found) {
+    fail mistake_in_title(
+      listing.id,
+      "“{found.words}” is a typed number, so reword it, {or_plain_words}",
+    )
   }
 
   paragraphs = chapter_text.parse(source) catch e {
@@ -154,7 +178,7 @@ fn Outline.parse_chapter(self, listing: Listing, source: Str) -> Chapter {
       }
     }
 
-    if typed_references.find_number(spans, @plain_words) is some(found) {
+    if @find_typed_number(spans) is some(found) {
       fail typed_number(listing.id, paragraph.line, found)
     }
   }
@@ -165,18 +189,26 @@ fn Outline.parse_chapter(self, listing: Listing, source: Str) -> Chapter {
 // `source` is the text of memoir.json, and `read_chapter` returns the text of the chapter with an
 // id.
 pub fn parse<E>(source: Str, read_chapter: fn(Str) -> Text fails E) -> Memoir {
-  // The households, and who may read each chapter, are just as memoir.json lists them.
+  // The households, and who may see each chapter and photograph, are just as memoir.json lists
+  // them.
   claim if succeeds {
     parse_outline(source) returns listed
       and result.households == listed.households
+      and result.photos == listed.photos
       and result.chapters.size == listed.chapters.size
       and every index, listing in listed.chapters { is_as_listed(result.chapters[index], listing) }
   }
 
   // With a shared id, a citation could mean a withheld chapter, or two households share orders.
   claim if succeeds { are_distinct(result.chapters.map(chapter => chapter.id)) }
+  claim if succeeds { are_distinct(result.photos.map(photo => photo.id)) }
   claim if succeeds {
     are_distinct(result.households.map(household => household.id))
+  }
+
+  // No chapter's title has a typed number.
+  claim if succeeds {
+    every chapter in result.chapters { result.find_typed_number([:words(chapter.title)]) is none }
   }
 
   outline = parse_outline(source)
@@ -187,6 +219,7 @@ pub fn parse<E>(source: Str, read_chapter: fn(Str) -> Text fails E) -> Memoir {
     chapters: outline.chapters.map(
       listing => outline.parse_chapter(listing, read_chapter(listing.id))
     ),
+    photos: outline.photos,
     households: outline.households,
     plain_words: outline.plain_words,
   }

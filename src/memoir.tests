@@ -60,3 +60,30 @@ test "a mistake in a chapter says where it is" {
 
   expect sample.with_chapter("sea", "\n") fails Mistake { message: "chapters/sea.txt is empty" }
 }
+
+// ## Photographs
+
+fn mistake_in_photos(before: Str, after: Str) -> Text {
+  expect sample.illustrated_outline.contains(before)
+  outline = sample.illustrated_outline.replace(before, after)
+  _ = parse(outline, sample.chapter_source) catch Mistake(mistake) { return mistake.message }
+  "none"
+}
+
+test "photographs have distinct ids, though one may have a chapter's" {
+  expect mistake_in_photos(`"boat"`, `"will"`) == "memoir.json: two photographs have the id will"
+  expect mistake_in_photos(`"boat"`, `"Boat"`).contains("must be lower-case")
+  expect mistake_in_photos(`"boat"`, `"sea"`) == "none"
+}
+
+test "a photograph has to say who may see it, by branches that exist" {
+  expect mistake_in_photos(`png", "readers": "everyone"`, `png"`).contains("photos[1].readers")
+  expect mistake_in_photos(`png", "readers": "everyone"`, `png", "readers": {"branches": ["x"]}`)
+    == `memoir.json: the photograph boat names the branch x, which isn't in "branches"`
+}
+
+test "a photograph's file is directly in photos/" {
+  file = each("", ".", "..", "../memoir.json", "old/boat.png", "/boat.png")
+  expect mistake_in_photos("boat.png", file).contains("must name a file directly in photos/")
+  expect mistake_in_photos("boat.png", "The Boat, 1961..PNG") == "none"
+}

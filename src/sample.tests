@@ -35,3 +35,15 @@ pub fn with_outline_edit(before: Str, after: Str) -> Memoir {
 }
 
 pub fn unchanged() -> Memoir { memoir.parse(outline, chapter_source) }
+
+// The same, with a photograph of the will that only Ann may see, and one of a boat for everyone.
+pub const illustrated_outline: Text = outline.replace(
+  `"households"`,
+  """
+    "photos": [
+      \{"id": "will", "file": "will.jpg", "readers": \{"branches": ["hale"]}},
+      \{"id": "boat", "file": "boat.png", "readers": "everyone"}
+    ],
+    "households"
+    """,
+)

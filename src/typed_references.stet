@@ -1,5 +1,6 @@
-// Finds where the author has referred to a chapter in plain words, which no edition can renumber or
-// leave out. Any run of spaces counts as one, and `plain_words` has the finds that are innocent.
+// Finds where the author has referred to a chapter or a photograph in plain words, which no edition
+// can renumber or leave out. Any run of spaces counts as one, and `plain_words` has the finds that
+// are innocent.
 import unicode
 import ./chapter_text { Span }
 
@@ -33,18 +34,31 @@ fn after_spaces(text: Str) -> Str? {
   if spaces.is_empty() { none } else { rest }
 }
 
-// Returns the first words such as "Chapter 2" that are typed in a paragraph.
-pub fn find_number(spans: [Span], plain_words: [Text]) -> Text? {
+// The words that a number mustn't follow, nor their plurals.
+pub table Noun | means: Str   | opening_mark: Str {
+  chapter      | "chapter"    | "[["
+  photo        | "photograph" | "[[photo"
+  photograph   | "photograph" | "[[photo"
+}
+
+pub data TypedNumber { noun: Noun, words: Text }
+
+// Finds words such as "Chapter 2" that are typed in a paragraph.
+pub fn find_number(spans: [Span], plain_words: [Text], has_photos: Bool) -> TypedNumber? {
   text = chapter_text.join(spans, _ => "[[]]")
   lower = text.lower_ascii()
-  for at in places_of("chapter", lower) {
-    end = at + if lower[at..].starts_with("chapters") { "chapters".size } else { "chapter".size }
-    rest = after_spaces(text[end..]) else continue
-    (digits, _) = unicode.split_prefix_where(rest, unicode.is_digit)
-    if digits.is_empty() { continue }
+  for noun in Noun.all {
+    if noun is not :chapter and not has_photos { continue }
+    for at in places_of(noun.name, lower) {
+      var end = at + noun.name.size
+      if lower.get(end) == 's' { end += 1 }
+      rest = after_spaces(text[end..]) else continue
+      (digits, _) = unicode.split_prefix_where(rest, unicode.is_digit)
+      if digits.is_empty() { continue }
 
-    found = "{text[at..end]} {digits}"
-    if not plain_words.has(found) { return found }
+      words = "{text[at..end]} {digits}"
+      if not plain_words.has(words) { return TypedNumber { noun, words } }
+    }
   }
 
   none

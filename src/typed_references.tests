@@ -208,3 +208,23 @@ test "the line is the file's, even after a paragraph that the book leaves out" {
   message = mistake_in(`{{See [[quarrel]].}}` + "\n\nCalm\nseas.\n\nThe Quarrel.\n\nThe end.")
   expect message?.starts_with("chapters/sea.txt, paragraph at line 6: ") == true
 }
+
+test "a photograph's number is found as a chapter's is, if any photographs are listed" {
+  noun = each("photo", "Photos", "PHOTOGRAPH", "photographs")
+  sea = each("See {noun} 2.", "See—{noun}\n\u{a0}2–4.", "See {noun}" + `{{ [[quarrel]] or}} 2.`)
+  expect mistake_in(sea) is none
+  expect mistake_in(sea, ["{noun} 2"], sample.illustrated_outline) is none
+  expect mistake_in(sea, outline: sample.illustrated_outline)
+    == "chapters/sea.txt, paragraph at line 1: “{noun} 2” is a typed photograph number, so cite "
+      + `the photograph with [[photo and ]], or add those words to "plain_words" in memoir.json`
+}
+
+test "a photograph's number is found in a title" {
+  outline = sample.illustrated_outline.replace("The Sea", "On Photo 2")
+  expect mistake_in("Calm.", outline: outline)?.contains("chapter sea: “Photo 2”") == true
+}
+
+test "other words about photographs aren't taken for a number" {
+  sea = "A telephoto 200, photography 101, photo two, photo2, a photo in 1961."
+  expect mistake_in(sea, outline: sample.illustrated_outline) is none
+}

@@ -11,16 +11,21 @@ import ./plan { Job }
 // books that are already printed would need the old layout kept for their slips.
 const style: Html = embed "book_style.html"
 
+// It doesn't keep its file, since files with pictures inside are too large to hold all at once.
 pub type Book {
   pub readonly household: Household,
   pub readonly edition: Edition,
-  pub readonly html: Text,
   pub readonly digest: Text,
 }
-  // The file is made from this edition, and the digest is that file's.
-  claim @html == render(@edition).text()
-  claim @digest == codec.hex(sha256.sha256(@html))
   claim @digest == digest_of(@edition)
+
+pub fn Book.html(self) -> Text {
+  // The file is made from this edition, and the digest is that file's.
+  claim result == render(@edition).text()
+  claim @digest == codec.hex(sha256.sha256(result))
+
+  render(@edition).into_text()
+}
 
 // The book is for one of this memoir's households, and has that household's own edition, in which
 // no typed reference is to be found.
@@ -85,8 +90,7 @@ fn make(source: Memoir, household: Household) -> Book {
   }
 
   contents = edition.assemble(source, household)
-  html = render(contents).text()
-  Book { household, edition: contents, html, digest: codec.hex(sha256.sha256(html)) }
+  Book { household, edition: contents, digest: digest_of(contents) }
 }
 
 // So a revision of a withheld chapter neither shows in the file nor replaces its order.

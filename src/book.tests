@@ -9,7 +9,7 @@ fn affected_by(revised: Memoir) -> List<Text> {
 }
 
 test "a book has a title page, its own contents and its own numbering" {
-  expect make_all(sample.unchanged())[1].html.cut_text("</style>\n").1 == """
+  expect make_all(sample.unchanged())[1].html().cut_text("</style>\n").1 == """
     <header>
     <h1>The Long Way</h1>
     <p>Ruth Hale</p>
@@ -38,13 +38,13 @@ test "a book has a title page, its own contents and its own numbering" {
 
 test "a long chapter and a long paragraph are printed in full" {
   paragraphs = List.filled_by(300, n => "Day {n}.") + [List.filled_by(2000, n => "w{n}").join(" ")]
-  html = make_all(sample.with_chapter("sea", paragraphs.join("\n\n")))[0].html
+  html = make_all(sample.with_chapter("sea", paragraphs.join("\n\n")))[0].html()
   expect manuscript.visible_lines(html).last_items(paragraphs.size) == paragraphs
 }
 
 test "the author's words are never taken for markup" {
   book = make_all(sample.with_chapter("sea", "Salt & <b>rope</b>, señor."))[0]
-  expect book.html.contains("<p>Salt &amp; &lt;b&gt;rope&lt;/b&gt;, señor.</p>")
+  expect book.html().contains("<p>Salt &amp; &lt;b&gt;rope&lt;/b&gt;, señor.</p>")
 }
 
 table Token     | text: Str {
@@ -66,7 +66,7 @@ test "a line of memoir.json is printed as it stands, unless it has a mark" (toke
     return
   }
 
-  expect not has_mark and make_all(source)[1].html.contains(line)
+  expect not has_mark and make_all(source)[1].html().contains(line)
 }
 
 test "a revision changes only the books that show it" {
@@ -86,7 +86,7 @@ test "from the author's files to the printer's, each book reads as the model say
   written = manuscript.first_draft(audiences).revised(edits)
   books = make_all(written.parsed())
   for reader in Reader.all {
-    html = books[Int(reader)].html
+    html = books[Int(reader)].html()
     expect manuscript.visible_lines(html) == written.volume_for(reader).lines()
     for slot in 0..4 {
       expect html.contains(manuscript.mark(slot)) == written.slots_for(reader).has(slot)

@@ -1,7 +1,7 @@
 // The memoir's folder, which is the one that the command runs in.
 import io
 import json
-import ./book
+import ./book { Book }
 import ./edition { Edition }
 import ./memoir { Memoir, Mistake }
 
@@ -23,41 +23,44 @@ pub fn unlisted_chapters(source: Memoir) -> List<Text> {
   })
 }
 
-// Saves these files, each a name and its text, and removes any left over from an earlier run, which
-// might show a chapter that has since been withheld. `is_ours` tells those from the author's own.
-fn replace_files<E>(
-  folder: Path,
-  ending: Str,
-  files: [(Text, Text)],
-  is_ours: fn(Str) -> Bool fails E,
-) {
+// Readies a folder for the files named in `current`. It removes any left over from an earlier run,
+// which might show what has since been withheld. `is_ours` tells those from the author's own.
+fn clear_for<E>(folder: Path, current: [Text], is_ours: fn(Str) -> Bool fails E) {
   io.make_folders(folder)
   for name in io.list_names(folder) {
-    found = name.strip_suffix(ending) else continue
-    is_current = files.any(((stem, _)) => stem == found)
-    if not is_current and is_ours(found) { io.remove("{folder}/{name}") }
+    if not current.has(name) and is_ours(name) { io.remove("{folder}/{name}") }
   }
-
-  for (stem, text) in files { io.save("{folder}/{stem}{ending}", text) }
 }
 
 // Nothing lists the households that have left, so their editions are known by sight.
-fn is_edition(stem: Str) -> Bool {
+fn is_edition(name: Str) -> Bool {
+  stem = name.strip_suffix(".html") else return false
   if not memoir.is_id(stem) { return false }
-  html = io.read("editions/{stem}.html") catch io.Error { reason: :is_folder | :missing, .. } {
+  html = io.read("editions/{name}") catch io.Error { reason: :is_folder | :missing, .. } {
     return false
   }
 
   book.is_laid_out_as_book(html)
 }
 
-pub fn replace_editions(files: [(Text, Text)]) {
-  replace_files("editions", ".html", files, stem => is_edition(stem))
+fn save_edition(household: Str, html: Str) { io.save("editions/{household}.html", html) }
+
+pub fn replace_editions(books: [Book]) {
+  claim before save_edition(household, html) {
+    any own in books { own.household.id == household and own.html() == html }
+  }
+
+  clear_for("editions", books.map(own => "{own.household.id}.html"), name => is_edition(name))
+  for own in books { save_edition(own.household.id, own.html()) }
 }
 
 // `possible` has the name that each order's slip would have.
 pub fn replace_slips(files: [(Text, Text)], possible: [Text]) {
-  replace_files("slips", ".txt", files, stem => possible.has(stem))
+  clear_for("slips", files.map(((stem, _)) => "{stem}.txt"), name => {
+    name.strip_suffix(".txt") is some(stem) and possible.has(stem)
+  })
+
+  for (stem, text) in files { io.save("slips/{stem}.txt", text) }
 }
 
 // A receipt is saved before its order is confirmed, and holds the edition that was ordered.

@@ -77,20 +77,16 @@ fn warn_of_unlisted(source: Memoir) {
 }
 
 fn build() -> Ending {
-  claim before folder.replace_editions(files) {
+  claim before folder.replace_editions(saved) {
     any folder.read_memoir() returned source {
-      every file in files {
-        any own: Book {
-          own.is_from(source) and own.household.id == file.0 and own.html == file.1
-        }
-      }
+      every own in saved { own.is_from(source) }
     }
   }
 
   source = folder.read_memoir()
   warn_of_unlisted(source)
   books = book.make_all(source)
-  folder.replace_editions(books.map(each_book => (each_book.household.id, each_book.html)))
+  folder.replace_editions(books)
   for each_book in books {
     chapters = each_book.edition.chapters.size.with_noun("chapter", "chapters")
     Console.print("editions/{each_book.household.id}.html: {chapters}")

@@ -94,12 +94,13 @@ pub fn Printer.file_check(self, digest: Str) -> FileCheck? {
 
 pub fn Printer.upload(self, edition: Book) {
   claim before Printer.call(_, _, _, request, _) {
-    request.body is :bytes(_, body) and body == edition.html.bytes
+    request.body is :bytes(_, body) and body == edition.html().bytes
   }
 
+  html = edition.html()
   request = web.Request {
     method: "PUT",
-    body: :bytes("text/html; charset=utf-8", edition.html),
+    body: :bytes("text/html; charset=utf-8", html),
     timeout: 5m,
   }
 

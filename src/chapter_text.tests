@@ -41,6 +41,30 @@ test "an aside that cites nothing is refused" {
   expect parse(`{{Just between us.}}`) fails BadMarkup { line: 1, reason: :idle_aside }
 }
 
+test "a paragraph that begins by showing a photograph has the rest as its caption" {
+  mark = each("[[show mule]]", "  [[ show\nmule ]]")
+  expect parse(mark) == [Paragraph { line: 1, passages: [], shows: "mule" }]
+  expect parse("{mark} Ours.") == [Paragraph { ..plain(1, " Ours."), shows: "mule" }]
+}
+
+test "a photograph can't be shown in an aside, or after a paragraph's start" {
+  text = each(
+    "See [[show mule]]",
+    "One\n[[show mule]]",
+    "[[farm]][[show mule]]",
+    "[[show boat]] [[show mule]]",
+    `{{[[show mule]]}}`,
+    `{{[[farm]]}}[[show mule]]`,
+  )
+  expect parse("Fine.\n\n{text}") fails BadMarkup { line: 3, reason: :misplaced_photo("mule") }
+}
+
+test "a chapter may have a keyword for its id" {
+  id = each("show", "showboat")
+  expect parse("[[{id}]]")
+    == [Paragraph { line: 1, passages: [Passage { spans: [:citation(id)] }] }]
+}
+
 table Token     | text: Str {
   word          | "a"
   line_end      | "\n"

@@ -76,6 +76,14 @@ fn warn_of_unlisted(source: Memoir) {
   }
 }
 
+fn warn_of_photos(source: Memoir) {
+  for photo in source.photos {
+    if not source.chapters.any(chapter => chapter.shows(photo.id)) {
+      warn("memoir.json lists the photograph {photo.id}, but no chapter shows it")
+    }
+  }
+}
+
 fn build() -> Ending {
   claim before folder.replace_editions(saved) {
     any folder.read_memoir() returned source {
@@ -85,6 +93,7 @@ fn build() -> Ending {
 
   source = folder.read_memoir()
   warn_of_unlisted(source)
+  warn_of_photos(source)
   books = book.make_all(source)
   folder.replace_editions(books)
   for each_book in books {
@@ -163,6 +172,7 @@ fn order_books(options: OrderOptions) -> Ending {
 
   source = folder.read_memoir()
   warn_of_unlisted(source)
+  warn_of_photos(source)
   service = printer.connect(source.id)
   if options.dry_run {
     ordering.preview(service, source)

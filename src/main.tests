@@ -861,6 +861,22 @@ test "a receipt from an earlier version of the program still gives its slip" {
   })
 }
 
+// ## Photographs
+
+test "build and order warn once of each photograph that no chapter shows" {
+  command = each("build", "order", "order --dry-run", "deliveries", "slips")
+  with_orders(() => {
+    usual = run_command(command)
+    write_file("memoir.json", sample.illustrated_outline)
+    warnings = ["will", "boat"].map(id => {
+      "memoir: warning: memoir.json lists the photograph {id}, but no chapter shows it\n"
+    })
+
+    stderr = if command is "deliveries" | "slips" { "" } else { warnings.join("") }
+    expect run_command(command) == CommandResult { ..usual, stderr }
+  })
+}
+
 // ## Drawn files
 
 table Affix  | text: Str {

@@ -47,6 +47,10 @@ Outline is Json
 
 pub data Chapter { id: Text, title: Text, readers: Readers, paragraphs: List<Paragraph> }
 
+pub fn Chapter.shows(self, photo_id: Str) -> Bool {
+  @paragraphs.any(paragraph => paragraph.shows == photo_id)
+}
+
 pub data Memoir {
   id: Text,
   title: Text,
@@ -143,6 +147,24 @@ fn parse_outline(source: Str) -> Outline {
   outline
 }
 
+fn check_shown_once(chapters: [Chapter]) {
+  var shown_in = Map<Text, Text>()
+  for chapter in chapters {
+    for paragraph in chapter.paragraphs {
+      id = paragraph.shows else continue
+      if shown_in.get(id) is some(earlier) {
+        fail mistake_in_chapter(
+          chapter.id,
+          paragraph.line,
+          "the photograph {id} is already shown in chapters/{earlier}.txt",
+        )
+      }
+
+      shown_in[id] = chapter.id
+    }
+  }
+}
+
 spec fn is_as_listed(chapter: Chapter, listing: Listing) -> Bool {
   chapter.id == listing.id and chapter.title == listing.title and chapter.readers == listing.readers
 }
@@ -163,7 +185,7 @@ fn Outline.parse_chapter(self, listing: Listing, source: Str) -> Chapter {
   }
 
   paragraphs = chapter_text.parse(source) catch e {
-    fail mistake_in_chapter(listing.id, e.line, e.reason.message)
+    fail mistake_in_chapter(listing.id, e.line, e.reason.message())
   }
 
   if paragraphs.is_empty() {
@@ -171,6 +193,10 @@ fn Outline.parse_chapter(self, listing: Listing, source: Str) -> Chapter {
   }
 
   for paragraph in paragraphs {
+    if paragraph.shows is some(id) and not @photos.any(photo => photo.id == id) {
+      fail mistake_in_chapter(listing.id, paragraph.line, "no photograph has the id {id}")
+    }
+
     spans = paragraph.passages.flat_map(passage => passage.spans)
     for span in spans {
       if span is :citation(id) and not @chapters.any(chapter => chapter.id == id) {
@@ -212,13 +238,14 @@ pub fn parse<E>(source: Str, read_chapter: fn(Str) -> Text fails E) -> Memoir {
   }
 
   outline = parse_outline(source)
+  chapters =
+    outline.chapters.map(listing => outline.parse_chapter(listing, read_chapter(listing.id)))
+  check_shown_once(chapters)
   Memoir {
     id: outline.id,
     title: outline.title,
     author: outline.author,
-    chapters: outline.chapters.map(
-      listing => outline.parse_chapter(listing, read_chapter(listing.id))
-    ),
+    chapters,
     photos: outline.photos,
     households: outline.households,
     plain_words: outline.plain_words,

@@ -87,3 +87,15 @@ test "a photograph's file is directly in photos/" {
   expect mistake_in_photos("boat.png", file).contains("must name a file directly in photos/")
   expect mistake_in_photos("boat.png", "The Boat, 1961..PNG") == "none"
 }
+
+test "a photograph that's unknown, misplaced or shown twice is named, with its place" {
+  (text, problem) = each(
+    ("[[show mule]]", "no photograph has the id mule"),
+    ("[[show farm]]", "no photograph has the id farm"),
+    ("See [[show boat]]", "[[show boat]] has to begin its paragraph, and can't be in an aside"),
+    ("[[show will]] Again.", "the photograph will is already shown in chapters/farm.txt"),
+  )
+  expect sample.illustrated([("farm", "[[show will]]"), ("sea", "Fine.\n\n{text}")]) fails Mistake {
+    message: "chapters/sea.txt, paragraph at line 3: {problem}",
+  }
+}

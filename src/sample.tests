@@ -47,3 +47,11 @@ pub const illustrated_outline: Text = outline.replace(
     "households"
     """,
 )
+
+// The sample with those photographs listed, and with these chapters rewritten.
+pub fn illustrated(rewritten: [(Str, Str)], listed: Str = illustrated_outline) -> Memoir {
+  memoir.parse(listed, id => {
+    (_, source) = rewritten.first_where(chapter => chapter.0 == id) else return chapter_source(id)
+    source
+  })
+}

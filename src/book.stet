@@ -2,7 +2,7 @@
 import codec
 import markup
 import sha256
-import ./edition { Edition }
+import ./edition { Chapter, Edition, Photo }
 import ./memoir { Household, Memoir }
 import ./plan { Job }
 
@@ -10,6 +10,10 @@ import ./plan { Job }
 // every order that hasn't reached the press. A receipt is checked by laying it out again, so the
 // books that are already printed would need the old layout kept for their slips.
 const style: Html = embed "book_style.html"
+
+// Only a book that has photographs gets this. A long caption shrinks its picture, to share its
+// page.
+const photo_style: Html = embed "photo_style.html"
 
 // It doesn't keep its file, since files with pictures inside are too large to hold all at once.
 pub type Book {
@@ -47,22 +51,37 @@ pub spec fn prints_own_book(job: Job, household: Str, source: Memoir) -> Bool {
   any book: Book { book.is_from(source) and book.is_printed_by(job, household) }
 }
 
+fn render_photo(contents: Edition, photo: Photo) -> Html {
+  number = contents.number_of_photo(photo.id) else panic("it's one of this edition's photographs")
+  caption = "Photograph {number}. {contents.printed_text(photo.caption)}"
+  "<figure><figcaption>{caption.trim_end()}</figcaption></figure>\n"
+}
+
+// Returns a chapter's paragraphs, with its photographs in their places.
+fn render_body(contents: Edition, chapter: Chapter) -> List<Html> {
+  var blocks = List<Html>()
+  for spans in chapter.paragraphs { blocks.push("<p>{contents.printed_text(spans)}</p>\n") }
+  for photo in reverse contents.photos {
+    if photo.chapter_id == chapter.id { blocks.insert(photo.after, render_photo(contents, photo)) }
+  }
+
+  blocks
+}
+
 fn render(contents: Edition) -> Html {
   var titles = List<Html>(), sections = List<Html>()
   for index, chapter in contents.chapters {
-    var paragraphs = List<Html>()
-    for spans in chapter.paragraphs { paragraphs.push("<p>{contents.printed_text(spans)}</p>\n") }
-
     heading: Html = "<h2><small>Chapter {index + 1}</small> {chapter.title}</h2>"
     titles.push("<li>{chapter.title}</li>\n")
-    sections.push("<section>\n{heading}\n{paragraphs}</section>\n")
+    sections.push("<section>\n{heading}\n{render_body(contents, chapter)}</section>\n")
   }
 
+  extra_style: Html = if contents.photos.is_empty() { "" } else { photo_style }
   """
     <!doctype html>
     <meta charset="utf-8">
     <title>{contents.title}</title>
-    {style}<header>
+    {style}{extra_style}<header>
     <h1>{contents.title}</h1>
     <p>{contents.author}</p>
     <p><i>For {contents.reader}</i></p>
@@ -93,7 +112,8 @@ fn make(source: Memoir, household: Household) -> Book {
   Book { household, edition: contents, digest: digest_of(contents) }
 }
 
-// So a revision of a withheld chapter neither shows in the file nor replaces its order.
+// So a revision of a withheld chapter or photograph neither shows in the file nor replaces its
+// order.
 pub proof fn withheld_chapters_change_no_file(one: Memoir, other: Memoir, household: Household) {
   require edition.look_alike(one, other, household)
 

@@ -116,3 +116,60 @@ test "a memoir is refused just if a chapter would be empty for someone, even wit
 
   expect mistakes == []
 }
+
+// ## Photographs
+
+// Returns the lines of Ann's book and of Luis's, from the last chapter's heading on.
+fn last_chapters(sea: Str, quarrel: Str = "Walter hid the will.") -> List<List<Text>> {
+  make_all(sample.illustrated([("quarrel", quarrel), ("sea", sea)])).map(book => {
+    lines = manuscript.visible_lines(book.html())
+    copy lines[
+      (lines.find_last_where(line => line.ends_with(" The Sea")) else panic("no sea")) + 1..
+    ]
+  })
+}
+
+test "each book numbers its own photographs, and has them in their places" {
+  expect last_chapters("[[show will]] The deed.\n\nCalm.\n\n[[show boat]]\n\nThe end.") == [
+    ["Photograph 1. The deed.", "Calm.", "Photograph 2.", "The end."],
+    ["Calm.", "Photograph 1.", "The end."],
+  ]
+}
+
+test "a photograph for everyone is withheld with the chapter that shows it" {
+  books = make_all(sample.illustrated([("quarrel", "[[show boat]] Our ship.")]))
+  expect books[0].html().contains("Photograph 1. Our ship.")
+  expect books[1].html() == make_all(sample.unchanged())[1].html()
+}
+
+test "a chapter isn't empty for a household that gets a photograph in it" {
+  expect last_chapters("[[show boat]]") == [["Photograph 1."], ["Photograph 1."]]
+  expect last_chapters("[[show will]] The deed.") fails memoir.Mistake {
+    message: "chapters/sea.txt would have no paragraph in the book for luis",
+  }
+}
+
+test "a caption is tailored as a paragraph is" {
+  expect last_chapters(`[[show boat]] <My>  ship, in [[sea]].{{ See [[quarrel]].}}`) == [
+    ["Photograph 1. &lt;My&gt; ship, in Chapter 3. See Chapter 2."],
+    ["Photograph 1. &lt;My&gt; ship, in Chapter 2."],
+  ]
+}
+
+fn mistake_in(sea: Str) -> Text {
+  _ = last_chapters(sea) catch memoir.Mistake(mistake) { return mistake.message }
+  "none"
+}
+
+test "a caption is searched for the households that get it, and no others" {
+  (caption, quoted) = each(
+    ("See [[quarrel]].", "[[quarrel]] is withheld from luis"),
+    ("See The Quarrel.", "“The Quarrel” is the title"),
+    (`See photo{{ [[quarrel]] or}} 2.`, "“photo 2” is a typed"),
+  )
+  expect mistake_in("Calm.\n\n[[show will]] {caption}") == "none"
+  expect mistake_in("[[show will]] {caption}\n\n[[show boat]] {caption}")
+    .starts_with("chapters/sea.txt, paragraph at line 3: {quoted}")
+  expect mistake_in("[[show will]] {caption}\n\n{caption}")
+    .starts_with("chapters/sea.txt, paragraph at line 3: {quoted}")
+}

@@ -8,11 +8,15 @@ import ./typed_references { Title }
 // numbering.
 pub data Chapter { id: Text, title: Text, paragraphs: List<List<Span>> }
 
+// `after` is how many of its chapter's paragraphs come before it.
+pub data Photo { id: Text, chapter_id: Text, after: Int, caption: List<Span> }
+
 pub type Edition {
   pub readonly title: Text,
   pub readonly author: Text,
   pub readonly reader: Text,
   pub readonly chapters: List<Chapter>,
+  pub readonly photos: List<Photo> = [],
 }
   // An edition only cites its own chapters.
   // allow(slow-guard): reading a receipt scans the list of chapters once for each citation.
@@ -26,11 +30,43 @@ pub type Edition {
     }
   }
 
+  // So does each caption.
+  // allow(slow-guard): as above.
+  claim every photo in @photos {
+    every span in photo.caption {
+      if span is :citation(id) {
+        any cited in @chapters { cited.id == id }
+      }
+    }
+  }
+
+  // Each photograph has a place in the book, so a receipt can't have one that isn't printed.
+  // allow(slow-guard): as above, for each photograph.
+  claim every photo in @photos {
+    any chapter in @chapters {
+      chapter.id == photo.chapter_id and 0 <= photo.after <= chapter.paragraphs.size
+    }
+  }
+
 pub Edition is Json { is_saved = true }
 
+// The ids of the chapters and the photographs that a household gets.
+data Included { chapters: List<Text>, photos: List<Text> }
+
+spec fn shuts_out(readers: Readers, household: Household) -> Bool {
+  readers is :branches(allowed) and every branch in household.branches { not allowed.has(branch) }
+}
+
 spec fn is_withheld(chapter: memoir.Chapter, household: Household) -> Bool {
-  chapter.readers is :branches(allowed)
-    and every branch in household.branches { not allowed.has(branch) }
+  shuts_out(chapter.readers, household)
+}
+
+// The household may see both the photograph and a chapter that shows it.
+spec fn is_visible(photo: memoir.Photo, source: Memoir, household: Household) -> Bool {
+  not shuts_out(photo.readers, household) and any chapter in source.chapters {
+    not is_withheld(chapter, household)
+      and any paragraph in chapter.paragraphs { paragraph.shows == photo.id }
+  }
 }
 
 // The chapter has the source's id and title, and no words but the source's.
@@ -46,9 +82,9 @@ spec fn is_in_paragraph(span: Span, paragraph: Paragraph) -> Bool {
   any passage in paragraph.passages { passage.spans.has(span) }
 }
 
-spec fn cites_only(spans: [Span], included: [Text]) -> Bool {
+spec fn cites_only(spans: [Span], included: Included) -> Bool {
   every span in spans {
-    if span is :citation(id) { included.has(id) }
+    if span is :citation(id) { included.chapters.has(id) }
   }
 }
 
@@ -56,13 +92,16 @@ spec fn readable_chapters(source: Memoir, household: Household) -> [memoir.Chapt
   source.chapters.filter(chapter => not is_withheld(chapter, household))
 }
 
-spec fn readable_ids(source: Memoir, household: Household) -> [Text] {
-  readable_chapters(source, household).map(chapter => chapter.id)
+// Leaves out each withheld photograph with its caption, and the line numbers that those would move.
+spec fn drawn_on(chapter: memoir.Chapter, included: Included) -> [Paragraph] {
+  chapter.paragraphs
+    .filter(paragraph => paragraph.shows is not some(id) or included.photos.has(id))
+    .map(paragraph => Paragraph { ..paragraph, line: 0 })
 }
 
 // A passage that cites a missing chapter goes whole, since its words are what the author would
 // hide.
-spec fn kept_spans(passages: [Passage], included: [Text]) -> [Span] {
+spec fn kept_spans(passages: [Passage], included: Included) -> [Span] {
   passages.filter(passage => cites_only(passage.spans, included)).flat_map(passage => passage.spans)
 }
 
@@ -70,21 +109,47 @@ spec fn says_something(spans: [Span]) -> Bool {
   any span in spans { not (span is :words(text) and text.is_blank()) }
 }
 
-spec fn kept_paragraphs(paragraphs: [Paragraph], included: [Text]) -> [[Span]] {
+spec fn kept_paragraphs(paragraphs: [Paragraph], included: Included) -> [[Span]] {
   paragraphs
+    .filter(paragraph => paragraph.shows is none)
     .map(paragraph => kept_spans(paragraph.passages, included))
     .filter(spans => says_something(spans))
 }
 
+spec data Placed { id: Text, chapter_id: Text, after: Int, caption: [Span] }
+
+spec fn Photo.placed(self) -> Placed {
+  Placed { id: @id, chapter_id: @chapter_id, after: @after, caption: @caption }
+}
+
+spec fn kept_photos(chapter_id: Text, paragraphs: [Paragraph], included: Included) -> [Placed] {
+  last = paragraphs.last() else return []
+  before = paragraphs[..paragraphs.size - 1]
+  earlier = kept_photos(chapter_id, before, included)
+  id = last.shows else return earlier
+  after = kept_paragraphs(before, included).size
+  earlier + [Placed { id, chapter_id, after, caption: kept_spans(last.passages, included) }]
+}
+
+spec fn photos_of(chapter: memoir.Chapter, included: Included) -> [Placed] {
+  kept_photos(chapter.id, drawn_on(chapter, included), included)
+}
+
 // Only an aside cites a missing chapter.
-spec fn can_be_tailored(paragraph: Paragraph, included: [Text]) -> Bool {
+spec fn can_be_tailored(paragraph: Paragraph, included: Included) -> Bool {
   every passage in paragraph.passages { passage.is_aside or cites_only(passage.spans, included) }
 }
 
-spec fn is_tailored_from(chapter: Chapter, source: memoir.Chapter, included: [Text]) -> Bool {
+spec fn can_be_printed(chapter: memoir.Chapter, included: Included) -> Bool {
+  paragraphs = drawn_on(chapter, included)
+  (kept_paragraphs(paragraphs, included).size > 0 or photos_of(chapter, included).size > 0)
+    and every paragraph in paragraphs { can_be_tailored(paragraph, included) }
+}
+
+spec fn is_tailored_from(chapter: Chapter, source: memoir.Chapter, included: Included) -> Bool {
   chapter.id == source.id
     and chapter.title == source.title
-    and chapter.paragraphs == kept_paragraphs(source.paragraphs, included)
+    and chapter.paragraphs == kept_paragraphs(drawn_on(source, included), included)
 }
 
 // This is the household's edition of the memoir, word for word.
@@ -95,8 +160,10 @@ pub spec fn Edition.is_for(self, household: Household, source: Memoir) -> Bool {
     and @reader == household.name
     and @chapters.size == readable.size
     and every index, chapter in @chapters {
-      is_tailored_from(chapter, readable[index], readable_ids(source, household))
+      is_tailored_from(chapter, readable[index], included_for(source, household))
     }
+    and @photos.map(photo => photo.placed())
+      == readable.flat_map(chapter => photos_of(chapter, included_for(source, household)))
 }
 
 fn may_read(household: Household, readers: Readers) -> Bool {
@@ -106,12 +173,30 @@ fn may_read(household: Household, readers: Readers) -> Bool {
   }
 }
 
+fn may_see(household: Household, photo: memoir.Photo, source: Memoir) -> Bool {
+  claim result == is_visible(photo, source, household)
+
+  may_read(household, photo.readers) and source.chapters.any(chapter => {
+    may_read(household, chapter.readers) and chapter.shows(photo.id)
+  })
+}
+
+fn included_for(source: Memoir, household: Household) -> Included {
+  claim result.chapters == readable_chapters(source, household).map(chapter => chapter.id)
+  claim result.photos
+    == source.photos.filter(photo => is_visible(photo, source, household)).map(photo => photo.id)
+
+  chapters = source.chapters.filter(chapter => may_read(household, chapter.readers))
+  photos = source.photos.filter(photo => may_see(household, photo, source))
+  Included { chapters: chapters.map(chapter => chapter.id), photos: photos.map(photo => photo.id) }
+}
+
 // Returns the id of a chapter that the passage cites and the edition lacks.
-fn missing_citation(passage: Passage, included: [Text]) -> Text? {
+fn missing_citation(passage: Passage, included: Included) -> Text? {
   claim (result is none) == cites_only(passage.spans, included)
 
   for span in passage.spans {
-    if span is :citation(id) and not included.has(id) { return id }
+    if span is :citation(id) and not included.chapters.has(id) { return id }
   }
 
   none
@@ -121,7 +206,7 @@ data CitesWithheld { line: Int, cited: Text }
 
 // Leaves out each aside that cites a withheld chapter. Any other such citation is a failure, since
 // only the author can say how the sentence should read without it.
-fn tailor_paragraph(paragraph: Paragraph, included: [Text]) -> List<Span> {
+fn tailor_paragraph(paragraph: Paragraph, included: Included) -> List<Span> {
   claim if succeeds { cites_only(result, included) }
   claim if succeeds {
     every span in result { is_in_paragraph(span, paragraph) }
@@ -144,22 +229,32 @@ fn tailor_paragraph(paragraph: Paragraph, included: [Text]) -> List<Span> {
 
 fn is_blank(spans: [Span]) -> Bool { spans.all(span => span is :words(text) and text.is_blank()) }
 
-fn tailor_chapter(source: memoir.Chapter, included: [Text]) -> Chapter {
+fn tailor_chapter(source: memoir.Chapter, included: Included) -> (Chapter, List<Photo>) {
   claim if succeeds {
-    every spans in result.paragraphs { cites_only(spans, included) }
+    every spans in result.0.paragraphs { cites_only(spans, included) }
   }
 
-  claim if succeeds { is_taken_from(result, source) }
-  claim if succeeds { is_tailored_from(result, source, included) }
-  claim succeeds == every paragraph in source.paragraphs { can_be_tailored(paragraph, included) }
+  claim if succeeds { is_taken_from(result.0, source) }
+  claim if succeeds { is_tailored_from(result.0, source, included) }
+  claim if succeeds {
+    result.1.map(photo => photo.placed()) == photos_of(source, included)
+  }
 
-  var paragraphs = List<List<Span>>()
+  claim succeeds
+    == every paragraph in drawn_on(source, included) { can_be_tailored(paragraph, included) }
+
+  var paragraphs = List<List<Span>>(), photos = List<Photo>()
   for paragraph in source.paragraphs {
+    if paragraph.shows is some(id) and not included.photos.has(id) { continue }
     spans = tailor_paragraph(paragraph, included)
-    if not is_blank(spans) { paragraphs.push(spans) }
+    if paragraph.shows is some(id) {
+      photos.push(Photo { id, chapter_id: source.id, after: paragraphs.size, caption: spans })
+    } else if not is_blank(spans) {
+      paragraphs.push(spans)
+    }
   }
 
-  Chapter { id: source.id, title: source.title, paragraphs }
+  (Chapter { id: source.id, title: source.title, paragraphs }, photos)
 }
 
 pub fn assemble(source: Memoir, household: Household) -> Edition {
@@ -180,13 +275,24 @@ pub fn assemble(source: Memoir, household: Household) -> Edition {
     }
   }
 
-  // No paragraph is lost, repeated or moved, and each has all the words that this reader may see.
+  // It shows no photograph that's withheld, or that's only in a chapter that is.
+  claim if succeeds {
+    every photo in result.photos {
+      any listed in source.photos {
+        listed.id == photo.id and is_visible(listed, source, household)
+      }
+    }
+  }
+
+  // No paragraph or photograph is lost, repeated or moved, and each has all the words that this
+  // reader may see.
   claim if succeeds { result.is_for(household, source) }
 
   // No heading stands over an empty page.
   claim if succeeds {
     every chapter in result.chapters {
-      any spans in chapter.paragraphs { says_something(spans) }
+      (any spans in chapter.paragraphs { says_something(spans) })
+        or any photo in result.photos { photo.chapter_id == chapter.id }
     }
   }
 
@@ -195,10 +301,7 @@ pub fn assemble(source: Memoir, household: Household) -> Edition {
   claim succeeds
     == ((household.copies == 0 or readable_chapters(source, household).size > 0)
       and every chapter in readable_chapters(source, household) {
-        kept_paragraphs(chapter.paragraphs, readable_ids(source, household)).size > 0
-          and every paragraph in chapter.paragraphs {
-            can_be_tailored(paragraph, readable_ids(source, household))
-          }
+        can_be_printed(chapter, included_for(source, household))
       })
 
   readable = source.chapters.filter(chapter => may_read(household, chapter.readers))
@@ -206,20 +309,17 @@ pub fn assemble(source: Memoir, household: Household) -> Edition {
     fail Mistake { message: "no chapter is meant for {household.id}, so that book would be empty" }
   }
 
-  included = readable.map(chapter => chapter.id)
+  included = included_for(source, household)
   prove identical(readable, readable_chapters(source, household))
-  prove included == readable_ids(source, household)
 
-  var chapters = List<Chapter>()
+  var chapters = List<Chapter>(), photos = List<Photo>()
   for index, chapter in readable {
     invariant chapters.size == index
     invariant every at in 0..index { is_tailored_from(chapters[at], readable[at], included) }
     invariant every at in 0..index { is_taken_from(chapters[at], readable[at]) }
-    invariant every at in 0..index {
-      every paragraph in readable[at].paragraphs { can_be_tailored(paragraph, included) }
-    }
+    invariant every at in 0..index { can_be_printed(readable[at], included) }
 
-    tailored = tailor_chapter(chapter, included) catch e {
+    (tailored, shown) = tailor_chapter(chapter, included) catch e {
       fail memoir.mistake_in_chapter(
         chapter.id,
         e.line,
@@ -227,24 +327,33 @@ pub fn assemble(source: Memoir, household: Household) -> Edition {
       )
     }
 
-    if tailored.paragraphs.is_empty() {
+    if tailored.paragraphs.is_empty() and shown.is_empty() {
       fail Mistake {
         message: "chapters/{chapter.id}.txt would have no paragraph in the book for {household.id}",
       }
     }
 
     chapters.push(tailored)
+    photos.append(shown)
   }
 
-  Edition { title: source.title, author: source.author, reader: household.name, chapters }
+  Edition { title: source.title, author: source.author, reader: household.name, chapters, photos }
 }
 
-// The two memoirs differ only in chapters that are withheld from the household. Those may have been
-// rewritten, retitled, moved, added or removed.
+// The two memoirs differ only in chapters and photographs that are withheld from the household.
+// Those may have been changed in any way, moved, added or removed.
 pub spec fn look_alike(one: Memoir, other: Memoir, household: Household) -> Bool {
+  included = included_for(one, household)
+  others = readable_chapters(other, household)
   one.title == other.title
     and one.author == other.author
-    and readable_chapters(one, household) == readable_chapters(other, household)
+    and included_for(other, household) == included
+    and readable_chapters(one, household).size == others.size
+    and every index, chapter in readable_chapters(one, household) {
+      chapter.id == others[index].id
+        and chapter.title == others[index].title
+        and drawn_on(chapter, included) == drawn_on(others[index], included)
+    }
 }
 
 pub proof fn withheld_chapters_leave_no_trace(one: Memoir, other: Memoir, household: Household) {
@@ -261,6 +370,15 @@ pub fn Edition.number_of(self, id: Str) -> Int? {
   }
 
   index = try @chapters.find_where(chapter => chapter.id == id)
+  index + 1
+}
+
+// The same for a photograph.
+pub fn Edition.number_of_photo(self, id: Str) -> Int? {
+  claim (result is none) == every photo in @photos { photo.id != id }
+  claim if result is some(number) { 1 <= number <= @photos.size and @photos[number - 1].id == id }
+
+  index = try @photos.find_where(photo => photo.id == id)
   index + 1
 }
 
@@ -285,11 +403,17 @@ fn Edition.searched_text(self, spans: [Span]) -> Text {
   chapter_text.join(spans, id => @citation(id))
 }
 
-// Returns the line of a chapter's file where one of this edition's paragraphs starts.
-fn Edition.line_of(self, spans: [Span], chapter_id: Str, source: Memoir) -> Int {
-  included = @chapters.map(chapter => chapter.id)
+// Returns the line of a chapter's file where one of an edition's paragraphs or captions starts.
+fn line_of(
+  spans: [Span],
+  shows: Text?,
+  chapter_id: Str,
+  source: Memoir,
+  household: Household,
+) -> Int {
+  included = included_for(source, household)
   for chapter in source.chapters.filter(chapter => chapter.id == chapter_id) {
-    for paragraph in chapter.paragraphs {
+    for paragraph in chapter.paragraphs.filter(paragraph => paragraph.shows == shows) {
       kept = paragraph.passages.filter(passage => missing_citation(passage, included) is none)
       if kept.flat_map(passage => passage.spans) == spans { return paragraph.line }
     }
@@ -314,20 +438,40 @@ fn withheld_titles(source: Memoir, household: Household) -> List<Title> {
   withheld.filter(title => not allowed.has(title.text()))
 }
 
+spec fn Edition.passes_search(self, spans: [Span], titles: [Title], source: Memoir) -> Bool {
+  source.find_typed_number(spans) is none
+    and every title in titles { not title.is_in(@searched_text(spans)) }
+}
+
 pub spec fn Edition.has_no_typed_reference(self, household: Household, source: Memoir) -> Bool {
-  every chapter in @chapters {
-    (every title in withheld_titles(source, household) { not title.is_in(chapter.title) })
-      and every spans in chapter.paragraphs {
-        source.find_typed_number(spans) is none
-          and every title in withheld_titles(source, household) {
-            not title.is_in(@searched_text(spans))
-          }
-      }
-  }
+  titles = withheld_titles(source, household)
+  (every photo in @photos { @passes_search(photo.caption, titles, source) })
+    and every chapter in @chapters {
+      (every title in titles { not title.is_in(chapter.title) })
+        and every spans in chapter.paragraphs { @passes_search(spans, titles, source) }
+    }
 }
 
 fn withheld_title(found: Title, household: Household) -> Text {
   "“{found.text()}” is the title of a chapter that's withheld from {household.id}"
+}
+
+// Says what's wrong with a paragraph or a caption, if it has a typed number or one of these titles.
+fn Edition.search(
+  self,
+  spans: [Span],
+  titles: [Title],
+  household: Household,
+  source: Memoir,
+) -> Text? {
+  claim (result is none) == @passes_search(spans, titles, source)
+
+  if source.find_typed_number(spans) is some(found) { return memoir.typed_number(found) }
+
+  text = @searched_text(spans)
+  found = try titles.first_where(title => title.is_in(text))
+  "{withheld_title(found, household)}, "
+    + "so put it in an aside that cites [[{found.chapter_id}]], {memoir.or_plain_words}"
 }
 
 // This looks at the finished paragraphs, since leaving out an aside brings other words together.
@@ -344,19 +488,17 @@ pub fn Edition.check_typed_references(self, household: Household, source: Memoir
     }
 
     for spans in chapter.paragraphs {
-      if source.find_typed_number(spans) is some(found) {
-        fail memoir.typed_number(chapter.id, @line_of(spans, chapter.id, source), found)
+      if @search(spans, titles, household, source) is some(problem) {
+        line = line_of(spans, none, chapter.id, source, household)
+        fail memoir.mistake_in_chapter(chapter.id, line, problem)
       }
+    }
+  }
 
-      text = @searched_text(spans)
-      if titles.first_where(title => title.is_in(text)) is some(found) {
-        fail memoir.mistake_in_chapter(
-          chapter.id,
-          @line_of(spans, chapter.id, source),
-          "{withheld_title(found, household)}, "
-            + "so put it in an aside that cites [[{found.chapter_id}]], {memoir.or_plain_words}",
-        )
-      }
+  for photo in @photos {
+    if @search(photo.caption, titles, household, source) is some(problem) {
+      line = line_of(photo.caption, photo.id, photo.chapter_id, source, household)
+      fail memoir.mistake_in_chapter(photo.chapter_id, line, problem)
     }
   }
 }

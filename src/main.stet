@@ -97,8 +97,13 @@ fn build() -> Ending {
   books = book.make_all(source)
   folder.replace_editions(books)
   for each_book in books {
-    chapters = each_book.edition.chapters.size.with_noun("chapter", "chapters")
-    Console.print("editions/{each_book.household.id}.html: {chapters}")
+    var counts = each_book.edition.chapters.size.with_noun("chapter", "chapters")
+    photos = each_book.edition.photos.size
+    if photos > 0 {
+      counts.add(", {photos.with_noun("photograph", "photographs")}")
+    }
+
+    Console.print("editions/{each_book.household.id}.html: {counts}")
   }
 
   :done

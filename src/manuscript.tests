@@ -223,7 +223,7 @@ pub fn Manuscript.empty_slots(self, reader: Reader) -> List<Int> {
 
 // The file's lines after its styles, without their tags.
 pub fn visible_lines(html: Str) -> List<Text> {
-  body = html.cut_text("</style>").1 else panic("a book has styles")
+  body = html.cut_text("</style>\n<header>").1 else panic("a book has styles")
   body.lines()
     .map(line => line.split('<').map(part => "{part.cut('>').1 else part}").join(""))
     .filter(line => not line.is_empty())

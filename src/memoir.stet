@@ -78,13 +78,9 @@ pub fn mistake_in_title(id: Str, message: Str) -> Mistake {
 
 pub const or_plain_words: Str = `or add those words to "plain_words" in memoir.json`
 
-pub fn typed_number(id: Str, line: Int, found: TypedNumber) -> Mistake {
-  mistake_in_chapter(
-    id,
-    line,
-    "“{found.words}” is a typed {found.noun.means} number, so cite the {found.noun.means} with "
-      + "{found.noun.opening_mark} and ]], {or_plain_words}",
-  )
+pub fn typed_number(found: TypedNumber) -> Text {
+  "“{found.words}” is a typed {found.noun.means} number, so cite the {found.noun.means} with "
+    + "{found.noun.opening_mark} and ]], {or_plain_words}"
 }
 
 fn mistake_in_outline(message: Str) -> Mistake { Mistake { message: "memoir.json: {message}" } }
@@ -205,7 +201,7 @@ fn Outline.parse_chapter(self, listing: Listing, source: Str) -> Chapter {
     }
 
     if @find_typed_number(spans) is some(found) {
-      fail typed_number(listing.id, paragraph.line, found)
+      fail mistake_in_chapter(listing.id, paragraph.line, typed_number(found))
     }
   }
 

@@ -52,8 +52,7 @@ pub spec fn prints_own_book(job: Job, household: Str, source: Memoir) -> Bool {
 }
 
 fn render_photo(contents: Edition, photo: Photo) -> Html {
-  number = contents.number_of_photo(photo.id) else panic("it's one of this edition's photographs")
-  caption = "Photograph {number}. {contents.printed_text(photo.caption)}"
+  caption = "{contents.citation(:photo(photo.id))}. {contents.printed_text(photo.caption)}"
   "<figure><figcaption>{caption.trim_end()}</figcaption></figure>\n"
 }
 

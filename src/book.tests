@@ -173,3 +173,31 @@ test "a caption is searched for the households that get it, and no others" {
   expect mistake_in("[[show will]] {caption}\n\n{caption}")
     .starts_with("chapters/sea.txt, paragraph at line 3: {quoted}")
 }
+
+test "a citation has the photograph's number in that book, and an aside goes with its photograph" {
+  sea = `See [[photo boat]].{{ And [[photo will]].}}` + "\n\n[[show boat]] This is [[photo boat]]."
+  expect last_chapters(sea, quarrel: "[[show will]]") == [
+    ["See Photograph 2. And Photograph 1.", "Photograph 2. This is Photograph 2."],
+    ["See Photograph 1.", "Photograph 1. This is Photograph 1."],
+  ]
+}
+
+test "a withheld photograph that's cited outside an aside is the author's to mend" {
+  id = each("will", "boat")
+  expect last_chapters(
+    "Calm.\n\nSee [[photo {id}]].",
+    quarrel: "[[show {id}]]",
+  ) fails memoir.Mistake {
+    message: "chapters/sea.txt, paragraph at line 3: [[photo {id}]] is withheld from luis, "
+      + `so put its mention in {{ and }}`,
+  }
+}
+
+test "a photograph with a chapter's id isn't taken for that chapter" {
+  outline = sample.illustrated_outline.replace(`"will"`, `"farm"`).replace(`"boat"`, `"quarrel"`)
+  sea = "[[show farm]]\n\n[[show quarrel]]\n\n"
+    + `[[photo quarrel]], [[farm]]{{, [[photo farm]]}}{{, [[quarrel]]}}.`
+  expect make_all(sample.illustrated([("sea", sea)], outline))
+      .map(book => manuscript.visible_lines(book.html()).last_items(1).join(""))
+    == ["Photograph 2, Chapter 1, Photograph 1, Chapter 2.", "Photograph 1, Chapter 1."]
+}

@@ -16,10 +16,10 @@ pub data Kept { printed_number: Int, is_retitled: Bool, corrections: List<Correc
 // `chapters` has an item for each current chapter, which is none if the printed book lacks it.
 pub data Changes { has_new_title_page: Bool, chapters: List<Kept?> }
 
-// A citation is compared by the chapter that it means, since the printed numbers are still right
+// A citation is compared by what it means, since the printed numbers are still right
 // for the printed book.
 fn comparable_paragraphs(chapter: Chapter) -> List<Text> {
-  chapter.paragraphs.map(spans => edition.paragraph_text(spans, id => "[[{id}]]"))
+  chapter.paragraphs.map(spans => edition.paragraph_text(spans, cited => cited.mark()))
 }
 
 spec fn Run.fits(self, paragraphs: [Text]) -> Bool { 0 <= @start <= @end <= paragraphs.size }

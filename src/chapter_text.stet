@@ -1,16 +1,29 @@
 // The text of a chapter, as the author writes it. Blank lines separate paragraphs, `[[farm]]` cites
 // the chapter whose id is farm, and `{{…}}` marks an aside, which is left out of an edition that
-// lacks a chapter that it cites. A paragraph that begins `[[show mule]]` prints a photograph.
+// lacks something that it cites. A paragraph that begins `[[show mule]]` prints a photograph, and
+// `[[photo mule]]` cites it.
 
-pub type Span = words(Text) | citation(Text)
+pub type Span = words(Text) | citation(Text) | photo(Text)
+
+// What a citation is of. A chapter and a photograph may have the same id.
+pub type Cited = chapter(Str) | photo(Str)
+
+// The citation as the author writes it.
+pub fn Cited.mark(self) -> Text {
+  match self {
+    :chapter(id) => "[[{id}]]"
+    :photo(id) => "[[photo {id}]]"
+  }
+}
 
 // Puts spans together, with `cite` wording each citation.
-pub fn join(spans: [Span], cite: fn(Str) -> Text) -> Text {
+pub fn join(spans: [Span], cite: fn(Cited) -> Text) -> Text {
   var text = ""
   for span in spans {
     match span {
       :words(words) => text.add(words)
-      :citation(id) => text.add(cite(id))
+      :citation(id) => text.add(cite(:chapter(id)))
+      :photo(id) => text.add(cite(:photo(id)))
     }
   }
 
@@ -30,7 +43,7 @@ pub fn MarkupError.message(self) -> Text {
   match self {
     :unpaired_brackets => "[[ and ]] have to come in pairs, within a paragraph"
     :unpaired_braces => "\{\{ and \}\} have to come in pairs, within a paragraph"
-    :idle_aside => "an aside has to cite a chapter, or else everyone would read it"
+    :idle_aside => "an aside has to cite a chapter or a photograph, or else everyone would read it"
     :misplaced_photo(id) => "[[show {id}]] has to begin its paragraph, and can't be in an aside"
   }
 }
@@ -70,7 +83,7 @@ fn id_after(keyword: Str, mark: Str) -> Text? {
 
 fn parse_mark(mark: Str) -> Span {
   if id_after("show", mark) is some(id) { fail MarkupError.misplaced_photo(id) }
-  :citation(mark.trim())
+  if id_after("photo", mark) is some(id) { :photo(id) } else { :citation(mark.trim()) }
 }
 
 fn parse_passage(text: Str, is_aside: Bool) -> Passage {

@@ -59,8 +59,13 @@ test "a photograph can't be shown in an aside, or after a paragraph's start" {
   expect parse("Fine.\n\n{text}") fails BadMarkup { line: 3, reason: :misplaced_photo("mule") }
 }
 
+test "an aside may cite just a photograph" {
+  expect parse(`{{[[ photo  mule ]]}}`)[0].passages
+    == [Passage { spans: [:photo("mule")], is_aside: true }]
+}
+
 test "a chapter may have a keyword for its id" {
-  id = each("show", "showboat")
+  id = each("show", "showboat", "photo", "photos")
   expect parse("[[{id}]]")
     == [Paragraph { line: 1, passages: [Passage { spans: [:citation(id)] }] }]
 }
@@ -86,7 +91,7 @@ test "no mark is ever left among the words" (tokens: List<Token>) {
   }
 }
 
-type Stretch = words | citation | aside
+type Stretch = words | citation | photo | aside
 
 test "a paragraph's passages have all that was written, in order" (stretches: List<Stretch>) {
   var text = "Start"
@@ -94,6 +99,7 @@ test "a paragraph's passages have all that was written, in order" (stretches: Li
     text.add(match stretch {
       :words => " Word {index}."
       :citation => "[[c{index}]]"
+      :photo => "[[photo p{index}]]"
       :aside => `{{` + " See [[c{index}]], {index}." + `}}`
     })
   }
@@ -103,6 +109,7 @@ test "a paragraph's passages have all that was written, in order" (stretches: Li
     spans = passage.spans.map(span => match span {
       :words(words) => words
       :citation(id) => "[[{id}]]"
+      :photo(id) => "[[photo {id}]]"
     })
 
     if passage.is_aside { `{{` + spans.join("") + `}}` } else { spans.join("") }

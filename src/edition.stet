@@ -1,10 +1,10 @@
 // One household's version of the memoir. This module alone decides what a reader may see.
 import json { Json }
-import ./chapter_text { Paragraph, Passage, Span }
+import ./chapter_text { Cited, Paragraph, Passage, Span }
 import ./memoir { Household, Memoir, Mistake, Readers }
 import ./typed_references { Title }
 
-// A citation keeps its chapter's id until it's printed, so editions can be compared whatever their
+// A citation keeps its id until it's printed, so editions can be compared whatever their
 // numbering.
 pub data Chapter { id: Text, title: Text, paragraphs: List<List<Span>> }
 
@@ -18,26 +18,17 @@ pub type Edition {
   pub readonly chapters: List<Chapter>,
   pub readonly photos: List<Photo> = [],
 }
-  // An edition only cites its own chapters.
-  // allow(slow-guard): reading a receipt scans the list of chapters once for each citation.
+  // An edition only cites its own chapters and photographs.
+  // allow(slow-guard): reading a receipt scans one of those lists for each citation.
   claim every chapter in @chapters {
     every spans in chapter.paragraphs {
-      every span in spans {
-        if span is :citation(id) {
-          any cited in @chapters { cited.id == id }
-        }
-      }
+      every span in spans { is_within(span, @chapters, @photos) }
     }
   }
 
-  // So does each caption.
   // allow(slow-guard): as above.
   claim every photo in @photos {
-    every span in photo.caption {
-      if span is :citation(id) {
-        any cited in @chapters { cited.id == id }
-      }
-    }
+    every span in photo.caption { is_within(span, @chapters, @photos) }
   }
 
   // Each photograph has a place in the book, so a receipt can't have one that isn't printed.
@@ -49,6 +40,14 @@ pub type Edition {
   }
 
 pub Edition is Json { is_saved = true }
+
+fn is_within(span: Span, chapters: [Chapter], photos: [Photo]) -> Bool {
+  match span {
+    :words(_) => true
+    :citation(id) => chapters.any(chapter => chapter.id == id)
+    :photo(id) => photos.any(photo => photo.id == id)
+  }
+}
 
 // The ids of the chapters and the photographs that a household gets.
 data Included { chapters: List<Text>, photos: List<Text> }
@@ -84,7 +83,11 @@ spec fn is_in_paragraph(span: Span, paragraph: Paragraph) -> Bool {
 
 spec fn cites_only(spans: [Span], included: Included) -> Bool {
   every span in spans {
-    if span is :citation(id) { included.chapters.has(id) }
+    match span {
+      :words(_) => true
+      :citation(id) => included.chapters.has(id)
+      :photo(id) => included.photos.has(id)
+    }
   }
 }
 
@@ -99,7 +102,7 @@ spec fn drawn_on(chapter: memoir.Chapter, included: Included) -> [Paragraph] {
     .map(paragraph => Paragraph { ..paragraph, line: 0 })
 }
 
-// A passage that cites a missing chapter goes whole, since its words are what the author would
+// A passage that cites something missing goes whole, since its words are what the author would
 // hide.
 spec fn kept_spans(passages: [Passage], included: Included) -> [Span] {
   passages.filter(passage => cites_only(passage.spans, included)).flat_map(passage => passage.spans)
@@ -135,7 +138,7 @@ spec fn photos_of(chapter: memoir.Chapter, included: Included) -> [Placed] {
   kept_photos(chapter.id, drawn_on(chapter, included), included)
 }
 
-// Only an aside cites a missing chapter.
+// Only an aside cites something missing.
 spec fn can_be_tailored(paragraph: Paragraph, included: Included) -> Bool {
   every passage in paragraph.passages { passage.is_aside or cites_only(passage.spans, included) }
 }
@@ -191,12 +194,13 @@ fn included_for(source: Memoir, household: Household) -> Included {
   Included { chapters: chapters.map(chapter => chapter.id), photos: photos.map(photo => photo.id) }
 }
 
-// Returns the id of a chapter that the passage cites and the edition lacks.
+// Returns the mark of something that the passage cites and the edition lacks.
 fn missing_citation(passage: Passage, included: Included) -> Text? {
   claim (result is none) == cites_only(passage.spans, included)
 
   for span in passage.spans {
-    if span is :citation(id) and not included.chapters.has(id) { return id }
+    if span is :citation(id) and not included.chapters.has(id) { return Cited.chapter(id).mark() }
+    if span is :photo(id) and not included.photos.has(id) { return Cited.photo(id).mark() }
   }
 
   none
@@ -204,7 +208,7 @@ fn missing_citation(passage: Passage, included: Included) -> Text? {
 
 data CitesWithheld { line: Int, cited: Text }
 
-// Leaves out each aside that cites a withheld chapter. Any other such citation is a failure, since
+// Leaves out each aside that cites something withheld. Any other such citation is a failure, since
 // only the author can say how the sentence should read without it.
 fn tailor_paragraph(paragraph: Paragraph, included: Included) -> List<Span> {
   claim if succeeds { cites_only(result, included) }
@@ -296,7 +300,7 @@ pub fn assemble(source: Memoir, household: Household) -> Edition {
     }
   }
 
-  // It's only refused if it or a chapter would be empty, or if it cites a withheld chapter outside
+  // It's only refused if it or a chapter would be empty, or if it cites something withheld outside
   // an aside.
   claim succeeds
     == ((household.copies == 0 or readable_chapters(source, household).size > 0)
@@ -323,7 +327,7 @@ pub fn assemble(source: Memoir, household: Household) -> Edition {
       fail memoir.mistake_in_chapter(
         chapter.id,
         e.line,
-        "[[{e.cited}]] is withheld from {household.id}, so put its mention in \{\{ and }}",
+        "{e.cited} is withheld from {household.id}, so put its mention in \{\{ and }}",
       )
     }
 
@@ -384,23 +388,33 @@ pub fn Edition.number_of_photo(self, id: Str) -> Int? {
 
 // Writes a paragraph out, with `cite` wording each citation. Runs of spaces become one, so that
 // rewrapping a paragraph, or adding an aside that this reader doesn't get, changes nothing.
-pub fn paragraph_text(spans: [Span], cite: fn(Str) -> Text) -> Text {
+pub fn paragraph_text(spans: [Span], cite: fn(Cited) -> Text) -> Text {
   chapter_text.join(spans, cite).words().list().join(" ")
 }
 
-fn Edition.citation(self, id: Str) -> Text {
-  number = @number_of(id) else panic("an edition only cites its own chapters")
-  "Chapter {number}"
+pub fn Edition.number_cited(self, cited: Cited) -> Int {
+  match cited {
+    :chapter(id) => @number_of(id) else panic("an edition only cites its own chapters")
+    :photo(id) => @number_of_photo(id) else panic("an edition only cites its own photographs")
+  }
+}
+
+// Returns what this edition calls a chapter or a photograph.
+pub fn Edition.citation(self, cited: Cited) -> Text {
+  match cited {
+    :chapter(_) => "Chapter {@number_cited(cited)}"
+    :photo(_) => "Photograph {@number_cited(cited)}"
+  }
 }
 
 // Returns a paragraph of this edition as it's printed.
 pub fn Edition.printed_text(self, spans: [Span]) -> Text {
-  paragraph_text(spans, id => @citation(id))
+  paragraph_text(spans, cited => @citation(cited))
 }
 
 // The same with its spaces as they were typed, which is much quicker, and does as well to search.
 fn Edition.searched_text(self, spans: [Span]) -> Text {
-  chapter_text.join(spans, id => @citation(id))
+  chapter_text.join(spans, cited => @citation(cited))
 }
 
 // Returns the line of a chapter's file where one of an edition's paragraphs or captions starts.

@@ -143,7 +143,8 @@ fn parse_outline(source: Str) -> Outline {
   outline
 }
 
-fn check_shown_once(chapters: [Chapter]) {
+// Each photograph is shown once at most, and only those that are shown are cited.
+fn check_showings(chapters: [Chapter]) {
   var shown_in = Map<Text, Text>()
   for chapter in chapters {
     for paragraph in chapter.paragraphs {
@@ -159,6 +160,20 @@ fn check_shown_once(chapters: [Chapter]) {
       shown_in[id] = chapter.id
     }
   }
+
+  for chapter in chapters {
+    for paragraph in chapter.paragraphs {
+      for span in paragraph.passages.flat_map(passage => passage.spans) {
+        if span is :photo(id) and not shown_in.has(id) {
+          fail mistake_in_chapter(
+            chapter.id,
+            paragraph.line,
+            "no chapter shows the photograph {id}",
+          )
+        }
+      }
+    }
+  }
 }
 
 spec fn is_as_listed(chapter: Chapter, listing: Listing) -> Bool {
@@ -167,6 +182,12 @@ spec fn is_as_listed(chapter: Chapter, listing: Listing) -> Bool {
 
 fn Outline.find_typed_number(self, spans: [Span]) -> TypedNumber? {
   typed_references.find_number(spans, @plain_words, has_photos: not @photos.is_empty())
+}
+
+fn Outline.check_photo_id(self, id: Str, chapter_id: Str, line: Int) {
+  if not @photos.any(photo => photo.id == id) {
+    fail mistake_in_chapter(chapter_id, line, "no photograph has the id {id}")
+  }
 }
 
 fn Outline.parse_chapter(self, listing: Listing, source: Str) -> Chapter {
@@ -189,12 +210,11 @@ fn Outline.parse_chapter(self, listing: Listing, source: Str) -> Chapter {
   }
 
   for paragraph in paragraphs {
-    if paragraph.shows is some(id) and not @photos.any(photo => photo.id == id) {
-      fail mistake_in_chapter(listing.id, paragraph.line, "no photograph has the id {id}")
-    }
+    if paragraph.shows is some(id) { @check_photo_id(id, listing.id, paragraph.line) }
 
     spans = paragraph.passages.flat_map(passage => passage.spans)
     for span in spans {
+      if span is :photo(id) { @check_photo_id(id, listing.id, paragraph.line) }
       if span is :citation(id) and not @chapters.any(chapter => chapter.id == id) {
         fail mistake_in_chapter(listing.id, paragraph.line, "no chapter has the id [[{id}]]")
       }
@@ -236,7 +256,7 @@ pub fn parse<E>(source: Str, read_chapter: fn(Str) -> Text fails E) -> Memoir {
   outline = parse_outline(source)
   chapters =
     outline.chapters.map(listing => outline.parse_chapter(listing, read_chapter(listing.id)))
-  check_shown_once(chapters)
+  check_showings(chapters)
   Memoir {
     id: outline.id,
     title: outline.title,

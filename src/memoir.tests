@@ -88,9 +88,12 @@ test "a photograph's file is directly in photos/" {
   expect mistake_in_photos("boat.png", "The Boat, 1961..PNG") == "none"
 }
 
-test "a photograph that's unknown, misplaced or shown twice is named, with its place" {
+test "a photograph that's unknown, misplaced, shown twice or cited unshown is named, with its place" {
   (text, problem) = each(
     ("[[show mule]]", "no photograph has the id mule"),
+    (`{{[[quarrel]] [[photo mule]]}}`, "no photograph has the id mule"),
+    (`{{[[photo boat]]}}`, "no chapter shows the photograph boat"),
+    ("[[will]]", "no chapter has the id [[will]]"),
     ("[[show farm]]", "no photograph has the id farm"),
     ("See [[show boat]]", "[[show boat]] has to begin its paragraph, and can't be in an aside"),
     ("[[show will]] Again.", "the photograph will is already shown in chapters/farm.txt"),

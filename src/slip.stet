@@ -34,9 +34,12 @@ fn Revision.name_of(self, index: Int) -> Text {
 }
 
 fn Revision.text_of(self, spans: [Span]) -> Text {
-  edition.paragraph_text(spans, id => {
-    number = @current.number_of(id) else panic("an edition only cites its own chapters")
-    @name_of(number - 1)
+  edition.paragraph_text(spans, cited => {
+    number = @current.number_cited(cited)
+    match cited {
+      :chapter(_) => @name_of(number - 1)
+      :photo(_) => "Photograph {number}"
+    }
   })
 }
 

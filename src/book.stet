@@ -4,16 +4,13 @@ import markup
 import sha256
 import ./edition { Chapter, Edition, Photo }
 import ./memoir { Household, Memoir }
+import ./picture
 import ./plan { Job }
 
 // An order is replaced whenever its file's digest changes, so a change of style or layout replaces
 // every order that hasn't reached the press. A receipt is checked by laying it out again, so the
 // books that are already printed would need the old layout kept for their slips.
 const style: Html = embed "book_style.html"
-
-// Only a book that has photographs gets this. A long caption shrinks its picture, to share its
-// page.
-const photo_style: Html = embed "photo_style.html"
 
 // It doesn't keep its file, since files with pictures inside are too large to hold all at once.
 pub type Book {
@@ -53,7 +50,7 @@ pub spec fn prints_own_book(job: Job, household: Str, source: Memoir) -> Bool {
 
 fn render_photo(contents: Edition, photo: Photo) -> Html {
   caption = "{contents.citation(:photo(photo.id))}. {contents.printed_text(photo.caption)}"
-  "<figure><figcaption>{caption.trim_end()}</figcaption></figure>\n"
+  contents.picture_of(photo).figure(caption.trim_end())
 }
 
 // Returns a chapter's paragraphs, with its photographs in their places.
@@ -75,7 +72,7 @@ fn render(contents: Edition) -> Html {
     sections.push("<section>\n{heading}\n{render_body(contents, chapter)}</section>\n")
   }
 
-  extra_style: Html = if contents.photos.is_empty() { "" } else { photo_style }
+  extra_style: Html = if contents.photos.is_empty() { "" } else { picture.style }
   """
     <!doctype html>
     <meta charset="utf-8">

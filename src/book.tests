@@ -201,3 +201,16 @@ test "a photograph with a chapter's id isn't taken for that chapter" {
       .map(book => manuscript.visible_lines(book.html()).last_items(1).join(""))
     == ["Photograph 2, Chapter 1, Photograph 1, Chapter 2.", "Photograph 1, Chapter 1."]
 }
+
+test "a picture is inside the book as it was in its file, above its caption" {
+  books = make_all(sample.illustrated([("sea", "[[show will]] The deed.\n\n[[show boat]]")]))
+  (will, boat) =
+    (codec.base64(sample.picture_file("will.jpg")), codec.base64(sample.picture_file("boat.png")))
+  expect books[0].html().cut_text(" The Sea</h2>\n").1 == """
+    <figure><img alt="" src="data:image/jpeg;base64,{will}"><figcaption>Photograph 1. The deed.</figcaption></figure>
+    <figure><img alt="" src="data:image/png;base64,{boat}"><figcaption>Photograph 2.</figcaption></figure>
+    </section>
+
+    """
+  expect not books[1].html().contains(will)
+}

@@ -1,15 +1,16 @@
 // One household's version of the memoir. This module alone decides what a reader may see.
 import json { Json }
 import ./chapter_text { Cited, Paragraph, Passage, Span }
-import ./memoir { Household, Memoir, Mistake, Readers }
+import ./memoir { Household, Memoir, Mistake, PictureFile, Readers }
+import ./picture { Picture }
 import ./typed_references { Title }
 
 // A citation keeps its id until it's printed, so editions can be compared whatever their
 // numbering.
 pub data Chapter { id: Text, title: Text, paragraphs: List<List<Span>> }
 
-// `after` is how many of its chapter's paragraphs come before it.
-pub data Photo { id: Text, chapter_id: Text, after: Int, caption: List<Span> }
+// `after` is how many of its chapter's paragraphs come before it, and `digest` is its picture's.
+pub data Photo { id: Text, chapter_id: Text, after: Int, digest: Text, caption: List<Span> }
 
 pub type Edition {
   pub readonly title: Text,
@@ -17,6 +18,7 @@ pub type Edition {
   pub readonly reader: Text,
   pub readonly chapters: List<Chapter>,
   pub readonly photos: List<Photo> = [],
+  pub readonly pictures: List<Picture> = [],
 }
   // An edition only cites its own chapters and photographs.
   // allow(slow-guard): reading a receipt scans one of those lists for each citation.
@@ -39,7 +41,11 @@ pub type Edition {
     }
   }
 
-pub Edition is Json { is_saved = true }
+// Pictures are large, and many receipts have the same ones, so they're saved apart.
+pub Edition is Json {
+  is_saved = true
+  skip pictures
+}
 
 fn is_within(span: Span, chapters: [Chapter], photos: [Photo]) -> Bool {
   match span {
@@ -49,8 +55,15 @@ fn is_within(span: Span, chapters: [Chapter], photos: [Photo]) -> Bool {
   }
 }
 
-// The ids of the chapters and the photographs that a household gets.
-data Included { chapters: List<Text>, photos: List<Text> }
+// The ids of the chapters and the photographs that a household gets, and the picture of each of
+// those.
+data Included { chapters: List<Text>, photos: List<Text>, pictures: List<Picture> }
+  where pictures.size == photos.size
+
+// Returns none if the photograph is withheld.
+fn Included.digest_of(self, photo_id: Text) -> Text? {
+  @pictures[try @photos.find(photo_id)].digest
+}
 
 spec fn shuts_out(readers: Readers, household: Household) -> Bool {
   readers is :branches(allowed) and every branch in household.branches { not allowed.has(branch) }
@@ -119,10 +132,10 @@ spec fn kept_paragraphs(paragraphs: [Paragraph], included: Included) -> [[Span]]
     .filter(spans => says_something(spans))
 }
 
-spec data Placed { id: Text, chapter_id: Text, after: Int, caption: [Span] }
+spec data Placed { id: Text, chapter_id: Text, after: Int, digest: Text?, caption: [Span] }
 
 spec fn Photo.placed(self) -> Placed {
-  Placed { id: @id, chapter_id: @chapter_id, after: @after, caption: @caption }
+  Placed { id: @id, chapter_id: @chapter_id, after: @after, digest: @digest, caption: @caption }
 }
 
 spec fn kept_photos(chapter_id: Text, paragraphs: [Paragraph], included: Included) -> [Placed] {
@@ -131,7 +144,8 @@ spec fn kept_photos(chapter_id: Text, paragraphs: [Paragraph], included: Include
   earlier = kept_photos(chapter_id, before, included)
   id = last.shows else return earlier
   after = kept_paragraphs(before, included).size
-  earlier + [Placed { id, chapter_id, after, caption: kept_spans(last.passages, included) }]
+  caption = kept_spans(last.passages, included)
+  earlier + [Placed { id, chapter_id, after, digest: included.digest_of(id), caption }]
 }
 
 spec fn photos_of(chapter: memoir.Chapter, included: Included) -> [Placed] {
@@ -165,6 +179,7 @@ pub spec fn Edition.is_for(self, household: Household, source: Memoir) -> Bool {
     and every index, chapter in @chapters {
       is_tailored_from(chapter, readable[index], included_for(source, household))
     }
+    and @pictures == included_for(source, household).pictures
     and @photos.map(photo => photo.placed())
       == readable.flat_map(chapter => photos_of(chapter, included_for(source, household)))
 }
@@ -184,14 +199,44 @@ fn may_see(household: Household, photo: memoir.Photo, source: Memoir) -> Bool {
   })
 }
 
+// Reads the picture of each photograph that some household gets, and no other.
+pub fn with_pictures<E>(source: Memoir, read_picture: fn(Str) -> Picture fails E) -> Memoir {
+  claim if succeeds { result == Memoir { ..source, pictures: result.pictures } }
+  claim if succeeds {
+    every file in result.pictures {
+      any photo in source.photos {
+        photo.file == file.name
+          and any household in source.households { is_visible(photo, source, household) }
+      }
+    }
+  }
+
+  var pictures = List<PictureFile>()
+  for photo in source.photos {
+    is_needed = source.households.any(household => may_see(household, photo, source))
+    if is_needed and not pictures.any(file => file.name == photo.file) {
+      pictures.push(PictureFile { name: photo.file, picture: read_picture(photo.file) })
+    }
+  }
+
+  Memoir { ..source, pictures }
+}
+
 fn included_for(source: Memoir, household: Household) -> Included {
   claim result.chapters == readable_chapters(source, household).map(chapter => chapter.id)
   claim result.photos
     == source.photos.filter(photo => is_visible(photo, source, household)).map(photo => photo.id)
+  claim result.pictures == source.photos
+    .filter(photo => is_visible(photo, source, household))
+    .map(photo => source.picture_of(photo))
 
   chapters = source.chapters.filter(chapter => may_read(household, chapter.readers))
   photos = source.photos.filter(photo => may_see(household, photo, source))
-  Included { chapters: chapters.map(chapter => chapter.id), photos: photos.map(photo => photo.id) }
+  Included {
+    chapters: chapters.map(chapter => chapter.id),
+    photos: photos.map(photo => photo.id),
+    pictures: photos.map(photo => source.picture_of(photo)),
+  }
 }
 
 // Returns the mark of something that the passage cites and the edition lacks.
@@ -249,12 +294,13 @@ fn tailor_chapter(source: memoir.Chapter, included: Included) -> (Chapter, List<
 
   var paragraphs = List<List<Span>>(), photos = List<Photo>()
   for paragraph in source.paragraphs {
-    if paragraph.shows is some(id) and not included.photos.has(id) { continue }
-    spans = tailor_paragraph(paragraph, included)
     if paragraph.shows is some(id) {
-      photos.push(Photo { id, chapter_id: source.id, after: paragraphs.size, caption: spans })
-    } else if not is_blank(spans) {
-      paragraphs.push(spans)
+      digest = included.digest_of(id) else continue
+      caption = tailor_paragraph(paragraph, included)
+      photos.push(Photo { id, chapter_id: source.id, after: paragraphs.size, digest, caption })
+    } else {
+      spans = tailor_paragraph(paragraph, included)
+      if not is_blank(spans) { paragraphs.push(spans) }
     }
   }
 
@@ -341,7 +387,14 @@ pub fn assemble(source: Memoir, household: Household) -> Edition {
     photos.append(shown)
   }
 
-  Edition { title: source.title, author: source.author, reader: household.name, chapters, photos }
+  Edition {
+    title: source.title,
+    author: source.author,
+    reader: household.name,
+    chapters,
+    photos,
+    pictures: included.pictures,
+  }
 }
 
 // The two memoirs differ only in chapters and photographs that are withheld from the household.
@@ -384,6 +437,18 @@ pub fn Edition.number_of_photo(self, id: Str) -> Int? {
 
   index = try @photos.find_where(photo => photo.id == id)
   index + 1
+}
+
+pub fn Edition.picture_of(self, photo: Photo) -> read Picture {
+  claim result.digest == photo.digest
+
+  @pictures.first_where(found => found.digest == photo.digest)
+    else panic("an edition has the pictures of its photographs")
+}
+
+// Gives an edition that was read from a receipt its pictures again.
+pub fn Edition.restore_pictures<E>(edit self, read_picture: fn(Str) -> Picture fails E) {
+  @pictures = @photos.map(photo => read_picture(photo.digest))
 }
 
 // Writes a paragraph out, with `cite` wording each citation. Runs of spaces become one, so that

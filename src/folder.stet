@@ -4,13 +4,20 @@ import json
 import ./book { Book }
 import ./edition { Edition }
 import ./memoir { Memoir, Mistake }
+import ./picture { Picture }
 
 fn read_source(path: Path) -> Text {
   io.read_text(path) catch e { fail Mistake { message: e.unquoted() } }
 }
 
+fn read_picture(path: Path) -> Picture {
+  bytes = io.read(path) catch e { fail Mistake { message: e.unquoted() } }
+  picture.parse(bytes) catch reason { fail Mistake { message: "{path} {reason.message}" } }
+}
+
 pub fn read_memoir() -> Memoir {
-  memoir.parse(read_source("memoir.json"), id => read_source("chapters/{id}.txt"))
+  source = memoir.parse(read_source("memoir.json"), id => read_source("chapters/{id}.txt"))
+  edition.with_pictures(source, name => read_picture("photos/{name}"))
 }
 
 // Returns the names of the text files in chapters/ that the memoir leaves out.
@@ -63,8 +70,28 @@ pub fn replace_slips(files: [(Text, Text)], possible: [Text]) {
   for (stem, text) in files { io.save("slips/{stem}.txt", text) }
 }
 
+// Receipts share one copy of each picture, named by its digest, which outlasts the one in photos/.
+fn keep_picture(ordered: Picture) {
+  path: Path = "receipts/pictures/{ordered.digest}"
+  kept = io.read(path) catch io.Error { reason: :missing, .. } { [] }
+  if kept != ordered.bytes.value {
+    io.make_folders("receipts/pictures")
+    io.save(path, ordered.bytes.value)
+  }
+}
+
+fn read_kept_picture(digest: Str) -> Picture {
+  kept = read_picture("receipts/pictures/{digest}")
+  if kept.digest != digest {
+    fail Mistake { message: "receipts/pictures/{digest} is damaged" }
+  }
+
+  kept
+}
+
 // A receipt is saved before its order is confirmed, and holds the edition that was ordered.
 pub fn save_receipt(order_id: Str, ordered: Edition) {
+  for each_picture in ordered.pictures { keep_picture(each_picture) }
   io.make_folders("receipts")
   io.save("receipts/{order_id}.json", json.encode(ordered))
 }
@@ -79,7 +106,14 @@ pub fn orders_with_receipts() -> List<Text> {
 }
 
 pub fn read_receipt(order_id: Str) -> Edition {
-  json.decode_saved<Edition>(read_source("receipts/{order_id}.json")) catch json.Error(e) {
+  source = read_source("receipts/{order_id}.json")
+  var printed = json.decode_saved<Edition>(source) catch json.Error(e) {
     fail Mistake { message: "receipts/{order_id}.json is damaged: {e}" }
   }
+
+  printed.restore_pictures(digest => read_kept_picture(digest)) catch Mistake(mistake) {
+    fail Mistake { message: "receipts/{order_id}.json lacks a picture: {mistake.message}" }
+  }
+
+  printed
 }

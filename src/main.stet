@@ -76,10 +76,22 @@ fn warn_of_unlisted(source: Memoir) {
   }
 }
 
+// The fewest pixels that a picture's longer side needs, to print sharply.
+const sharp_side = 900
+
 fn warn_of_photos(source: Memoir) {
   for photo in source.photos {
     if not source.chapters.any(chapter => chapter.shows(photo.id)) {
       warn("memoir.json lists the photograph {photo.id}, but no chapter shows it")
+    }
+  }
+
+  for file in source.pictures {
+    side = file.picture.longer_side
+    if side < sharp_side {
+      warn(
+        "photos/{file.name} would print blurred: its longer side is {side} pixels, under {sharp_side}"
+      )
     }
   }
 }

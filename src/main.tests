@@ -6,6 +6,7 @@ import server/scenarios {
   Behavior, CommandResult, Peers, checkpoint, peer_address, read_file, remove_file, run_command,
   set_peer, set_peer_behavior, write_file,
 }
+import ./camera
 import ./fake_printer { FakePrinter }
 import ./manuscript { Audience, Manuscript, Reader }
 import ./owner
@@ -874,6 +875,103 @@ test "build and order warn once of each photograph that no chapter shows" {
 
     stderr = if command is "deliveries" | "slips" { "" } else { warnings.join("") }
     expect run_command(command) == CommandResult { ..usual, stderr }
+  })
+}
+
+// The farm ends with the will, which only Ann may see, and the sea begins with the boat.
+fn with_photos(story: fn()) {
+  with_memoir(() => {
+    write_file("memoir.json", sample.illustrated_outline)
+    for name in ["will.jpg", "boat.png"] { write_file("photos/{name}", sample.picture_file(name)) }
+    rewrite("farm", sample.chapter_source("farm") + "\n\n[[show will]] The deed.")
+    rewrite(
+      "sea",
+      `[[show boat]] My ship.{{ Compare [[photo will]].}}` + "\n\n" + sample.chapter_source("sea"),
+    )
+    story()
+  })
+}
+
+fn captions_in(path: Str) -> List<Text> {
+  manuscript.visible_lines(contents_of(path)).filter(line => line.starts_with("Photograph "))
+}
+
+test "build counts each book's photographs" {
+  with_photos(() => {
+    expect run_command("build") == CommandResult {
+      stdout: "editions/ann.html: 3 chapters, 2 photographs\neditions/luis.html: 2 chapters, 1 photograph\n",
+    }
+
+    expect captions_in("editions/ann.html")
+      == ["Photograph 1. The deed.", "Photograph 2. My ship. Compare Photograph 1."]
+    expect captions_in("editions/luis.html") == ["Photograph 1. My ship."]
+  })
+}
+
+test "a picture that can't be printed stops every command, if some household gets it" {
+  with_photos(() => {
+    (bytes, problem) = each(
+      (none, ": no such file or folder"),
+      (some(copy "Not a picture.".bytes), " isn't a JPEG or PNG picture"),
+      (some(camera.jpeg("will", height: 0)), " has no readable size in pixels"),
+    )
+    remove_file("photos/will.jpg")
+    if bytes is some(contents) { write_file("photos/will.jpg", contents) }
+    edit_outline(`"copies": 2`, `"copies": 0`)
+    expect_every_command_to_stop("photos/will.jpg{problem}")
+
+    // Luis may see it now, but not its chapter, and Ann the other way around.
+    edit_outline(
+      `jpg", "readers": {"branches": ["hale"]}`,
+      `jpg", "readers": {"branches": ["ortiz"]}`,
+    )
+    rewrite("farm", "Geese.")
+    rewrite("quarrel", "Walter.\n\n[[show will]]")
+    expect run_command("build").exit_code == 0
+  })
+}
+
+test "build and order warn once of a picture that would print blurred" {
+  with_photos(() => {
+    (width, height) = each((899, 600), (600, 899), (900, 1), (1, 900))
+    write_file("photos/boat.png", camera.png("boat", u32(width), u32(height)))
+    run = run_command(each("build", "order", "order --dry-run"))
+    expect run.exit_code == 0
+    expect run.stderr
+      == if max(width, height) == 900 {
+        ""
+      } else {
+        "memoir: warning: photos/boat.png would print blurred: its longer side is 899 pixels, under 900\n"
+      }
+  })
+}
+
+test "a new picture or caption replaces only the orders that have it, and a new file name none" {
+  with_photos(() => {
+    expect run_command("order").exit_code == 0
+    edit_outline("boat.png", "ship.jpg")
+    write_file("photos/ship.jpg", sample.picture_file("boat.png"))
+    remove_file("photos/boat.png")
+    expect run_command("order").exit_code == 0 and Peers.orders.size == 2
+
+    if each(true, false) {
+      write_file("photos/will.jpg", camera.jpeg("another will"))
+    } else {
+      rewrite("farm", contents_of("chapters/farm.txt") + "\nIt was torn.")
+    }
+
+    expect run_command("order").exit_code == 0
+    expect Peers.summary() == ["P1 ann 2 canceled", "P2 luis 1 queued", "P3 ann 2 queued"]
+  })
+}
+
+test "a book isn't ordered if a picture is changed while it's being checked" {
+  with_photos(() => {
+    process = scenarios.start_command("order")
+    scenarios.wait(7s)
+    write_file("photos/will.jpg", camera.jpeg("will.jpG"))
+    expect process.wait_for_exit(1m) == 3 and process.stderr().contains("edited during the run")
+    expect Peers.orders.is_empty()
   })
 }
 

@@ -3,6 +3,7 @@
 import json { Json }
 import scan
 import ./chapter_text { Paragraph, Span }
+import ./picture { Picture }
 import ./typed_references { TypedNumber }
 
 // An id names a file, so it's kept to what every file system tells apart.
@@ -51,6 +52,8 @@ pub fn Chapter.shows(self, photo_id: Str) -> Bool {
   @paragraphs.any(paragraph => paragraph.shows == photo_id)
 }
 
+pub data PictureFile { name: Text, picture: Picture }
+
 pub data Memoir {
   id: Text,
   title: Text,
@@ -58,7 +61,14 @@ pub data Memoir {
   chapters: List<Chapter>,
   photos: List<Photo>,
   households: List<Household>,
-  plain_words: List<Text>,  // These may look like a reference, but aren't one.
+  plain_words: List<Text>,           // These may look like a reference, but aren't one.
+  pictures: List<PictureFile> = [],  // `edition.with_pictures` reads those that are needed.
+}
+
+pub fn Memoir.picture_of(self, photo: Photo) -> Picture {
+  file = @pictures.first_where(file => file.name == photo.file)
+    else panic("a picture is read if any household gets it")
+  file.picture
 }
 
 pub fn Memoir.find_typed_number(self, spans: [Span]) -> TypedNumber? {

@@ -1,11 +1,15 @@
 // The contents of a JPEG or PNG file. Only its header is understood, and nothing is ever altered.
 import codec
+import markup
 import sha256
 
 pub table Format | signature: [u8]                               | media_type: Str {
   jpeg           | [0xff, 0xd8, 0xff]                            | "image/jpeg"
   png            | [0x89, 'P', 'N', 'G', '\r', '\n', 0x1a, '\n'] | "image/png"
 }
+
+// Only a page that has pictures gets this. A long caption shrinks its picture, to share its page.
+pub const style: Html = embed "photo_style.html"
 
 // It has no file name, so renaming a file changes no book. Copies of it share their bytes.
 pub type Picture {
@@ -61,4 +65,11 @@ pub fn parse(take bytes: List<u8>) -> Picture {
 
   digest = codec.hex(sha256.sha256(bytes))
   Picture { bytes: Frozen.of(bytes), digest, format, longer_side: max(width, height) }
+}
+
+// Lays the picture out above a caption, with its file inside. This is part of a book's layout, so
+// book.stet's warning about changing that applies.
+pub fn Picture.figure(self, caption: Str) -> Html {
+  source = "data:{@format.media_type};base64,{codec.base64(@bytes.value)}"
+  "<figure><img alt=\"\" src=\"{source}\"><figcaption>{caption}</figcaption></figure>\n"
 }

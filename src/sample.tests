@@ -1,5 +1,8 @@
 // A small memoir that several modules' tests share. Only Ann may read the second chapter.
+import ./camera
+import ./edition
 import ./memoir { Memoir }
+import ./picture
 
 pub const outline: Str = """
   \{
@@ -48,10 +51,16 @@ pub const illustrated_outline: Text = outline.replace(
     """,
 )
 
+pub fn picture_file(name: Str) -> List<u8> {
+  if name.ends_with(".jpg") { camera.jpeg(name) } else { camera.png(name) }
+}
+
 // The sample with those photographs listed, and with these chapters rewritten.
 pub fn illustrated(rewritten: [(Str, Str)], listed: Str = illustrated_outline) -> Memoir {
-  memoir.parse(listed, id => {
+  parsed = memoir.parse(listed, id => {
     (_, source) = rewritten.first_where(chapter => chapter.0 == id) else return chapter_source(id)
     source
   })
+
+  edition.with_pictures(parsed, name => picture.parse(picture_file(name)))
 }

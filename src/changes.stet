@@ -1,7 +1,8 @@
 // How the current edition differs from a printed one. The answer holds positions and no text, so
 // nothing that's made from it can repeat words that have since been withheld.
 import diff
-import ./edition { Chapter, Edition }
+import ./chapter_text { Span }
+import ./edition { Chapter, Edition, Photo }
 
 // The paragraphs from `start` up to `end`, counting from 0.
 pub data Run { start: Int, end: Int }
@@ -13,13 +14,30 @@ pub data Correction { printed: Run, current: Run }
 
 pub data Kept { printed_number: Int, is_retitled: Bool, corrections: List<Correction> }
 
-// `chapters` has an item for each current chapter, which is none if the printed book lacks it.
-pub data Changes { has_new_title_page: Bool, chapters: List<Kept?> }
+// A photograph that has only moved needs no correction, so this doesn't say where it is.
+pub data KeptPhoto { printed_number: Int, has_new_picture: Bool, has_new_caption: Bool }
+
+// The lists have an item for each current chapter or photograph, which is none if the printed book
+// lacks it.
+pub data Changes {
+  has_new_title_page: Bool,
+  chapters: List<Kept?>,
+  photos: List<KeptPhoto?>,
+  printed_photo_count: Int,
+}
+
+// Returns the number by which the owner of the printed book knows one of the current photographs.
+pub fn Changes.photo_number(self, index: Int) -> Int {
+  if @photos[index] is some(kept) { return kept.printed_number }
+  @printed_photo_count + @photos[..index].count(kept => kept is none) + 1
+}
 
 // A citation is compared by what it means, since the printed numbers are still right
 // for the printed book.
+fn comparable(spans: [Span]) -> Text { edition.paragraph_text(spans, cited => cited.mark()) }
+
 fn comparable_paragraphs(chapter: Chapter) -> List<Text> {
-  chapter.paragraphs.map(spans => edition.paragraph_text(spans, cited => cited.mark()))
+  chapter.paragraphs.map(spans => comparable(spans))
 }
 
 spec fn Run.fits(self, paragraphs: [Text]) -> Bool { 0 <= @start <= @end <= paragraphs.size }
@@ -99,6 +117,26 @@ fn compare_chapter(printed: Edition, chapter: Chapter) -> Kept? {
   }
 }
 
+spec fn is_photo_accounted_for(photo: Photo, kept: KeptPhoto?, printed: Edition) -> Bool {
+  found = kept else return every original in printed.photos { original.id != photo.id }
+  original = printed.photos.get(found.printed_number - 1) else return false
+  original.id == photo.id
+    and found.has_new_picture == (original.digest != photo.digest)
+    and found.has_new_caption == (comparable(original.caption) != comparable(photo.caption))
+}
+
+fn compare_photo(printed: Edition, photo: Photo) -> KeptPhoto? {
+  claim is_photo_accounted_for(photo, result, printed)
+
+  printed_number = try printed.number_of_photo(photo.id)
+  original = printed.photos[printed_number - 1]
+  KeptPhoto {
+    printed_number,
+    has_new_picture: original.digest != photo.digest,
+    has_new_caption: comparable(original.caption) != comparable(photo.caption),
+  }
+}
+
 pub fn between(printed: Edition, current: Edition) -> Changes {
   claim result.has_new_title_page
     == ((printed.title, printed.author, printed.reader)
@@ -109,21 +147,49 @@ pub fn between(printed: Edition, current: Edition) -> Changes {
     is_accounted_for(chapter, result.chapters[index], printed)
   }
 
+  claim result.photos.size == current.photos.size
+  claim result.printed_photo_count == printed.photos.size
+  claim every index, photo in current.photos {
+    is_photo_accounted_for(photo, result.photos[index], printed)
+  }
+
   Changes {
     has_new_title_page: printed.title != current.title
       or printed.author != current.author
       or printed.reader != current.reader,
     chapters: current.chapters.map(chapter => compare_chapter(printed, chapter)),
+    photos: current.photos.map(photo => compare_photo(printed, photo)),
+    printed_photo_count: printed.photos.size,
   }
 }
 
-// The two printed editions differ only in chapters that the current one lacks.
+// A number on a slip never leads its reader to another photograph in the printed book.
+pub proof fn photo_numbers_fit_the_printed_book(printed: Edition, current: Edition, index: Int) {
+  require 0 <= index < current.photos.size
+
+  claim if between(printed, current).photo_number(index) returns number {
+    if printed.photos.any(original => original.id == current.photos[index].id) {
+      1 <= number <= printed.photos.size
+        and printed.photos[number - 1].id == current.photos[index].id
+    } else {
+      number > printed.photos.size
+    }
+  }
+}
+
+// The two printed editions differ only in chapters and photographs that the current one lacks.
 pub spec fn differ_only_in_dropped(one: Edition, other: Edition, current: Edition) -> Bool {
   (one.title, one.author, one.reader) == (other.title, other.author, other.reader)
     and one.chapters.size == other.chapters.size
     and every index, chapter in one.chapters {
       chapter == other.chapters[index] or every kept in current.chapters {
         kept.id != chapter.id and kept.id != other.chapters[index].id
+      }
+    }
+    and one.photos.size == other.photos.size
+    and every index, photo in one.photos {
+      photo == other.photos[index] or every kept in current.photos {
+        kept.id != photo.id and kept.id != other.photos[index].id
       }
     }
 }

@@ -209,6 +209,13 @@ fn list_deliveries() -> Ending {
 
 fn slip_name(order: plan.Order) -> Text { "{order.household}-{order.id}" }
 
+fn tell_of_dropped(order: plan.Order, name: Str) {
+  ordering.announce(
+    order.household,
+    "order {order.id} was printed with {name}, which is no longer in that edition. No slip mentions it",
+  )
+}
+
 // Returns the slip for a printed order, and tells the author what a slip can't mend.
 fn slip_for(order: plan.Order, current: Book) -> Text? {
   // The slip corrects the very book that the order printed.
@@ -227,12 +234,12 @@ fn slip_for(order: plan.Order, current: Book) -> Text? {
   }
 
   for chapter in printed.chapters {
-    if current.edition.number_of(chapter.id) is none {
-      ordering.announce(
-        order.household,
-        "order {order.id} was printed with “{chapter.title}”, which is no longer in that "
-          + "edition. No slip mentions it",
-      )
+    if current.edition.number_of(chapter.id) is none { tell_of_dropped(order, "“{chapter.title}”") }
+  }
+
+  for photo in printed.photos {
+    if current.edition.number_of_photo(photo.id) is none {
+      tell_of_dropped(order, "the photograph {photo.id}")
     }
   }
 

@@ -1,6 +1,8 @@
 // These tests run the real main on a simulated machine, which starts with the sample memoir,
 // against a fake printer.
+import codec
 import json
+import sha256
 import tasks
 import server/scenarios {
   Behavior, CommandResult, Peers, checkpoint, peer_address, read_file, remove_file, run_command,
@@ -972,6 +974,60 @@ test "a book isn't ordered if a picture is changed while it's being checked" {
     write_file("photos/will.jpg", camera.jpeg("will.jpG"))
     expect process.wait_for_exit(1m) == 3 and process.stderr().contains("edited during the run")
     expect Peers.orders.is_empty()
+  })
+}
+
+// Starts with P1 shipped to Ann, and P2 to Luis.
+fn with_printed_photos(story: fn()) {
+  with_photos(() => {
+    expect run_command("order").exit_code == 0
+    for id in ["P1", "P2"] { Peers.set_status(id, :shipped) }
+    story()
+  })
+}
+
+fn withhold_will() {
+  edit_outline(`jpg", "readers": {"branches": ["hale"]}`, `jpg", "readers": {"branches": []}`)
+  remove_file("photos/will.jpg")
+}
+
+const news_of_will: Str = "ann: order P1 was printed with the photograph will, which is no longer in that edition. No slip mentions it\n"
+
+test "the author is told of a printed photograph that's now withheld, and its file can go" {
+  with_printed_photos(() => {
+    withhold_will()
+    expect run_command("slips")
+      == CommandResult { stdout: "{news_of_will}slips/ann-P1.txt: print 2 copies\n" }
+    expect contents_of("slips/ann-P1.txt")
+      .ends_with("book.\n\nPHOTOGRAPHS\n\nPhotograph 2 now has this caption:\n\n    My ship.\n")
+  })
+}
+
+fn digest_of(bytes: [u8]) -> Text { codec.hex(sha256.sha256(bytes)) }
+
+test "a receipt whose photographs aren't those printed gives no slip, and holds up no other" {
+  with_printed_photos(() => {
+    (will, boat) =
+      (digest_of(sample.picture_file("will.jpg")), digest_of(sample.picture_file("boat.png")))
+    unprinted = `,{"id":"x","chapter_id":"gone","after":0,"caption":[],"digest":"` + boat + `"}]}`
+    receipt = contents_of("receipts/P1.json")
+    match each(0..8) {
+      0 => remove_file("receipts/pictures/{will}")
+      1 => write_file("receipts/pictures/{will}", camera.jpeg("another will"))
+      2 => write_file("receipts/P1.json", receipt.replace(will, boat))
+      3 => write_file("receipts/P1.json", receipt.replace(will, "../../photos/will.jpg"))
+      4 => write_file("receipts/P1.json", receipt.replace("deed", "dead"))
+      5 => write_file("receipts/P1.json", receipt.replace(`"after":2`, `"after":1`))
+      6 => write_file("receipts/P1.json", receipt.replace(`"after":2`, `"after":3`))
+      else => write_file("receipts/P1.json", receipt.trim_suffix("]}") + unprinted)
+    }
+
+    rewrite("sea", contents_of("chapters/sea.txt") + "\n\nAhoy.")
+    run = run_command("slips")
+    expect run.exit_code == 1
+      and run.stdout.starts_with("ann: can't write a slip: receipts/P1.json")
+    expect read_file("slips/ann-P1.txt") is none
+      and contents_of("slips/luis-P2.txt").contains("Ahoy.")
   })
 }
 

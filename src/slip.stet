@@ -2,8 +2,8 @@
 import unicode
 import unicode/wrapping
 import ./chapter_text { Span }
-import ./changes { Changes, Correction, Kept }
-import ./edition { Chapter, Edition }
+import ./changes { Changes, Correction, Kept, KeptPhoto }
+import ./edition { Chapter, Edition, Photo }
 import ./memoir { Household, Memoir }
 
 const line_width = 72
@@ -33,12 +33,14 @@ fn Revision.name_of(self, index: Int) -> Text {
   "the new chapter{@tiebreak(index)} “{@current.chapters[index].title}”"
 }
 
+fn Revision.name_of_photo(self, index: Int) -> Text { "Photograph {@changes.photo_number(index)}" }
+
 fn Revision.text_of(self, spans: [Span]) -> Text {
   edition.paragraph_text(spans, cited => {
     number = @current.number_cited(cited)
     match cited {
       :chapter(_) => @name_of(number - 1)
-      :photo(_) => "Photograph {number}"
+      :photo(_) => @name_of_photo(number - 1)
     }
   })
 }
@@ -101,6 +103,24 @@ fn Revision.new_chapter(self, index: Int, chapter: Chapter) -> List<Text> {
   heading + @quoted(chapter.paragraphs)
 }
 
+fn Revision.photo_corrections(self, index: Int, photo: Photo, kept: KeptPhoto) -> List<Text> {
+  if not kept.has_new_caption { return [] }
+
+  (name, caption) = (@name_of_photo(index), @text_of(photo.caption))
+  if caption.is_empty() { return [wrapped("{name} now has no caption.")] }
+  [wrapped("{name} now has this caption:"), wrapped(caption, "    ")]
+}
+
+fn Revision.photos(self) -> List<Text> {
+  var blocks = List<Text>()
+  for index, photo in @current.photos {
+    if @changes.photos[index] is some(kept) { blocks += @photo_corrections(index, photo, kept) }
+  }
+
+  if not blocks.is_empty() { blocks.insert(0, "PHOTOGRAPHS") }
+  blocks
+}
+
 // Returns none if the owner of the printed book has nothing to correct.
 pub fn write(current: Edition, differences: Changes) -> Text? {
   revision = Revision { current, changes: differences }
@@ -128,13 +148,14 @@ pub fn write(current: Edition, differences: Changes) -> Text? {
     }
   }
 
+  blocks += revision.photos()
   if blocks.is_empty() { return none }
   "Corrections to “{current.title}”\nFor {current.reader}\n"
     + "This slip replaces any earlier slip for this book.\n\n{blocks.join("\n\n")}\n"
 }
 
-// A slip is the same whatever a withheld chapter says now, and whatever it said when it was
-// printed.
+// A slip is the same whatever a withheld chapter or photograph has now, and whatever it had when it
+// was printed.
 pub proof fn withheld_chapters_change_no_slip(
   household: Household,
   source: Memoir,

@@ -117,6 +117,49 @@ test "new titles and a new order are noted" {
   expect slip_for(ann, reordered) == "Read the chapters in this order: 3, 2, 1."
 }
 
+// ## Photographs
+
+// Returns Ann's slip, without its heading, for a revision of the last chapter.
+fn slip_at_sea(printed: Str, revised: Str) -> Text? {
+  text = try slip_between(
+    sample.illustrated([("sea", printed)]),
+    sample.illustrated([("sea", revised)]),
+    ann,
+  )
+  text.cut_text("\n\n").1?.trim_end()
+}
+
+test "paragraph numbers and quoted openings skip photographs" {
+  opening = "[[show will]] The deed.\n\nCalm.\n\n[[show boat]] My ship.\n\n"
+  expect slip_at_sea("{opening}Rain.", "{opening}Snow.")
+    == "CHAPTER 3\n\nIn place of paragraph 2 (after the one that begins “Calm.”), read:\n\n    Snow."
+}
+
+test "a photograph that has moved needs no correction, and keeps its printed number" {
+  printed = "[[show will]] Like [[photo boat]].\n\nSee [[photo will]].\n\n[[show boat]]"
+  moved = "[[show boat]]\n\n[[show will]] Like  [[photo boat]].\n\nSee [[photo will]]."
+  expect slip_at_sea(printed, moved) is none
+  expect slip_at_sea(printed, moved + "\n\nAnd [[photo boat]].")
+    == "CHAPTER 3\n\nAfter paragraph 1, which begins “See Photograph 1.”, add:\n\n    And Photograph 2."
+}
+
+test "a caption can be changed or taken away" {
+  printed = "[[show will]] The deed.\n\n[[show boat]] My ship."
+  expect slip_at_sea(printed, "[[show will]]\n\n[[show boat]] Our ship.") == """
+    PHOTOGRAPHS
+
+    Photograph 1 now has no caption.
+
+    Photograph 2 now has this caption:
+
+        Our ship.
+    """
+}
+
+test "a photograph that's deleted isn't mentioned" {
+  expect slip_at_sea("[[show will]] The deed.\n\n[[show boat]]", "[[show boat]]") is none
+}
+
 // ## Drawn revisions
 
 fn drawn_slip(before: Manuscript, after: Manuscript, reader: Reader) -> Text? {

@@ -5,6 +5,7 @@ import ./book { Book }
 import ./edition { Edition }
 import ./memoir { Memoir, Mistake }
 import ./picture { Picture }
+import ./slip_layout { Slip }
 
 fn read_source(path: Path) -> Text {
   io.read_text(path) catch e { fail Mistake { message: e.unquoted() } }
@@ -61,13 +62,18 @@ pub fn replace_editions(books: [Book]) {
   for own in books { save_edition(own.household.id, own.html()) }
 }
 
-// `possible` has the name that each order's slip would have.
-pub fn replace_slips(files: [(Text, Text)], possible: [Text]) {
-  clear_for("slips", files.map(((stem, _)) => "{stem}.txt"), name => {
-    name.strip_suffix(".txt") is some(stem) and possible.has(stem)
+// `possible` has the name that each order's slip would have, without its ending. A slip that has
+// changed its format loses its earlier file first, so an order never has both.
+pub fn replace_slips(files: [(Text, Slip)], possible: [Text]) {
+  clear_for("slips", files.map(((stem, slip)) => "{stem}{slip.format().ending}"), name => {
+    slip_layout.Format.all.any(
+      format => name.strip_suffix(format.ending) is some(stem) and possible.has(stem)
+    )
   })
 
-  for (stem, text) in files { io.save("slips/{stem}.txt", text) }
+  for (stem, slip) in files {
+    io.save("slips/{stem}{slip.format().ending}", slip.contents())
+  }
 }
 
 // Receipts share one copy of each picture, named by its digest, which outlasts the one in photos/.

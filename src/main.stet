@@ -14,6 +14,7 @@ import ./ordering { Errand }
 import ./plan
 import ./printer
 import ./slip
+import ./slip_layout { Slip }
 
 // No other code uploads, orders or cancels a book, so the claims of `advance` cover them all.
 claim never uses printer.Printer.upload except [ordering.advance]
@@ -217,7 +218,7 @@ fn tell_of_dropped(order: plan.Order, name: Str) {
 }
 
 // Returns the slip for a printed order, and tells the author what a slip can't mend.
-fn slip_for(order: plan.Order, current: Book) -> Text? {
+fn slip_for(order: plan.Order, current: Book) -> Slip? {
   // The slip corrects the very book that the order printed.
   claim if succeeds {
     last folder.read_receipt(order.id) returned printed
@@ -260,8 +261,8 @@ spec fn is_seen_to(order: plan.Order, books: [Book]) -> Bool {
     or slip_for(order, _) returned _
 }
 
-spec fn is_slip_file(file: (Text, Text), order: plan.Order, text: Text?) -> Bool {
-  file.0 == "{order.household}-{order.id}" and text == file.1
+spec fn is_slip_file(file: (Text, Slip), order: plan.Order, written: Slip?) -> Bool {
+  file.0 == "{order.household}-{order.id}" and written == file.1
 }
 
 fn write_slips() -> Ending {
@@ -283,8 +284,8 @@ fn write_slips() -> Ending {
 
   claim if succeeds { folder.replace_slips returned _ }
   claim before folder.replace_slips(files, _) {
-    every slip_for(order, _) returned text {
-      text is none or any file in files { is_slip_file(file, order, text) }
+    every slip_for(order, _) returned written {
+      written is none or any file in files { is_slip_file(file, order, written) }
     }
   }
 
@@ -301,13 +302,13 @@ fn write_slips() -> Ending {
 
   claim before folder.replace_slips(files, _) {
     every file in files {
-      any slip_for(order, _) returned text { is_slip_file(file, order, text) }
+      any slip_for(order, _) returned written { is_slip_file(file, order, written) }
     }
   }
 
   source = folder.read_memoir()
   books = book.make_all(source)
-  var slips = List<(Text, Text)>(), summary = List<Text>(), ending = Ending.done
+  var slips = List<(Text, Slip)>(), summary = List<Text>(), ending = Ending.done
   orders = ordering.history(printer.connect(source.id))
   for index, order in orders {
     invariant every earlier in orders[..index] {
@@ -331,15 +332,17 @@ fn write_slips() -> Ending {
 
     if order.job.file == current.digest { continue }
 
-    text = slip_for(order, current) catch Mistake(mistake) {
+    outcome = slip_for(order, current) catch Mistake(mistake) {
       ordering.announce(order.household, "can't write a slip: {mistake.message}")
       ending = :needs_author
       continue
     }
 
-    name = slip_name(order)
-    slips.push((name, text else continue))
-    summary.push("slips/{name}.txt: print {plan.copies_text(order.job.copies)}")
+    (name, written) = (slip_name(order), outcome else continue)
+    summary.push(
+      "slips/{name}{written.format().ending}: print {plan.copies_text(order.job.copies)}"
+    )
+    slips.push((name, written))
   }
 
   folder.replace_slips(slips, orders.map(slip_name))

@@ -1003,6 +1003,89 @@ test "the author is told of a printed photograph that's now withheld, and its fi
   })
 }
 
+test "a printed book's slip gives a changed picture, and nothing of one that's now withheld" {
+  with_photos(() => {
+    expect run_command("order").exit_code == 0
+    write_file("photos/will.jpg", camera.jpeg("another will"))
+    expect run_command("order").exit_code == 0
+    for id in ["P2", "P3"] { Peers.set_status(id, :shipped) }
+
+    boat = camera.jpeg("another boat")
+    write_file("photos/boat.png", boat)
+    withhold_will()
+    expect run_command("slips") == CommandResult {
+      stdout: news_of_will.replace("P1", "P3")
+        + "slips/luis-P2.html: print 1 copy\nslips/ann-P3.html: print 2 copies\n",
+    }
+
+    (for_ann, for_luis) = (contents_of("slips/ann-P3.html"), contents_of("slips/luis-P2.html"))
+    expect manuscript.visible_lines(for_ann)[3..] == [
+      "PHOTOGRAPHS",
+      "Photograph 2 now has this picture:",
+      "Photograph 2.",
+      "Photograph 2 now has this caption:",
+      "My ship.",
+    ]
+    expect manuscript.visible_lines(for_luis)[3..]
+      == ["PHOTOGRAPHS", "Photograph 1 now has this picture:", "Photograph 1."]
+    for html in [for_ann, for_luis] {
+      expect html.count("<img") == 1 and html.contains("image/jpeg;base64,{codec.base64(boat)}\"")
+    }
+  })
+}
+
+fn slips_for_luis() -> List<Text> {
+  expect run_command("slips").exit_code == 0
+  endings: List<Text> = ["txt", "html"]
+  endings.filter(ending => read_file("slips/luis-P2.{ending}") is not none)
+}
+
+test "an order is never left with both kinds of slip, or with an outdated one" {
+  with_printed_photos(() => {
+    sea = contents_of("chapters/sea.txt")
+    rewrite("sea", "{sea}\n\nAhoy.")
+    expect slips_for_luis() == ["txt"]
+
+    write_file("photos/boat.png", camera.png("another boat"))
+    expect slips_for_luis() == ["html"]
+
+    is_undone = each(true, false)
+    write_file("photos/boat.png", sample.picture_file("boat.png"))
+    if is_undone { rewrite("sea", sea) }
+    expect slips_for_luis() == if is_undone { [] } else { ["txt"] }
+  })
+}
+
+test "a slip with a picture is withdrawn once its receipt is lost" {
+  with_printed_photos(() => {
+    write_file("photos/boat.png", camera.png("another boat"))
+    expect slips_for_luis() == ["html"]
+    remove_file("receipts/P2.json")
+    expect run_command("slips").exit_code == 1 and read_file("slips/luis-P2.html") is none
+  })
+}
+
+test "whatever fails in an order, or if two run at once, its pictures are kept for its slip" {
+  set_time_limit(120s)
+  with_photos(() => {
+    if each(true, false) {
+      _ = simulate(() => run_command("order"))
+    } else {
+      _ = simulate(only: [], () => tasks.map_index(2, _ => run_command("order")))
+    }
+
+    expect_everyone_served("My ship")
+    for order in Peers.orders.filter(order => order.status is :queued) {
+      Peers.set_status(order.id, :shipped)
+    }
+
+    write_file("photos/boat.png", camera.png("another boat"))
+    withhold_will()
+    run = run_command("slips")
+    expect run.exit_code == 0 and run.stdout.count("slips/luis-") == 1
+  })
+}
+
 fn digest_of(bytes: [u8]) -> Text { codec.hex(sha256.sha256(bytes)) }
 
 test "a receipt whose photographs aren't those printed gives no slip, and holds up no other" {

@@ -1,12 +1,11 @@
 // The wording of a correction slip. It's given the current edition, and never the printed one.
 import unicode
-import unicode/wrapping
 import ./chapter_text { Span }
 import ./changes { Changes, Correction, Kept, KeptPhoto }
 import ./edition { Chapter, Edition, Photo }
 import ./memoir { Household, Memoir }
+import ./slip_layout { Block, Slip }
 
-const line_width = 72
 const words_to_quote = 6
 
 data Revision { current: read Edition, changes: read Changes }
@@ -45,14 +44,8 @@ fn Revision.text_of(self, spans: [Span]) -> Text {
   })
 }
 
-fn Revision.quoted(self, paragraphs: [List<Span>]) -> List<Text> {
-  paragraphs.map(spans => wrapped(@text_of(spans), "    "))
-}
-
-fn wrapped(text: Str, indent: Str = "") -> Text {
-  width = F64(line_width - indent.size)
-  lines = wrapping.at_spaces(text, width, word => F64(unicode.display_width(word)))
-  lines.map(line => "{indent}{line}").join("\n")
+fn Revision.quoted(self, paragraphs: [List<Span>]) -> List<Block> {
+  paragraphs.map(spans => Block.quotation(@text_of(spans)))
 }
 
 // Paragraphs are hard to count on a page, so this also quotes the unchanged one that comes before.
@@ -81,53 +74,77 @@ fn Revision.instruction(self, chapter: Chapter, correction: Correction) -> Text 
   }
 }
 
-fn Revision.corrections(self, chapter: Chapter, kept: Kept) -> List<Text> {
+fn Revision.corrections(self, chapter: Chapter, kept: Kept) -> List<Block> {
   if not kept.is_retitled and kept.corrections.is_empty() { return [] }
 
-  var blocks: List<Text> = ["CHAPTER {kept.printed_number}"]
-  if kept.is_retitled { blocks.push(wrapped("Its title is now “{chapter.title}”.")) }
+  var blocks: List<Block> = [:note("CHAPTER {kept.printed_number}")]
+  if kept.is_retitled { blocks.push(:note("Its title is now “{chapter.title}”.")) }
   for correction in kept.corrections {
-    blocks.push(wrapped(@instruction(chapter, correction)))
+    blocks.push(:note(@instruction(chapter, correction)))
     blocks += @quoted(chapter.paragraphs[correction.current.start..correction.current.end])
   }
 
   blocks
 }
 
-fn Revision.new_chapter(self, index: Int, chapter: Chapter) -> List<Text> {
+fn Revision.new_chapter(self, index: Int, chapter: Chapter) -> List<Block> {
   place = if index == 0 { "first" } else { "after {@name_of(index - 1)}" }
-  heading: List<Text> = [
-    wrapped("A NEW CHAPTER{@tiebreak(index)}: {chapter.title}"),
-    wrapped("Read this {place}."),
+  heading: List<Block> = [
+    :note("A NEW CHAPTER{@tiebreak(index)}: {chapter.title}"),
+    :note("Read this {place}."),
   ]
   heading + @quoted(chapter.paragraphs)
 }
 
-fn Revision.photo_corrections(self, index: Int, photo: Photo, kept: KeptPhoto) -> List<Text> {
-  if not kept.has_new_caption { return [] }
-
+fn Revision.photo_corrections(self, index: Int, photo: Photo, kept: KeptPhoto) -> List<Block> {
   (name, caption) = (@name_of_photo(index), @text_of(photo.caption))
-  if caption.is_empty() { return [wrapped("{name} now has no caption.")] }
-  [wrapped("{name} now has this caption:"), wrapped(caption, "    ")]
-}
-
-fn Revision.photos(self) -> List<Text> {
-  var blocks = List<Text>()
-  for index, photo in @current.photos {
-    if @changes.photos[index] is some(kept) { blocks += @photo_corrections(index, photo, kept) }
+  var blocks = List<Block>()
+  if kept.has_new_picture {
+    blocks += [
+      :note("{name} now has this picture:"),
+      :figure(@current.picture_of(photo), "{name}."),
+    ]
   }
 
-  if not blocks.is_empty() { blocks.insert(0, "PHOTOGRAPHS") }
+  if kept.has_new_caption {
+    blocks += if caption.is_empty() {
+      [:note("{name} now has no caption.")]
+    } else {
+      [:note("{name} now has this caption:"), :quotation(caption)]
+    }
+  }
+
+  blocks
+}
+
+fn Revision.new_photo(self, index: Int, photo: Photo) -> List<Block> {
+  name = @name_of_photo(index)
+  chapter = @name_of(@current.number_cited(:chapter(photo.chapter_id)) - 1)
+  caption = "{name}. {@text_of(photo.caption)}"
+  [:note("Add {name} to {chapter}:"), :figure(@current.picture_of(photo), caption.trim_end())]
+}
+
+fn Revision.photos(self) -> List<Block> {
+  var blocks = List<Block>()
+  for index, photo in @current.photos {
+    blocks += if @changes.photos[index] is some(kept) {
+      @photo_corrections(index, photo, kept)
+    } else {
+      @new_photo(index, photo)
+    }
+  }
+
+  if not blocks.is_empty() { blocks.insert(0, :note("PHOTOGRAPHS")) }
   blocks
 }
 
 // Returns none if the owner of the printed book has nothing to correct.
-pub fn write(current: Edition, differences: Changes) -> Text? {
+pub fn write(current: Edition, differences: Changes) -> Slip? {
   revision = Revision { current, changes: differences }
-  var blocks = List<Text>()
+  var blocks = List<Block>()
   if differences.has_new_title_page {
     blocks.push(
-      wrapped(
+      :note(
         "The title page now reads “{current.title}”, by {current.author}, for {current.reader}."
       )
     )
@@ -136,7 +153,7 @@ pub fn write(current: Edition, differences: Changes) -> Text? {
   numbers = differences.chapters.filter_map(kept => kept?.printed_number)
   if not numbers.is_sorted() {
     blocks.push(
-      wrapped("Read the chapters in this order: {numbers.map(number => "{number}").join(", ")}.")
+      :note("Read the chapters in this order: {numbers.map(number => "{number}").join(", ")}.")
     )
   }
 
@@ -150,8 +167,14 @@ pub fn write(current: Edition, differences: Changes) -> Text? {
 
   blocks += revision.photos()
   if blocks.is_empty() { return none }
-  "Corrections to “{current.title}”\nFor {current.reader}\n"
-    + "This slip replaces any earlier slip for this book.\n\n{blocks.join("\n\n")}\n"
+  Slip {
+    heading: [
+      "Corrections to “{current.title}”",
+      "For {current.reader}",
+      "This slip replaces any earlier slip for this book.",
+    ],
+    blocks,
+  }
 }
 
 // A slip is the same whatever a withheld chapter or photograph has now, and whatever it had when it

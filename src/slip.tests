@@ -1,3 +1,4 @@
+import codec
 import ./manuscript { Audience, Edits, Manuscript, Reader }
 import ./owner
 import ./sample
@@ -8,7 +9,7 @@ const luis = 1
 fn slip_between(original: Memoir, revised: Memoir, household: Int) -> Text? {
   printed = edition.assemble(original, original.households[household])
   current = edition.assemble(revised, revised.households[household])
-  write(current, changes.between(printed, current))
+  write(current, changes.between(printed, current))?.contents()
 }
 
 // Returns the slip, without its heading, for a book that was printed from the sample.
@@ -158,6 +159,39 @@ test "a caption can be changed or taken away" {
 
 test "a photograph that's deleted isn't mentioned" {
   expect slip_at_sea("[[show will]] The deed.\n\n[[show boat]]", "[[show boat]]") is none
+}
+
+test "a new photograph is numbered on from the printed book's last, and given with its chapter" {
+  printed = sample.illustrated([("sea", "Calm.\n\n[[show will]]")])
+  revised =
+    sample.illustrated([("sea", "[[show boat]] <My> ship.\n\nCalm.\n\nSee [[photo boat]].")])
+  boat = codec.base64(sample.picture_file("boat.png"))
+  expect slip_between(printed, revised, ann)?.cut_text("</style>\n<header>\n").1 == """
+    <div>Corrections to “The Long Way”</div>
+    <div>For Ann</div>
+    <div>This slip replaces any earlier slip for this book.</div>
+    </header>
+    <p>CHAPTER 3</p>
+    <p>After paragraph 1, which begins “Calm.”, add:</p>
+    <blockquote>See Photograph 2.</blockquote>
+    <p>PHOTOGRAPHS</p>
+    <p>Add Photograph 2 to Chapter 3:</p>
+    <figure><img alt="" src="data:image/png;base64,{boat}"><figcaption>Photograph 2. &lt;My&gt; ship.</figcaption></figure>
+
+    """
+}
+
+test "a new chapter may have nothing but a photograph" {
+  chapters: [(Str, Str)] = [("quarrel", "[[show boat]]")]
+  shared = sample.illustrated_outline.replace(`["ortiz"]`, `["hale"]`)
+  html = slip_between(sample.illustrated(chapters), sample.illustrated(chapters, shared), luis)
+  expect manuscript.visible_lines(html else "").last_items(5) == [
+    "A NEW CHAPTER: The Quarrel",
+    "Read this after Chapter 1.",
+    "PHOTOGRAPHS",
+    "Add Photograph 1 to the new chapter “The Quarrel”:",
+    "Photograph 1.",
+  ]
 }
 
 // ## Drawn revisions

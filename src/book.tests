@@ -1,4 +1,4 @@
-import ./manuscript { Audience, Edits, Reader }
+import ./manuscript { Album, Audience, Edits, Reader }
 import ./memoir
 import ./sample
 
@@ -213,4 +213,22 @@ test "a picture is inside the book as it was in its file, above its caption" {
 
     """
   expect not books[1].html().contains(will)
+}
+
+test "each book has the photographs that the model says, and no trace of the others" (
+  audiences: [Audience; 3],
+  album: Album,
+  edits: Edits,
+) {
+  written = manuscript.first_draft(audiences).illustrated(album).revised(edits)
+  books = make_all(written.parsed())
+  for reader in Reader.all {
+    (html, expected) = (books[Int(reader)].html(), written.volume_for(reader))
+    expect manuscript.visible_lines(html) == expected.lines()
+    expect manuscript.pictures_in(html) == expected.plates.map(plate => plate.picture)
+
+    withheld = [0, 1, 2, 3].filter(slot => not written.photos_for(reader).has(slot))
+    expect not withheld.any(slot => html.contains(manuscript.photo_mark(slot)))
+    expect make_all(written.retaken(withheld).parsed())[Int(reader)].html() == html
+  }
 }

@@ -125,6 +125,31 @@ pub fn Manuscript.illustrated(self, album: Album) -> Manuscript {
   ])))
 }
 
+pub type PhotoChange =
+  | replace(Snapshot?)
+  | retake(Word)
+  | recaption(Phrases?)
+  | move(Slot, Place)
+  | share(Audience)
+  | leave
+
+pub fn Manuscript.with_photo_changes(self, changes: [PhotoChange; 4]) -> Manuscript {
+  var album = copy @album
+  for slot, change in changes {
+    if change is :replace(snapshot) { album[slot] = snapshot }
+    edit photo = album[slot] else continue
+    match change {
+      :retake(subject) => photo.subject = subject
+      :recaption(caption) => photo.caption = caption
+      :move(chapter, place) => photo = Snapshot { ..photo, chapter, place }
+      :share(audience) => photo.audience = audience
+      :replace(_) | :leave => {}
+    }
+  }
+
+  Manuscript { ..self, album }
+}
+
 // Gives each of these photographs another picture and another caption.
 pub fn Manuscript.retaken(self, slots: [Int]) -> Manuscript {
   var retaken = copy self
@@ -368,6 +393,33 @@ pub fn visible_lines(html: Str) -> List<Text> {
 
 pub fn pictures_in(html: Str) -> List<Text> {
   html.split_text(";base64,").list()[1..].map(rest => "{rest.cut('"').0}")
+}
+
+// A corrected book has its photographs' printed numbers and places. This takes those away, and
+// cites each photograph by its picture.
+pub fn Volume.unnumbered(self) -> Volume {
+  sections = @sections.map(section => Section {
+    ..section,
+    paragraphs: section.paragraphs.map(text => @citing_pictures(text)),
+  })
+
+  plates = @plates.filter(plate => not plate.picture.is_empty()).map(plate => Plate {
+    picture: plate.picture,
+    caption: @citing_pictures(plate.caption),
+    chapter_number: 0,
+    after: 0,
+  })
+
+  Volume { ..self, sections, plates: plates.sorted_by(plate => plate.picture[..]) }
+}
+
+fn Volume.citing_pictures(self, numbered: Str) -> Text {
+  var text = "{numbered}"
+  for index, plate in @plates {
+    text = text.replace("Photograph {index + 1}", "<{plate.picture}>")
+  }
+
+  text
 }
 
 pub fn Volume.lines(self) -> List<Text> {

@@ -1,13 +1,32 @@
 // The owner of a printed book, who corrects it by reading a slip and knows nothing else.
-import ./manuscript { Section, Volume }
+import ./manuscript { Plate, Section, Volume }
 
 // `name` is how a slip refers to the chapter, as in "Chapter 2" or "the new chapter “Home”".
 data Entry { name: Text, section: Section }
 
-// An instruction, and the indented paragraphs that follow it.
-data Instruction { words: Text, quoted: List<Text> = [] }
+// An instruction, and the indented paragraphs or the picture and caption that follow it.
+data Instruction { words: Text, quoted: List<Text> = [], picture: Text = "" }
+
+fn instructions_on_page(slip: Str) -> List<Instruction> {
+  var instructions = List<Instruction>()
+  for line in slip.lines() {
+    if blanks_in(line, "<p>*</p>") is some([words]) { instructions.push(Instruction { words }) }
+    edit last = instructions.last() else continue
+    if blanks_in(line, "<blockquote>*</blockquote>") is some([words]) { last.quoted.push(words) }
+    if blanks_in(line, `<figure>*;base64,*"><figcaption>*</figcaption></figure>`)
+        is some([_, picture, words]) {
+      last.picture = picture
+      last.quoted.push(words)
+    }
+  }
+
+  expect instructions.any(instruction => not instruction.picture.is_empty())
+  instructions
+}
 
 fn instructions_in(slip: Str) -> List<Instruction> {
+  if slip.starts_with("<!doctype html>") { return instructions_on_page(slip) }
+
   var instructions = List<Instruction>()
   for block in slip.split_text("\n\n") {
     words = block.words().list().join(" ")
@@ -69,34 +88,60 @@ fn position_of(entries: [Entry], name: Str) -> Int {
 }
 
 // Gives each citation the number that its chapter now has.
-fn renumbered(entries: [Entry]) -> List<Section> {
-  entries.map(entry => Section {
-    title: entry.section.title,
-    paragraphs: entry.section.paragraphs.map(paragraph => {
-      var text = copy paragraph
-      for index, cited in entries { text = text.replace(cited.name, "<{index + 1}>") }
-      expect not text.contains("Chapter")
-      text.replace("<", "Chapter ").replace(">", "")
-    }),
-  })
+fn renumbered(paragraph: Str, entries: [Entry]) -> Text {
+  var text = "{paragraph}"
+  for index, cited in entries { text = text.replace(cited.name, "<{index + 1}>") }
+  expect not text.contains("Chapter")
+  text.replace("<", "Chapter ").replace(">", "")
+}
+
+fn follow_for_photo(instruction: Instruction, edit plates: List<Plate>, entries: [Entry]) {
+  Instruction { words, quoted, picture } = instruction
+  if blanks_in(words, "Add Photograph * to *:") is some([new_number, chapter]) {
+    expect number(new_number) == plates.size + 1
+    caption = quoted[0].strip_prefix("Photograph {new_number}.") else panic("no number: {quoted}")
+    chapter_number = position_of(entries, chapter) + 1
+    return plates.push(Plate { picture, caption: caption.trim(), chapter_number, after: 0 })
+  }
+
+  (name, some(news)) = words.cut_text(" now has ") else panic("can't follow: {words}")
+  edit plate = plates[number(name.trim_prefix("Photograph ")) - 1]
+  expect not plate.picture.is_empty()
+  before = copy plate
+  match news {
+    "this picture:" => plate.picture = picture
+    "this caption:" => plate.caption = quoted[0]
+    "no caption." => plate.caption = ""
+    else => panic("can't follow: {words}")
+  }
+
+  expect plate != before
 }
 
 // Returns the corrected book. It leaves out the chapters whose printed numbers are in `dropped`,
-// about which a slip has to be silent.
-pub fn follow(slip: Str, printed: Volume, dropped: [Int]) -> Volume {
+// and blanks the photographs in `dropped_photos`, since a slip has to be silent about those.
+pub fn follow(slip: Str, printed: Volume, dropped: [Int], dropped_photos: [Int] = []) -> Volume {
   var volume = copy printed, entries = List<Entry>()
   for index, section in printed.sections {
     if not dropped.has(index + 1) { entries.push(Entry { name: "Chapter {index + 1}", section }) }
   }
 
+  for index in dropped_photos.map(dropped_number => dropped_number - 1) {
+    volume.plates[index] = Plate { ..printed.plates[index], picture: "", caption: "" }
+  }
+
   // `growth` is how far the corrections so far have moved the open chapter's later paragraphs.
-  var open_chapter = 0, growth = 0, new_title = "", new_name = ""
+  var open_chapter = 0, growth = 0, new_title = "", new_name = "", is_at_photos = false
   for instruction in instructions_in(slip) {
     words = instruction.words
     if words.starts_with("Corrections to ") or words.is_empty() { continue }
-    if blanks_in(words, "The title page now reads “*”, by *, for *.")
+    if words == "PHOTOGRAPHS" {
+      is_at_photos = true
+    } else if is_at_photos {
+      follow_for_photo(instruction, edit volume.plates, entries)
+    } else if blanks_in(words, "The title page now reads “*”, by *, for *.")
         is some([title, author, reader]) {
-      volume = Volume { title, author, reader, sections: [] }
+      volume = Volume { ..volume, title, author, reader }
     } else if blanks_in(words, "Read the chapters in this order: *.") is some([numbers]) {
       entries = numbers.split_text(", ").map(n => entries[position_of(entries, "Chapter {n}")])
     } else if words.strip_prefix("A NEW CHAPTER") is some(heading) {
@@ -125,5 +170,11 @@ pub fn follow(slip: Str, printed: Volume, dropped: [Int]) -> Volume {
     }
   }
 
-  Volume { ..volume, sections: renumbered(entries) }
+  volume.sections = entries.map(entry => Section {
+    title: entry.section.title,
+    paragraphs: entry.section.paragraphs.map(paragraph => renumbered(paragraph, entries)),
+  })
+
+  for edit plate in volume.plates { plate.caption = renumbered(plate.caption, entries) }
+  volume
 }

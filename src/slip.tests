@@ -1,5 +1,5 @@
 import codec
-import ./manuscript { Audience, Edits, Manuscript, Reader }
+import ./manuscript { Album, Audience, Edits, Manuscript, PhotoChange, Reader }
 import ./owner
 import ./sample
 
@@ -246,5 +246,38 @@ test "a slip has no trace of a chapter that's withheld, even if that was printed
     expect not withheld.any(slot => (text else "").contains(manuscript.mark(slot)))
     expect drawn_slip(rewritten(before, withheld), after, reader) == text
     expect drawn_slip(before, rewritten(after, withheld), reader) == text
+  }
+}
+
+test "following a slip gives the current photographs, and it has no trace of those withheld" (
+  audiences: [Audience; 3],
+  album: Album,
+  photo_changes: [PhotoChange; 4],
+  revision: Edits,
+) {
+  before = manuscript.first_draft(audiences).illustrated(album).revised([])
+  after = before.with_photo_changes(photo_changes).revised(revision)
+  for reader in Reader.all {
+    (printed, current) = (before.volume_for(reader), after.volume_for(reader))
+    withheld = [0, 1, 2, 3].filter(slot => not after.photos_for(reader).has(slot))
+    dropped = withheld.filter_map(slot => (try before.photos_for(reader).find(slot)) + 1)
+    text = drawn_slip(before, after, reader) else ""
+    corrected = owner.follow(text, printed, before.dropped_by(after, reader), dropped)
+    expect corrected.unnumbered() == current.unnumbered()
+    if printed.unnumbered() == current.unnumbered() { expect text.is_empty() }
+
+    // The new photographs come in the current order, each with its chapter.
+    added = current.plates.filter(plate => {
+      slot = after.photos_for(reader)[current.plates.find(plate) else panic("it's one of them")]
+      not before.photos_for(reader).has(slot)
+    })
+
+    expect corrected.plates[printed.plates.size..].map(
+      plate => (plate.picture, plate.chapter_number)
+    ) == added.map(plate => (plate.picture, plate.chapter_number))
+
+    expect not dropped.any(number => text.words().list().join(" ").contains("Photograph {number}"))
+    expect not withheld.any(slot => text.contains(manuscript.photo_mark(slot)))
+    expect (drawn_slip(before.retaken(withheld), after.retaken(withheld), reader) else "") == text
   }
 }

@@ -880,6 +880,52 @@ test "build and order warn once of each photograph that no chapter shows" {
   })
 }
 
+// The farm shows a mule, which is only for a branch that has no household, and has no file.
+fn with_mule(story: fn()) {
+  with_memoir(() => {
+    edit_outline(
+      `["hale", "ortiz"]`,
+      `["hale", "ortiz", "moss"], `
+        + `"photos": [{"id": "mule", "file": "mule.jpg", "readers": {"branches": ["moss"]}}]`,
+    )
+    rewrite("farm", "We kept forty geese.\n\n[[show mule]] Our mule, who is also in [[quarrel]].\n")
+    story()
+  })
+}
+
+test "a photograph that nobody gets isn't read, counted or cited" {
+  with_mule(() => {
+    rewrite("sea", `I sailed in May.{{ I missed the beast in [[photo mule]].}}`)
+    expect run_command("build")
+      == CommandResult { stdout: "editions/ann.html: 3 chapters\neditions/luis.html: 2 chapters\n" }
+    expect not ["mule", "beast", "figure"].any(
+      word => contents_of("editions/ann.html").contains(word)
+    )
+  })
+}
+
+test "a mistake with a photograph stops every command, even if nobody gets it" {
+  with_mule(() => {
+    (sea, problem) = each(
+      (
+        "I sailed in May, and missed the beast in [[photo mule]].",
+        `1: [[photo mule]] is withheld from ann, so put its mention in {{ and }}`,
+      ),
+      (
+        "I sailed in May.\n\n[[show mule]] The same again.",
+        "3: the photograph mule is already shown in chapters/farm.txt",
+      ),
+      (
+        "I sailed in May, as PHOTO\n2 shows.",
+        "1: “PHOTO 2” is a typed photograph number, so cite the photograph with [[photo and ]], "
+          + `or add those words to "plain_words" in memoir.json`,
+      ),
+    )
+    rewrite("sea", sea)
+    expect_every_command_to_stop("chapters/sea.txt, paragraph at line {problem}")
+  })
+}
+
 // The farm ends with the will, which only Ann may see, and the sea begins with the boat.
 fn with_photos(story: fn()) {
   with_memoir(() => {

@@ -1,0 +1,93 @@
+#!/usr/bin/env python3
+# Takes 20 households and 50 pictures of 2 MB each through every command of the built program, and
+# checks that none of them holds 2 GB of memory.
+import base64
+import json
+import os
+import pathlib
+import random
+import resource
+import shutil
+import struct
+import subprocess
+import sys
+import time
+import zlib
+
+sys.dont_write_bytecode = True
+sys.path.insert(0, str(pathlib.Path(__file__).resolve().parent.parent / "sample"))
+import printer
+
+HOUSEHOLDS, PHOTOS, WIDTH, HEIGHT = 20, 50, 1000, 700
+
+
+def memoir(*arguments):
+    settings = {**os.environ, "PRINTER_URL": os.environ["URL"], "PRINTER_TOKEN": "placeholder-token"}
+    started = time.monotonic()
+    run = subprocess.run([os.environ["PROGRAM"], *arguments], env=settings, capture_output=True, text=True)
+    peak = resource.getrusage(resource.RUSAGE_CHILDREN).ru_maxrss * (1 if sys.platform == "darwin" else 1024)
+    print(f"{' '.join(arguments)}: {time.monotonic() - started:.1f} s, {peak // 10**6} MB at most so far")
+    assert (run.returncode, run.stderr) == (0, ""), run.stdout + run.stderr
+    assert peak < 2 * 10**9
+    return run.stdout
+
+
+def chunk(kind, data):
+    return struct.pack(">I", len(data)) + kind + data + struct.pack(">I", zlib.crc32(kind + data))
+
+
+def take_pictures(seed):
+    noise = random.Random(seed)
+    for n in range(PHOTOS):
+        rows = b"".join(b"\0" + noise.randbytes(WIDTH * 3) for _ in range(HEIGHT))
+        pathlib.Path(f"photos/{n}.png").write_bytes(
+            b"\x89PNG\r\n\x1a\n" + chunk(b"IHDR", struct.pack(">IIBBBBB", WIDTH, HEIGHT, 8, 2, 0, 0, 0))
+            + chunk(b"IDAT", zlib.compress(rows, 0)) + chunk(b"IEND", b"")
+        )
+
+
+def check_pictures_in(path):
+    parts = pathlib.Path(path).read_bytes().split(b'src="data:image/png;base64,')[1:]
+    assert len(parts) == PHOTOS
+    for n, part in enumerate(parts):
+        assert base64.b64decode(part[:part.index(b'"')]) == pathlib.Path(f"photos/{n}.png").read_bytes()
+
+
+if shutil.disk_usage(".").free < 4 * 10**9:
+    pathlib.Path(os.environ["SKIP_FILE"]).write_text("the books need 4 GB of free disk")
+    sys.exit()
+
+os.mkdir("chapters")
+os.mkdir("photos")
+take_pictures(1)
+pathlib.Path("chapters/album.txt").write_text(
+    "\n\n".join(f"Look at [[photo p{n}]].\n\n[[show p{n}]] Day {n}." for n in range(PHOTOS))
+)
+pathlib.Path("memoir.json").write_text(json.dumps({
+    "id": "album", "title": "A Life in Pictures", "author": "Ruth Hale", "branches": [],
+    "chapters": [{"id": "album", "title": "The Album", "readers": "everyone"}],
+    "photos": [{"id": f"p{n}", "file": f"{n}.png", "readers": "everyone"} for n in range(PHOTOS)],
+    "households": [
+        {"id": f"h{n}", "name": f"Cousin {n}", "branches": [], "copies": 1, "address": [f"{n} Elm Street"]}
+        for n in range(HOUSEHOLDS)
+    ],
+}))
+
+assert memoir("build").count(": 1 chapter, 50 photographs\n") == HOUSEHOLDS
+check_pictures_in("editions/h0.html")
+shutil.rmtree("editions")
+
+printer.start(int(os.environ["PORT"]))
+memoir("order")
+assert [order["status"] for order in printer.orders.values()] == ["queued"] * HOUSEHOLDS
+
+# Every book reaches the press, and then every picture is changed.
+for order in printer.orders.values():
+    order["status"] = "printing"
+
+take_pictures(2)
+assert memoir("order", "--dry-run").count("nothing to do") == HOUSEHOLDS
+assert memoir("deliveries").count("earlier") == HOUSEHOLDS
+assert memoir("slips").count(".html: print 1 copy\n") == HOUSEHOLDS
+check_pictures_in("slips/h0-P1.html")
+shutil.rmtree("slips")

@@ -104,16 +104,22 @@ fn make(source: Memoir, household: Household) -> Book {
     result.household == household and result.edition.is_for(household, source)
   }
 
+  claim succeeds == edition.can_be_assembled(source, household)
+
   contents = edition.assemble(source, household)
   Book { household, edition: contents, digest: digest_of(contents) }
 }
 
 // So a revision of a withheld chapter or photograph neither shows in the file nor replaces its
-// order.
+// order. Nor does it change whether the book can be made, as edition.stet's proof shows.
 pub proof fn withheld_chapters_change_no_file(one: Memoir, other: Memoir, household: Household) {
   require edition.look_alike(one, other, household)
 
-  claim if make(one, household) returns book { make(other, household) == book }
+  claim if make(one, household) returns first and make(other, household) returns second {
+    first == second
+  }
+
+  edition.withheld_chapters_leave_no_trace(one, other, household)
 }
 
 pub fn make_all(source: Memoir) -> List<Book> {

@@ -55,15 +55,19 @@ fn is_within(span: Span, chapters: [Chapter], photos: [Photo]) -> Bool {
   }
 }
 
-// The ids of the chapters and the photographs that a household gets, and the picture of each of
-// those.
-data Included { chapters: List<Text>, photos: List<Text>, pictures: List<Picture> }
-  where pictures.size == photos.size
+// The ids of the chapters and the photographs that a household gets, and those photographs'
+// pictures, each with that id.
+data Included { chapters: List<Text>, photos: List<Text>, pictures: List<(Text, Picture)> }
 
-// Returns none if the photograph is withheld.
 fn Included.digest_of(self, photo_id: Text) -> Text? {
-  @pictures[try @photos.find(photo_id)].digest
+  claim if result is some(digest) {
+    any (id, found) in @pictures { id == photo_id and found.digest == digest }
+  }
+
+  @pictures.first_where(((id, _)) => id == photo_id)?.1.digest
 }
+
+fn Included.bare_pictures(self) -> List<Picture> { @pictures.map(((_, found)) => found) }
 
 spec fn shuts_out(readers: Readers, household: Household) -> Bool {
   readers is :branches(allowed) and every branch in household.branches { not allowed.has(branch) }
@@ -106,6 +110,10 @@ spec fn cites_only(spans: [Span], included: Included) -> Bool {
 
 spec fn readable_chapters(source: Memoir, household: Household) -> [memoir.Chapter] {
   source.chapters.filter(chapter => not is_withheld(chapter, household))
+}
+
+spec fn visible_photos(source: Memoir, household: Household) -> [memoir.Photo] {
+  source.photos.filter(photo => is_visible(photo, source, household))
 }
 
 // Leaves out each withheld photograph with its caption, and the line numbers that those would move.
@@ -163,6 +171,13 @@ spec fn can_be_printed(chapter: memoir.Chapter, included: Included) -> Bool {
     and every paragraph in paragraphs { can_be_tailored(paragraph, included) }
 }
 
+pub spec fn can_be_assembled(source: Memoir, household: Household) -> Bool {
+  (household.copies == 0 or readable_chapters(source, household).size > 0)
+    and every chapter in readable_chapters(source, household) {
+      can_be_printed(chapter, included_for(source, household))
+    }
+}
+
 spec fn is_tailored_from(chapter: Chapter, source: memoir.Chapter, included: Included) -> Bool {
   chapter.id == source.id
     and chapter.title == source.title
@@ -171,6 +186,7 @@ spec fn is_tailored_from(chapter: Chapter, source: memoir.Chapter, included: Inc
 
 // This is the household's edition of the memoir, word for word.
 pub spec fn Edition.is_for(self, household: Household, source: Memoir) -> Bool {
+  opaque
   readable = readable_chapters(source, household)
   @title == source.title
     and @author == source.author
@@ -179,7 +195,7 @@ pub spec fn Edition.is_for(self, household: Household, source: Memoir) -> Bool {
     and every index, chapter in @chapters {
       is_tailored_from(chapter, readable[index], included_for(source, household))
     }
-    and @pictures == included_for(source, household).pictures
+    and @pictures == included_for(source, household).bare_pictures()
     and @photos.map(photo => photo.placed())
       == readable.flat_map(chapter => photos_of(chapter, included_for(source, household)))
 }
@@ -224,18 +240,19 @@ pub fn with_pictures<E>(source: Memoir, read_picture: fn(Str) -> Picture fails E
 
 fn included_for(source: Memoir, household: Household) -> Included {
   claim result.chapters == readable_chapters(source, household).map(chapter => chapter.id)
-  claim result.photos
-    == source.photos.filter(photo => is_visible(photo, source, household)).map(photo => photo.id)
-  claim result.pictures == source.photos
-    .filter(photo => is_visible(photo, source, household))
-    .map(photo => source.picture_of(photo))
+  claim result.photos == visible_photos(source, household).map(photo => photo.id)
+  claim every (id, found) in result.pictures {
+    any photo in visible_photos(source, household) {
+      photo.id == id and source.pictures.has(PictureFile { name: photo.file, picture: found })
+    }
+  }
 
   chapters = source.chapters.filter(chapter => may_read(household, chapter.readers))
   photos = source.photos.filter(photo => may_see(household, photo, source))
   Included {
     chapters: chapters.map(chapter => chapter.id),
     photos: photos.map(photo => photo.id),
-    pictures: photos.map(photo => source.picture_of(photo)),
+    pictures: photos.filter_map(photo => (photo.id, try source.picture_of(photo))),
   }
 }
 
@@ -289,13 +306,31 @@ fn tailor_chapter(source: memoir.Chapter, included: Included) -> (Chapter, List<
     result.1.map(photo => photo.placed()) == photos_of(source, included)
   }
 
+  claim if succeeds {
+    every photo in result.1 {
+      included.photos.has(photo.id)
+        and photo.chapter_id == source.id
+        and 0 <= photo.after <= result.0.paragraphs.size
+        and cites_only(photo.caption, included)
+    }
+  }
+
+  claim if succeeds {
+    every id in included.photos {
+      if source.shows(id) {
+        any photo in result.1 { photo.id == id }
+      }
+    }
+  }
+
   claim succeeds
     == every paragraph in drawn_on(source, included) { can_be_tailored(paragraph, included) }
 
   var paragraphs = List<List<Span>>(), photos = List<Photo>()
   for paragraph in source.paragraphs {
     if paragraph.shows is some(id) {
-      digest = included.digest_of(id) else continue
+      if not included.photos.has(id) { continue }
+      digest = included.digest_of(id) else panic("a picture is read if any household gets it")
       caption = tailor_paragraph(paragraph, included)
       photos.push(Photo { id, chapter_id: source.id, after: paragraphs.size, digest, caption })
     } else {
@@ -334,6 +369,15 @@ pub fn assemble(source: Memoir, household: Household) -> Edition {
     }
   }
 
+  // Nor does it carry any picture but those of the photographs that the household may see.
+  claim if succeeds {
+    every found in result.pictures {
+      any listed in visible_photos(source, household) {
+        source.pictures.has(PictureFile { name: listed.file, picture: found })
+      }
+    }
+  }
+
   // No paragraph or photograph is lost, repeated or moved, and each has all the words that this
   // reader may see.
   claim if succeeds { result.is_for(household, source) }
@@ -348,11 +392,7 @@ pub fn assemble(source: Memoir, household: Household) -> Edition {
 
   // It's only refused if it or a chapter would be empty, or if it cites something withheld outside
   // an aside.
-  claim succeeds
-    == ((household.copies == 0 or readable_chapters(source, household).size > 0)
-      and every chapter in readable_chapters(source, household) {
-        can_be_printed(chapter, included_for(source, household))
-      })
+  claim succeeds == can_be_assembled(source, household)
 
   readable = source.chapters.filter(chapter => may_read(household, chapter.readers))
   if readable.is_empty() and household.copies > 0 {
@@ -368,6 +408,34 @@ pub fn assemble(source: Memoir, household: Household) -> Edition {
     invariant every at in 0..index { is_tailored_from(chapters[at], readable[at], included) }
     invariant every at in 0..index { is_taken_from(chapters[at], readable[at]) }
     invariant every at in 0..index { can_be_printed(readable[at], included) }
+    invariant every done in chapters {
+      every spans in done.paragraphs { cites_only(spans, included) }
+    }
+
+    invariant photos.map(photo => photo.placed())
+      == readable[..index].flat_map(done => photos_of(done, included))
+    invariant every photo in photos {
+      included.photos.has(photo.id) and cites_only(photo.caption, included)
+    }
+
+    invariant every photo in photos {
+      any done in chapters {
+        done.id == photo.chapter_id and 0 <= photo.after <= done.paragraphs.size
+      }
+    }
+
+    invariant every done in chapters {
+      (any spans in done.paragraphs { says_something(spans) })
+        or any photo in photos { photo.chapter_id == done.id }
+    }
+
+    invariant every at in 0..index {
+      every id in included.photos {
+        if readable[at].shows(id) {
+          any photo in photos { photo.id == id }
+        }
+      }
+    }
 
     (tailored, shown) = tailor_chapter(chapter, included) catch e {
       fail memoir.mistake_in_chapter(
@@ -383,9 +451,32 @@ pub fn assemble(source: Memoir, household: Household) -> Edition {
       }
     }
 
+    prove every spans in tailored.paragraphs { says_something(spans) }
+    prove if tailored.paragraphs.first() is some(spans) { says_something(spans) }
+    spec (earlier, first_shown) = (photos, shown.first())
     chapters.push(tailored)
     photos.append(shown)
+    prove every photo in earlier { photos.has(photo) }
+    prove if first_shown is some(photo) { photos.has(photo) and photo.chapter_id == chapter.id }
   }
+
+  prove every id in included.photos {
+    any chapter in readable { chapter.shows(id) }
+  }
+
+  prove every id in included.photos {
+    any photo in photos { photo.id == id }
+  }
+
+  prove every id in included.chapters {
+    any chapter in chapters { chapter.id == id }
+  }
+
+  prove identical(included, included_for(source, household))
+  prove photos.map(photo => photo.placed())
+    == readable.flat_map(chapter => photos_of(chapter, included))
+  prove photos.map(photo => photo.placed()) == readable_chapters(source, household)
+    .flat_map(chapter => photos_of(chapter, included_for(source, household)))
 
   Edition {
     title: source.title,
@@ -393,7 +484,7 @@ pub fn assemble(source: Memoir, household: Household) -> Edition {
     reader: household.name,
     chapters,
     photos,
-    pictures: included.pictures,
+    pictures: included.bare_pictures(),
   }
 }
 
@@ -416,7 +507,35 @@ pub spec fn look_alike(one: Memoir, other: Memoir, household: Household) -> Bool
 pub proof fn withheld_chapters_leave_no_trace(one: Memoir, other: Memoir, household: Household) {
   require look_alike(one, other, household)
 
-  claim if assemble(one, household) returns edition { assemble(other, household) == edition }
+  claim can_be_assembled(one, household) == can_be_assembled(other, household)
+  claim if assemble(one, household) returns first and assemble(other, household) returns second {
+    first == second
+  }
+
+  included = included_for(one, household)
+  (ones, others) = (readable_chapters(one, household), readable_chapters(other, household))
+  prove identical(included_for(other, household), included)
+  prove every index, chapter in ones {
+    identical(drawn_on(chapter, included), drawn_on(others[index], included))
+  }
+
+  prove every index, chapter in ones {
+    photos_of(chapter, included) == photos_of(others[index], included)
+  }
+
+  prove every index, chapter in ones {
+    can_be_printed(chapter, included) == can_be_printed(others[index], included)
+  }
+
+  prove ones.flat_map(chapter => photos_of(chapter, included))
+    == others.flat_map(chapter => photos_of(chapter, included))
+  if assemble(one, household) returns first and assemble(other, household) returns second {
+    prove first.chapters == second.chapters
+    prove first.photos.map(photo => photo.placed()) == second.photos.map(photo => photo.placed())
+    prove first.photos.size == second.photos.size
+    prove every index, photo in first.photos { photo.placed() == second.photos[index].placed() }
+    prove first.photos == second.photos
+  }
 }
 
 // Returns the number that a chapter has in this edition, or none if it isn't there.
@@ -523,6 +642,7 @@ spec fn Edition.passes_search(self, spans: [Span], titles: [Title], source: Memo
 }
 
 pub spec fn Edition.has_no_typed_reference(self, household: Household, source: Memoir) -> Bool {
+  opaque
   titles = withheld_titles(source, household)
   (every photo in @photos { @passes_search(photo.caption, titles, source) })
     and every chapter in @chapters {

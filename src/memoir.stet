@@ -65,10 +65,9 @@ pub data Memoir {
   pictures: List<PictureFile> = [],  // `edition.with_pictures` reads those that are needed.
 }
 
-pub fn Memoir.picture_of(self, photo: Photo) -> Picture {
-  file = @pictures.first_where(file => file.name == photo.file)
-    else panic("a picture is read if any household gets it")
-  file.picture
+// Returns none if no household gets the photograph.
+pub fn Memoir.picture_of(self, photo: Photo) -> Picture? {
+  @pictures.first_where(file => file.name == photo.file)?.picture
 }
 
 pub fn Memoir.find_typed_number(self, spans: [Span]) -> TypedNumber? {

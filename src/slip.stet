@@ -189,12 +189,13 @@ pub proof fn withheld_chapters_change_no_slip(
   require edition.look_alike(source, other_source, household)
 
   claim if edition.assemble(source, household) returns current
+      and edition.assemble(other_source, household) returns other_current
       and changes.differ_only_in_dropped(printed, other_printed, current) {
-    other_current = edition.assemble(other_source, household)
     write(current, changes.between(printed, current))
       == write(other_current, changes.between(other_printed, other_current))
   }
 
+  edition.withheld_chapters_leave_no_trace(source, other_source, household)
   if edition.assemble(source, household) returns current
       and changes.differ_only_in_dropped(printed, other_printed, current) {
     changes.dropped_chapters_leave_no_trace(printed, other_printed, current)

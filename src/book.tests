@@ -232,3 +232,10 @@ test "each book has the photographs that the model says, and no trace of the oth
     expect make_all(written.retaken(withheld).parsed())[Int(reader)].html() == html
   }
 }
+
+// If a change of layout fails this test, it would replace the orders for books with photographs,
+// and stop the slips for those that are printed.
+test "a book with photographs keeps its layout" {
+  books = make_all(sample.illustrated([("sea", "[[show will]] The deed.\n\n[[show boat]]")]))
+  expect books[0].digest == "1702b47c0072be49558780d015e8f311bf45c0feeed835bab60c4620dc5e25c6"
+}

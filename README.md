@@ -11,7 +11,7 @@ Build it with `stet build`, which writes tmp/main, and run that in the memoir's 
 | `order` | Cancels outdated orders, uploads the books, waits for the printer's checks and orders what's missing. It's always safe to run again. `--wait 2h` waits longer than the usual 30 minutes. |
 | `order --dry-run` | Only says what it would cancel and order. |
 | `deliveries` | Lists the orders, how far each has got, and any copies that aren't ordered. |
-| `slips` | Writes a correction slip to slips/ for each order that was printed as an earlier edition. |
+| `slips` | Writes a correction slip to slips/ for each order that was printed as an earlier edition. It's .html if it gives a picture, and otherwise .txt. |
 
 All but `build` need `PRINTER_URL` and `PRINTER_TOKEN`, for a service with the API in
 [PRINTER.md](PRINTER.md). The exit code is 0 when all is done, 1 when there's something for you to
@@ -47,10 +47,11 @@ Citing a withheld chapter outside an aside stops the program, which tells you wh
 before an aside inside it, as above, so that leaving it out leaves no gap.
 
 These are mistakes too, and stop every command:
-- A typed number, such as "Chapter 2" or "chapters 3", since each book is numbered differently.
-- The title of a withheld chapter, as whole words with the same capitals, in a paragraph that the
-  household would get. It's fine if their book has a chapter with the same title.
-- A chapter that would have no paragraph in some household's book.
+- A typed number, such as "Chapter 2" or "chapters 3", in a paragraph or a chapter's title, since
+  each book is numbered differently.
+- The title of a withheld chapter, as whole words with the same capitals, in a paragraph or a
+  chapter's title that the household would get. It's fine if their book has a chapter with the same title.
+- A chapter that would have no paragraph or photograph in some household's book.
 
 If the words are innocent, list them in memoir.json just as the message quotes them, as in
 `"plain_words": ["Chapter 11"]`. Numbers that are spelled out ("chapter two") and paraphrases ("as I
@@ -58,25 +59,56 @@ said of Walter") aren't noticed, so every reader gets those as you typed them.
 
 `build` and `order` warn of each .txt file directly in chapters/ that memoir.json doesn't list.
 
-Keep receipts/, which has the text of each book as it was ordered. Slips can't be written without it.
-If a receipt isn't the book that was printed, `slips` says so, writes the other slips and exits with 1.
-A chapter's id isn't printed, so an edit to just the ids in a receipt isn't noticed.
+Keep all of receipts/, which has the text of each book as it was ordered, and in receipts/pictures/ one
+copy of each picture that was. Slips can't be written without it. If a receipt isn't the book that was
+printed, `slips` says so, writes the other slips and exits with 1. The ids of chapters and photographs
+aren't printed, so an edit to just the ids in a receipt isn't noticed.
+
+## Photographs
+Put each JPEG or PNG file directly in photos/, and list it in memoir.json, with `readers` as for a chapter:
+
+    "photos": [{"id": "mule", "file": "mule.jpg", "readers": "everyone"}]
+
+A paragraph that begins `[[show mule]]` prints it. The rest is its caption, which may be empty, and
+follows the rules for paragraphs:
+
+    [[show mule]] Our mule, in 1950.{{ Compare [[photo horse]].}}
+
+`[[photo horse]]` becomes "Photograph 2", or whatever its number is in the reader's book. A household
+gets a photograph only if it may see both that and the chapter that shows it. Otherwise the picture,
+its caption and any aside that cites it are left out. Each book is still one file, with its pictures
+inside, unaltered.
+
+These are mistakes:
+- Citing a photograph that's unknown, that no chapter shows, or outside an aside if it's withheld.
+- Showing one that's unknown, or showing one twice, in an aside or after a paragraph's start.
+- A picture that's missing, isn't a JPEG or PNG, or has no readable size. Only those that some
+  household gets are read.
+- "Photo 2" or "photographs 3", just as for "Chapter 2", if any photographs are listed.
+
+`build` and `order` warn of a photograph that no chapter shows, and of a picture whose longer side is
+under 900 pixels. Changing a picture's contents is a revision, and renaming its file isn't.
 
 ## What's proved and what's tested
 Proved, of the books:
-- The households, and who may read each chapter, are as they were decoded from memoir.json. No two
-  chapters or households share an id.
+- The households, and who may see each chapter and photograph, are as they were decoded from
+  memoir.json. No two chapters, photographs or households share an id.
 - An edition has exactly the chapters that its household may read, in order, with no paragraph lost,
-  repeated or moved. An aside that cites a withheld chapter goes whole, and nothing else goes but a
-  paragraph that's then blank. Each cross-reference is to one of its chapters, and looking a chapter
-  up gives its position in that edition.
-- Every chapter of an edition has a paragraph that isn't blank.
-- No book is built, uploaded or ordered if a search of any of its paragraphs finds a typed number or a
-  withheld title. The search itself, and which titles it looks for, are only tested.
-- An edition is refused only if it cites a withheld chapter outside an aside, has an empty chapter,
-  has no chapters though copies are requested, or fails that search.
-- Rewriting, moving, adding or removing a chapter that's withheld from a household changes nothing
-  in that household's file, though a new title can make the search refuse it.
+  repeated or moved. An aside that cites something withheld goes whole, and nothing else goes but a
+  withheld photograph's caption, or a paragraph that's then blank.
+- An edition has exactly the photographs that its household may see and that its chapters show, in
+  order, each in its place and with its caption. It carries no other photograph's picture.
+- Each cross-reference, in a paragraph or a caption, is to one of the edition's own chapters or
+  photographs, and looking one up gives its position in that edition.
+- Every chapter of an edition has a photograph, or a paragraph that isn't blank.
+- No book is built, uploaded or ordered if a search of any of its paragraphs, captions or chapter
+  titles finds a typed number or a withheld title. The search itself, and which words and titles it
+  looks for, are only tested.
+- Once the memoir has been read, an edition is refused only if it cites something withheld outside an
+  aside, has an empty chapter, has no chapters though copies are requested, or fails that search.
+- Changing, moving, adding or removing a chapter or a photograph that's withheld from a household
+  changes nothing in that household's file, though a new title, or listing the first photograph, can
+  make the search refuse it.
 - Each file that's built or uploaded is laid out from its own household's edition. Each order that's
   drafted or confirmed has that file's digest, and that household's name and whole address.
 
@@ -89,7 +121,7 @@ Proved, of the orders:
   are too many copies without those that are being canceled. It's never canceled on behalf of another
   household, whatever the printer lists.
 - Before each confirmation or cancellation, and before reporting success, `order` has read the memoir
-  again since the printer's latest list, and found it unchanged. An edit made while a call is under
+  and its pictures again since the printer's latest list, and found it unchanged. An edit made while a call is under
   way can't stop that call.
 - `order` only reports success if, for every household, a list from that run showed exactly its
   copies, all confirmed, with nothing left to replace.
@@ -108,27 +140,39 @@ Proved, of the slips:
   for that order's file.
 - `slips` only reports success if every printed order is its household's current book, or has been
   compared with that book.
-- A slip's text is the same whatever a withheld chapter's title and words are, now or as printed.
+- A slip is the same whatever a withheld chapter's title and words are, or a withheld photograph's
+  picture and caption, now or as printed.
 - Comparing the two editions finds any change to the title page, each new chapter and each new
   chapter title. The corrections that it lists turn each printed chapter's paragraphs into the
   current ones. The proof stops at that list, and takes the text of each paragraph as given. A chapter
   that was taken out isn't among the changes.
+- The comparison also finds each new photograph, changed picture and changed caption. It gives a
+  printed photograph its printed number, and a new one a number past the printed book's last.
 
 Only tested:
-- Decoding memoir.json, finding each chapter's file, and reading its paragraphs and marks.
+- Decoding memoir.json, finding each chapter's file, and reading its paragraphs and marks, with the
+  refusal of a photograph that's unknown, misplaced or shown twice.
+- Finding each picture's file, leaving alone those that nobody gets, reading its format and size, and
+  the warnings.
 - Finding typed numbers and withheld titles, and letting `plain_words` through. Drawn paragraphs are
   compared with a plain model.
-- Turning a paragraph into text, and the layout of the book, with the numbers that it prints. The
-  books of drawn memoirs are compared with a plain model's.
+- Turning a paragraph into text, and the layout of the book, with the numbers and pictures that it
+  prints. The books of drawn memoirs are compared with a plain model's.
 - The wording of a slip. Over drawn revisions, a model reader who has only the printed book and the
-  slip ends up with the current book, and is never told of a chapter that was taken out. It's also
-  only tested that a slip leaves unchanged paragraphs alone, and that a receipt reads back as saved.
+  slip ends up with the current book, and is never told of a chapter or a photograph that was taken
+  out. It's also only tested that a slip leaves unchanged paragraphs alone, that new photographs are
+  numbered in order, and that a receipt and its pictures read back as saved.
 - Finding the receipts and unlisted chapters, and which files `build` and `slips` remove.
 - The URLs of the calls to the printer, and reading its replies.
 - That a run which is killed, loses replies or overlaps another still ends with the right copies, as
   does a drawn history of revisions, new requests, printings and cancellations.
 - The list of deliveries, the dry run's forecast and the messages.
 
-Checked at run time: a receipt that's read back only cites its own chapters.
+Checked at run time: a receipt that's read back only cites its own chapters and photographs, each of
+its photographs has a place in it, and each picture is the one that it names.
 
-It has only run against stand-ins for a printer. The largest test has 100 households and 240,000 words.
+It has only run against stand-ins for a printer. One test has 100 households and 240,000 words.
+Another has 20 households and 50 pictures of 2 MB, where no command took over 0.6 GB of memory.
+
+Neither proved nor tested: how a browser or the printer draws the pages. That a photograph is centered,
+and shares a page with its caption, rests on src/photo_style.html, so look at a print preview.

@@ -80,7 +80,10 @@ pub fn replace_slips(files: [(Text, Slip)], possible: [Text]) {
 fn keep_picture(ordered: Picture) {
   path: Path = "receipts/pictures/{ordered.digest}"
   kept = io.read(path) catch io.Error { reason: :missing, .. } { [] }
-  if kept != ordered.bytes.value {
+  if kept == ordered.bytes.value {
+    // The run that saved it may have been killed before its name reached the disk.
+    io.sync_parent(path)
+  } else {
     io.make_folders("receipts/pictures")
     io.save(path, ordered.bytes.value)
   }

@@ -1,7 +1,9 @@
 # Notes
 
 ## Open questions
-None.
+- What should a household have on its title page if the `title_photo` is withheld from it, by the
+  photograph's readers or by its chapter's? The ticket says that "the books" have the picture, but rule
+  10 forbids showing it to them. For now that book has no title picture, and it isn't a mistake.
 
 ## Rules that must always hold
 1. Nobody's book contains or cites a chapter that's withheld from them, and nor does their slip.
@@ -18,10 +20,13 @@ None.
 8. No slip is written from a receipt that differs from the printed book.
 9. A memoir that's still accepted gives exactly the same books as it did in earlier versions of the
    program, so that no order is replaced, and their receipts still give slips. One without
-   photographs gives exactly the same slips too.
-10. No book or slip shows or cites a photograph that's withheld from its reader, and changing its
-    picture or caption never replaces their order.
+   `title_photo` gives exactly the same slips too.
+10. No book or slip shows or cites a photograph that's withheld from its reader, even on the title
+    page, and changing its picture or caption never replaces their order.
 11. Every citation of a photograph gives the number that it has in that reader's book.
+12. A title picture changes nothing in a book after its title page.
+13. A book that was printed with a title picture still gets its slips after that picture is changed or
+    removed.
 
 ## Other rules
 The owner has settled these:
@@ -56,6 +61,10 @@ And the rest:
 - A photograph may have a chapter's id, or another photograph's file. Each has its own readers.
 - A picture's format and size come from its header, so damage further on isn't noticed. Its metadata
   goes to the printer with it.
+- A title page with a picture starts higher up, and a long title shrinks the picture, so that the page
+  doesn't run over and move the later pages' numbers.
+- `order` and `deliveries` call a printed book an earlier edition even if only its title picture
+  differs, though it needs no slip.
 - A rejected book or address holds up only its own household.
 - An outdated order is canceled before its replacement is uploaded, so if the new book is rejected,
   the household has no order until that's mended.

@@ -1160,6 +1160,33 @@ test "a receipt whose photographs aren't those printed gives no slip, and holds 
   })
 }
 
+// ## The title picture
+
+fn set_title_photo(id: Str) {
+  edit_outline(`"author"`, "\"title_photo\": \"{id}\", \"author\"")
+}
+
+test "a title picture that's unknown, or that no chapter shows, stops every command" {
+  with_memoir(() => {
+    (has_photos, id, problem) = each(
+      (false, "boat", "no photograph has that id"),
+      (true, "sea", "no photograph has that id"),
+      (true, "boat", "no chapter shows that photograph"),
+    )
+    if has_photos { write_file("memoir.json", sample.illustrated_outline) }
+    set_title_photo(id)
+    expect_every_command_to_stop("memoir.json: \"title_photo\" is “{id}”, but {problem}")
+  })
+}
+
+test "a title picture that can't be printed stops every command" {
+  with_photos(() => {
+    set_title_photo("boat")
+    write_file("photos/boat.png", "not a picture\n")
+    expect_every_command_to_stop("photos/boat.png isn't a JPEG or PNG picture")
+  })
+}
+
 // ## Drawn files
 
 table Affix  | text: Str {

@@ -40,6 +40,7 @@ data Outline {
   branches: List<Id>,
   chapters: List<Listing>,
   photos: List<Photo> = [],
+  title_photo: Text?,
   households: List<Household>,
   plain_words: List<Text> = [],
 }
@@ -60,6 +61,7 @@ pub data Memoir {
   author: Text,
   chapters: List<Chapter>,
   photos: List<Photo>,
+  title_photo: Text?,  // the id of the photograph to repeat on the title page
   households: List<Household>,
   plain_words: List<Text>,           // These may look like a reference, but aren't one.
   pictures: List<PictureFile> = [],  // `edition.with_pictures` reads those that are needed.
@@ -185,6 +187,22 @@ fn check_showings(chapters: [Chapter]) {
   }
 }
 
+fn Outline.check_title_photo(self, chapters: [Chapter]) {
+  claim succeeds
+    == (@title_photo is not some(id)
+      or ((any photo in @photos { photo.id == id })
+        and any chapter in chapters { chapter.shows(id) }))
+
+  id = @title_photo else return
+  if not @photos.any(photo => photo.id == id) {
+    fail mistake_in_outline("\"title_photo\" is “{id}”, but no photograph has that id")
+  }
+
+  if not chapters.any(chapter => chapter.shows(id)) {
+    fail mistake_in_outline("\"title_photo\" is “{id}”, but no chapter shows that photograph")
+  }
+}
+
 spec fn is_as_listed(chapter: Chapter, listing: Listing) -> Bool {
   chapter.id == listing.id and chapter.title == listing.title and chapter.readers == listing.readers
 }
@@ -250,6 +268,16 @@ pub fn parse<E>(source: Str, read_chapter: fn(Str) -> Text fails E) -> Memoir {
       and every index, listing in listed.chapters { is_as_listed(result.chapters[index], listing) }
   }
 
+  // The title picture is the one that memoir.json names, and is a photograph that a chapter shows.
+  claim if succeeds {
+    parse_outline(source) returns listed and result.title_photo == listed.title_photo
+  }
+
+  claim if succeeds and result.title_photo is some(id) {
+    (any photo in result.photos { photo.id == id })
+      and any chapter in result.chapters { chapter.shows(id) }
+  }
+
   // With a shared id, a citation could mean a withheld chapter, or two households share orders.
   claim if succeeds { are_distinct(result.chapters.map(chapter => chapter.id)) }
   claim if succeeds { are_distinct(result.photos.map(photo => photo.id)) }
@@ -266,12 +294,14 @@ pub fn parse<E>(source: Str, read_chapter: fn(Str) -> Text fails E) -> Memoir {
   chapters =
     outline.chapters.map(listing => outline.parse_chapter(listing, read_chapter(listing.id)))
   check_showings(chapters)
+  outline.check_title_photo(chapters)
   Memoir {
     id: outline.id,
     title: outline.title,
     author: outline.author,
     chapters,
     photos: outline.photos,
+    title_photo: outline.title_photo,
     households: outline.households,
     plain_words: outline.plain_words,
   }

@@ -102,3 +102,19 @@ test "a photograph that's unknown, misplaced, shown twice or cited unshown is na
     message: "chapters/sea.txt, paragraph at line 3: {problem}",
   }
 }
+
+test "a title picture has to be a photograph that a chapter shows" {
+  (id, problem) = each(
+    ("mule", "no photograph has that id"),
+    ("sea", "no photograph has that id"),
+    ("Will", "no photograph has that id"),
+    ("will.jpg", "no photograph has that id"),
+    ("", "no photograph has that id"),
+    ("boat", "no chapter shows that photograph"),
+  )
+  chapters: [(Str, Str)] = [("quarrel", "[[show will]]")]
+  expect sample.illustrated(chapters, sample.outline_with_title_photo("will")).title_photo == "will"
+  expect sample.illustrated(chapters, sample.outline_with_title_photo(id)) fails Mistake {
+    message: "memoir.json: \"title_photo\" is “{id}”, but {problem}",
+  }
+}

@@ -51,6 +51,10 @@ pub const illustrated_outline: Text = outline.replace(
     """,
 )
 
+pub fn outline_with_title_photo(id: Str) -> Text {
+  illustrated_outline.replace(`"photos"`, "\"title_photo\": \"{id}\", \"photos\"")
+}
+
 pub fn picture_file(name: Str) -> List<u8> {
   if name.ends_with(".jpg") { camera.jpeg(name) } else { camera.png(name) }
 }

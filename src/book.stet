@@ -12,6 +12,10 @@ import ./plan { Job }
 // books that are already printed would need the old layout kept for their slips.
 const style: Html = embed "book_style.html"
 
+// Only a book with a title picture gets this. A title page that ran over would renumber the pages
+// after it, so this one starts higher up, and a long title shrinks its picture.
+const title_picture_style: Html = embed "title_picture_style.html"
+
 // It doesn't keep its file, since files with pictures inside are too large to hold all at once.
 pub type Book {
   pub readonly household: Household,
@@ -73,13 +77,15 @@ fn render(contents: Edition) -> Html {
   }
 
   extra_style: Html = if contents.photos.is_empty() { "" } else { picture.style }
+  title_style: Html = if contents.title_photo is none { "" } else { title_picture_style }
+  title_image: Html = if contents.title_picture() is some(shown) { "{shown.image()}\n" } else { "" }
   """
     <!doctype html>
     <meta charset="utf-8">
     <title>{contents.title}</title>
-    {style}{extra_style}<header>
+    {style}{extra_style}{title_style}<header>
     <h1>{contents.title}</h1>
-    <p>{contents.author}</p>
+    {title_image}<p>{contents.author}</p>
     <p><i>For {contents.reader}</i></p>
     </header>
     <nav>

@@ -239,3 +239,37 @@ test "a book with photographs keeps its layout" {
   books = make_all(sample.illustrated([("sea", "[[show will]] The deed.\n\n[[show boat]]")]))
   expect books[0].digest == "1702b47c0072be49558780d015e8f311bf45c0feeed835bab60c4620dc5e25c6"
 }
+
+// ## The title picture
+
+// Returns Ann's book and Luis's, with these chapters rewritten.
+fn titled_books(id: Str, rewritten: [(Str, Str)]) -> List<Book> {
+  make_all(sample.illustrated(rewritten, sample.outline_with_title_photo(id)))
+}
+
+test "a title picture is between the title and the author, as it was in its file, with no caption" {
+  html = titled_books("boat", [("sea", "[[show will]]\n\n[[show boat]] My ship.")])[0].html()
+  boat = codec.base64(sample.picture_file("boat.png"))
+  expect html.cut_text("<header>\n").1?.cut_text("\n</header>").0 == """
+    <h1>The Long Way</h1>
+    <img alt="" src="data:image/png;base64,{boat}">
+    <p>Ruth Hale</p>
+    <p><i>For Ann</i></p>
+    """
+  expect is_laid_out_as_book(html)
+}
+
+test "a title picture that's withheld, itself or with its chapter, changes nothing in that book" {
+  (id, chapter) = each(("will", "sea"), ("boat", "quarrel"))
+  text = "Calm.\n\n[[show {id}]]"
+  books = titled_books(id, [(chapter, text)])
+  expect books[0].html().count("<img") == 2
+  expect books[1].html() == make_all(sample.with_chapter(chapter, "Calm."))[1].html()
+}
+
+// If a change of layout fails this test, it would replace the orders for books with a title
+// picture, and stop the slips for those that are printed.
+test "a book with a title picture keeps its layout" {
+  books = titled_books("boat", [("sea", "[[show will]] The deed.\n\n[[show boat]]")])
+  expect books[0].digest == "ab23cd7819e840dd01cdcea9c8053f6751850192e1a3d33f93dcaac6cb64e6b3"
+}

@@ -18,6 +18,7 @@ pub type Edition {
   pub readonly reader: Text,
   pub readonly chapters: List<Chapter>,
   pub readonly photos: List<Photo> = [],
+  pub readonly title_photo: Text? = none,
   pub readonly pictures: List<Picture> = [],
 }
   // An edition only cites its own chapters and photographs.
@@ -39,6 +40,11 @@ pub type Edition {
     any chapter in @chapters {
       chapter.id == photo.chapter_id and 0 <= photo.after <= chapter.paragraphs.size
     }
+  }
+
+  // The title page only repeats one of the edition's own photographs.
+  claim if @title_photo is some(id) {
+    any photo in @photos { photo.id == id }
   }
 
 // Pictures are large, and many receipts have the same ones, so they're saved apart.
@@ -116,6 +122,11 @@ spec fn visible_photos(source: Memoir, household: Household) -> [memoir.Photo] {
   source.photos.filter(photo => is_visible(photo, source, household))
 }
 
+spec fn visible_title_photo(source: Memoir, household: Household) -> Text? {
+  id = try source.title_photo
+  if visible_photos(source, household).any(photo => photo.id == id) { id } else { none }
+}
+
 // Leaves out each withheld photograph with its caption, and the line numbers that those would move.
 spec fn drawn_on(chapter: memoir.Chapter, included: Included) -> [Paragraph] {
   chapter.paragraphs
@@ -191,6 +202,7 @@ pub spec fn Edition.is_for(self, household: Household, source: Memoir) -> Bool {
   @title == source.title
     and @author == source.author
     and @reader == household.name
+    and @title_photo == visible_title_photo(source, household)
     and @chapters.size == readable.size
     and every index, chapter in @chapters {
       is_tailored_from(chapter, readable[index], included_for(source, household))
@@ -378,6 +390,11 @@ pub fn assemble(source: Memoir, household: Household) -> Edition {
     }
   }
 
+  // Its title page shows no photograph that's withheld, either.
+  claim if succeeds and result.title_photo is some(id) {
+    any listed in source.photos { listed.id == id and is_visible(listed, source, household) }
+  }
+
   // No paragraph or photograph is lost, repeated or moved, and each has all the words that this
   // reader may see.
   claim if succeeds { result.is_for(household, source) }
@@ -469,23 +486,26 @@ pub fn assemble(source: Memoir, household: Household) -> Edition {
   prove photos.map(photo => photo.placed()) == readable_chapters(source, household)
     .flat_map(chapter => photos_of(chapter, included_for(source, household)))
 
+  gets_title_photo = source.title_photo is some(id) and included.photos.has(id)
   Edition {
     title: source.title,
     author: source.author,
     reader: household.name,
     chapters,
     photos,
+    title_photo: if gets_title_photo { source.title_photo } else { none },
     pictures: included.bare_pictures(),
   }
 }
 
 // The two memoirs differ only in chapters and photographs that are withheld from the household.
-// Those may have been changed in any way, moved, added or removed.
+// Those may have been changed in any way, moved, added, removed or chosen for the title page.
 pub spec fn look_alike(one: Memoir, other: Memoir, household: Household) -> Bool {
   included = included_for(one, household)
   others = readable_chapters(other, household)
   one.title == other.title
     and one.author == other.author
+    and visible_title_photo(one, household) == visible_title_photo(other, household)
     and included_for(other, household) == included
     and readable_chapters(one, household).size == others.size
     and every index, chapter in readable_chapters(one, household) {
@@ -543,6 +563,15 @@ pub fn Edition.picture_of(self, photo: Photo) -> read Picture {
 
   @pictures.first_where(found => found.digest == photo.digest)
     else panic("an edition has the pictures of its photographs")
+}
+
+pub fn Edition.title_picture(self) -> read Picture? {
+  claim (result is none) == (@title_photo is none)
+  claim if result is some(found) {
+    any photo in @photos { @title_photo == photo.id and photo.digest == found.digest }
+  }
+
+  @picture_of(try @photos.first_where(photo => @title_photo == photo.id))
 }
 
 // Gives an edition that was read from a receipt its pictures again.

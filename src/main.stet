@@ -116,6 +116,8 @@ fn build() -> Ending {
       counts.add(", {photos.with_noun("photograph", "photographs")}")
     }
 
+    if each_book.edition.title_photo is not none { counts.add(", with a title picture") }
+
     Console.print("editions/{each_book.household.id}.html: {counts}")
   }
 

@@ -1187,6 +1187,17 @@ test "a title picture that can't be printed stops every command" {
   })
 }
 
+test "build says which books have a title picture, and counts its photograph once" {
+  with_photos(() => {
+    (id, for_luis) = each(("boat", ", with a title picture"), ("will", ""))
+    set_title_photo(id)
+    expect run_command("build") == CommandResult {
+      stdout: "editions/ann.html: 3 chapters, 2 photographs, with a title picture\n"
+        + "editions/luis.html: 2 chapters, 1 photograph{for_luis}\n",
+    }
+  })
+}
+
 // ## Drawn files
 
 table Affix  | text: Str {

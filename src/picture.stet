@@ -67,9 +67,13 @@ pub fn parse(take bytes: List<u8>) -> Picture {
   Picture { bytes: Frozen.of(bytes), digest, format, longer_side: max(width, height) }
 }
 
-// Lays the picture out above a caption, with its file inside. This is part of a book's layout, so
+// Lays the picture out, with its file inside. This and `figure` are part of a book's layout, so
 // book.stet's warning about changing that applies.
-pub fn Picture.figure(self, caption: Str) -> Html {
+pub fn Picture.image(self) -> Html {
   source = "data:{@format.media_type};base64,{codec.base64(@bytes.value)}"
-  "<figure><img alt=\"\" src=\"{source}\"><figcaption>{caption}</figcaption></figure>\n"
+  "<img alt=\"\" src=\"{source}\">"
+}
+
+pub fn Picture.figure(self, caption: Str) -> Html {
+  "<figure>{@image()}<figcaption>{caption}</figcaption></figure>\n"
 }

@@ -1198,6 +1198,104 @@ test "build says which books have a title picture, and counts its photograph onc
   })
 }
 
+fn change_title_photo(before: Str, after: Str?) {
+  edit_outline("\"title_photo\": \"{before}\", ", "")
+  if after is some(id) { set_title_photo(id) }
+}
+
+test "a title picture is built, changed and removed, and no slip speaks of it" {
+  with_photos(() => {
+    edit_outline(
+      `"will", "file": "will.jpg", "readers": {"branches": ["hale"]}`,
+      `"mule", "file": "mule.jpg", "readers": "everyone"`,
+    )
+    write_file("photos/mule.jpg", sample.picture_file("mule.jpg"))
+    rewrite("farm", sample.chapter_source("farm") + "\n\n[[show mule]] Our mule.")
+    rewrite("sea", "[[show boat]] My ship.\n\n" + sample.chapter_source("sea"))
+    set_title_photo("boat")
+    expect run_command("build") == CommandResult {
+      stdout: "editions/ann.html: 3 chapters, 2 photographs, with a title picture\n"
+        + "editions/luis.html: 2 chapters, 2 photographs, with a title picture\n",
+    }
+
+    expect manuscript.pictures_in(contents_of("editions/ann.html"))
+      == ["boat.png", "mule.jpg", "boat.png"].map(name => codec.base64(sample.picture_file(name)))
+    expect captions_in("editions/ann.html") == ["Photograph 1. Our mule.", "Photograph 2. My ship."]
+
+    expect run_command("order").exit_code == 0
+    Peers.set_status("P1", :shipped)
+    change_title_photo("boat", "mule")
+    expect run_command("order").exit_code == 0
+    expect Peers.summary() == ["P1 ann 2 shipped", "P2 luis 1 canceled", "P3 luis 1 queued"]
+    expect run_command("slips") == CommandResult { stdout: "No printed book needs a slip.\n" }
+
+    Peers.set_status("P3", :shipped)
+    change_title_photo("mule", none)
+    boat = camera.png("another boat")
+    write_file("photos/boat.png", boat)
+    expect run_command("slips") == CommandResult {
+      stdout: "slips/ann-P1.html: print 2 copies\nslips/luis-P3.html: print 1 copy\n",
+    }
+
+    for html in [contents_of("slips/ann-P1.html"), contents_of("slips/luis-P3.html")] {
+      expect manuscript.pictures_in(html) == [codec.base64(boat)]
+      expect manuscript.visible_lines(html)[3..]
+        == ["PHOTOGRAPHS", "Photograph 2 now has this picture:", "Photograph 2."]
+    }
+  })
+}
+
+test "adding, retaking or removing a title picture replaces only the orders that have it" {
+  with_photos(() => {
+    expect run_command("order").exit_code == 0
+    set_title_photo("will")
+    expect run_command("order").exit_code == 0
+    write_file("photos/will.jpg", camera.jpeg("another will"))
+    expect run_command("order").exit_code == 0
+    change_title_photo("will", none)
+    expect run_command("order").exit_code == 0
+    expect Peers.summary() == [
+      "P1 ann 2 canceled", "P2 luis 1 queued", "P3 ann 2 canceled", "P4 ann 2 canceled",
+      "P5 ann 2 queued",
+    ]
+  })
+}
+
+// Starts with P1 shipped to Ann, with the will on its title page.
+fn with_printed_title_photo(story: fn()) {
+  with_photos(() => {
+    set_title_photo("will")
+    expect run_command("order").exit_code == 0
+    Peers.set_status("P1", :shipped)
+    story()
+  })
+}
+
+test "a book still gets its slip once its title picture is withheld, and that file is gone" {
+  with_printed_title_photo(() => {
+    withhold_will()
+    expect run_command("slips")
+      == CommandResult { stdout: "{news_of_will}slips/ann-P1.txt: print 2 copies\n" }
+    expect contents_of("slips/ann-P1.txt")
+      .ends_with("book.\n\nPHOTOGRAPHS\n\nPhotograph 2 now has this caption:\n\n    My ship.\n")
+  })
+}
+
+test "a receipt whose title picture isn't the one printed gives no slip" {
+  with_printed_title_photo(() => {
+    edited = each("", `,"title_photo":"boat"`, `,"title_photo":"gone"`)
+    write_file(
+      "receipts/P1.json",
+      contents_of("receipts/P1.json").replace(`,"title_photo":"will"`, edited),
+    )
+    rewrite("sea", contents_of("chapters/sea.txt") + "\n\nAhoy.")
+    run = run_command("slips")
+    expect run.exit_code == 1
+      and run.stdout.starts_with("ann: can't write a slip: receipts/P1.json")
+    expect read_file("slips/ann-P1.txt") is none
+  })
+}
+
 // ## Drawn files
 
 table Affix  | text: Str {

@@ -267,6 +267,28 @@ test "a title picture that's withheld, itself or with its chapter, changes nothi
   expect books[1].html() == make_all(sample.with_chapter(chapter, "Calm."))[1].html()
 }
 
+test "each book has the title picture that the model says, and is the same after its title page" (
+  audiences: [Audience; 3],
+  album: Album,
+  edits: Edits,
+  slot: manuscript.Slot,
+) {
+  plain = manuscript.first_draft(audiences).illustrated(album).revised(edits)
+  titled = plain.with_title_photo(slot)
+  (plain_books, books) = (make_all(plain.parsed()), make_all(titled.parsed()))
+  for reader in Reader.all {
+    (plain_html, html) = (plain_books[Int(reader)].html(), books[Int(reader)].html())
+    if titled.title_picture_for(reader) is some(expected) {
+      (title_page, rest) = html.cut_text("</header>")
+      expect manuscript.pictures_in(title_page) == [expected]
+      expect manuscript.visible_lines(html) == titled.volume_for(reader).lines()
+      expect rest == plain_html.cut_text("</header>").1
+    } else {
+      expect html == plain_html
+    }
+  }
+}
+
 // If a change of layout fails this test, it would replace the orders for books with a title
 // picture, and stop the slips for those that are printed.
 test "a book with a title picture keeps its layout" {

@@ -42,6 +42,7 @@ pub data Manuscript {
   front: [Word; 3],
   chapters: List<Sketch>,
   album: Album = [none, none, none, none],
+  title_photo: Slot? = none,
   copies: [Int; 2] = [2, 1],
   has_marked_titles: Bool = true,  // Without their marks, two titles can be the same.
 }
@@ -123,6 +124,11 @@ pub fn Manuscript.illustrated(self, album: Album) -> Manuscript {
     :photo(slot),
     :word(:mule),
   ])))
+}
+
+// If the slot is empty, the memoir has no title picture.
+pub fn Manuscript.with_title_photo(self, slot: Slot) -> Manuscript {
+  Manuscript { ..self, title_photo: if @album[slot] is none { none } else { slot } }
 }
 
 pub type PhotoChange =
@@ -251,12 +257,13 @@ pub fn Manuscript.outline(self) -> Text {
     "\{\"id\": \"c{slot}\", \"file\": \"{slot}\", \"readers\": {(try @album[slot]).audience.readers}}"
   })
 
+  title_photo = @title_photo.map(slot => "\"title_photo\": \"c{slot}\",") else ""
   """
     \{
       "id": "long-way", "title": "Life with {@front[0].name}", "author": "Ruth {@front[1].name}",
       "branches": ["hale", "ortiz", "other"],
       "chapters": [{listings.join(", ")}],
-      "photos": [{photos.join(", ")}],
+      "photos": [{photos.join(", ")}], {title_photo}
       "households": [
         \{"id": "ann", "name": "ann {@front[2].name}", "branches": ["hale"],
           "copies": {@copies[0]}, "address": ["1 Elm St"]},
@@ -311,6 +318,12 @@ pub fn Manuscript.photos_for(self, reader: Reader) -> List<Int> {
   }
 
   slots.filter(slot => @snapshot(slot).audience.may_read[Int(reader)])
+}
+
+// It's in base64. No slip corrects it, so it isn't part of a Volume.
+pub fn Manuscript.title_picture_for(self, reader: Reader) -> Text? {
+  slot = try @title_photo
+  if @photos_for(reader).has(slot) { codec.base64(@picture_file(slot)) } else { none }
 }
 
 fn number_in(slots: [Int], slot: Int) -> Int { (slots.find(slot) else panic("it's shown")) + 1 }

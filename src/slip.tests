@@ -281,3 +281,18 @@ test "following a slip gives the current photographs, and it has no trace of tho
     expect (drawn_slip(before.retaken(withheld), after.retaken(withheld), reader) else "") == text
   }
 }
+
+test "a slip is the same whatever the title picture is, now or as printed" (
+  audiences: [Audience; 3],
+  album: Album,
+  photo_changes: [PhotoChange; 4],
+  revision: Edits,
+  slots: [manuscript.Slot; 2],
+) {
+  before = manuscript.first_draft(audiences).illustrated(album).revised([])
+  after = before.with_photo_changes(photo_changes).revised(revision)
+  for reader in Reader.all {
+    expect drawn_slip(before.with_title_photo(slots[0]), after.with_title_photo(slots[1]), reader)
+      == drawn_slip(before, after, reader)
+  }
+}

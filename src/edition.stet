@@ -538,6 +538,30 @@ pub proof fn withheld_chapters_leave_no_trace(one: Memoir, other: Memoir, househ
   }
 }
 
+pub spec fn differ_only_in_title_photo(one: Edition, other: Edition) -> Bool {
+  (one.title, one.author, one.reader) == (other.title, other.author, other.reader)
+    and one.chapters == other.chapters
+    and one.photos == other.photos
+    and one.pictures == other.pictures
+}
+
+pub proof fn title_photo_changes_nothing_else(source: Memoir, chosen: Text?, household: Household) {
+  spec other = Memoir { ..source, title_photo: chosen }
+  claim can_be_assembled(source, household) == can_be_assembled(other, household)
+  claim if assemble(source, household) returns first and assemble(other, household) returns second {
+    differ_only_in_title_photo(first, second)
+  }
+
+  included = included_for(source, household)
+  (ones, others) = (readable_chapters(source, household), readable_chapters(other, household))
+  prove identical(included_for(other, household), included)
+  prove ones.flat_map(chapter => photos_of(chapter, included))
+    == others.flat_map(chapter => photos_of(chapter, included))
+  if assemble(source, household) returns first and assemble(other, household) returns second {
+    prove first.photos.map(photo => photo.placed()) == second.photos.map(photo => photo.placed())
+  }
+}
+
 // Returns the number that a chapter has in this edition, or none if it isn't there.
 pub fn Edition.number_of(self, id: Str) -> Int? {
   claim (result is none) == every chapter in @chapters { chapter.id != id }

@@ -201,3 +201,18 @@ pub proof fn withheld_chapters_change_no_slip(
     changes.dropped_chapters_leave_no_trace(printed, other_printed, current)
   }
 }
+
+// A slip is the same whatever the title picture is now, and whatever it was in the printed book.
+pub proof fn title_photo_changes_no_slip(
+  printed: Edition,
+  current: Edition,
+  other_printed: Edition,
+  other_current: Edition,
+) {
+  require edition.differ_only_in_title_photo(printed, other_printed)
+  require edition.differ_only_in_title_photo(current, other_current)
+
+  claim changes.between(printed, current) == changes.between(other_printed, other_current)
+  claim write(current, changes.between(printed, current))
+    == write(other_current, changes.between(other_printed, other_current))
+}

@@ -46,10 +46,10 @@ def take_pictures(seed):
         )
 
 
-def check_pictures_in(path):
+def check_pictures_in(path, numbers):
     parts = pathlib.Path(path).read_bytes().split(b'src="data:image/png;base64,')[1:]
-    assert len(parts) == PHOTOS
-    for n, part in enumerate(parts):
+    assert len(parts) == len(numbers)
+    for n, part in zip(numbers, parts):
         assert base64.b64decode(part[:part.index(b'"')]) == pathlib.Path(f"photos/{n}.png").read_bytes()
 
 
@@ -67,14 +67,15 @@ pathlib.Path("memoir.json").write_text(json.dumps({
     "id": "album", "title": "A Life in Pictures", "author": "Ruth Hale", "branches": [],
     "chapters": [{"id": "album", "title": "The Album", "readers": "everyone"}],
     "photos": [{"id": f"p{n}", "file": f"{n}.png", "readers": "everyone"} for n in range(PHOTOS)],
+    "title_photo": "p7",
     "households": [
         {"id": f"h{n}", "name": f"Cousin {n}", "branches": [], "copies": 1, "address": [f"{n} Elm Street"]}
         for n in range(HOUSEHOLDS)
     ],
 }))
 
-assert memoir("build").count(": 1 chapter, 50 photographs\n") == HOUSEHOLDS
-check_pictures_in("editions/h0.html")
+assert memoir("build").count(": 1 chapter, 50 photographs, with a title picture\n") == HOUSEHOLDS
+check_pictures_in("editions/h0.html", [7, *range(PHOTOS)])
 shutil.rmtree("editions")
 
 printer.start(int(os.environ["PORT"]))
@@ -89,5 +90,5 @@ take_pictures(2)
 assert memoir("order", "--dry-run").count("nothing to do") == HOUSEHOLDS
 assert memoir("deliveries").count("earlier") == HOUSEHOLDS
 assert memoir("slips").count(".html: print 1 copy\n") == HOUSEHOLDS
-check_pictures_in("slips/h0-P1.html")
+check_pictures_in("slips/h0-P1.html", range(PHOTOS))
 shutil.rmtree("slips")

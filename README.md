@@ -89,6 +89,24 @@ These are mistakes:
 `build` and `order` warn of a photograph that no chapter shows, and of a picture whose longer side is
 under 900 pixels. Changing a picture's contents is a revision, and renaming its file isn't.
 
+## A picture on the title page
+To repeat a photograph on the title page, give its id in memoir.json:
+
+    "title_photo": "boat"
+
+Its picture goes between the title and your name, centered, in proportion and at most 2.5 inches high,
+with no number or caption. The photograph still appears in its chapter, and is counted once. It's a
+mistake if no photograph has that id, or if no chapter shows it.
+
+A household that doesn't get the photograph has no title picture, so to give everyone one, choose a
+photograph for everyone in a chapter for everyone. `build` says which books have it:
+
+    editions/ann.html: 3 chapters, 2 photographs, with a title picture
+
+Adding, changing or removing the title picture is a revision, so `order` replaces the affected orders
+that haven't reached the press. A printed book needs no correction for it, and no slip speaks of it. If
+the photograph's own picture changes, a slip gives that once, under its number.
+
 ## What's proved and what's tested
 Proved, of the books:
 - The households, and who may see each chapter and photograph, are as they were decoded from
@@ -98,6 +116,9 @@ Proved, of the books:
   withheld photograph's caption, or a paragraph that's then blank.
 - An edition has exactly the photographs that its household may see and that its chapters show, in
   order, each in its place and with its caption. It carries no other photograph's picture.
+- A memoir is only accepted if its `title_photo`, if any, is a listed photograph that a chapter shows.
+  An edition has that as its title picture exactly if its household gets that photograph, and the choice
+  changes nothing else in the edition. That the file is the same after its title page is only tested.
 - Each cross-reference, in a paragraph or a caption, is to one of the edition's own chapters or
   photographs, and looking one up gives its position in that edition.
 - Every chapter of an edition has a photograph, or a paragraph that isn't blank.
@@ -142,7 +163,8 @@ Proved, of the slips:
   compared with that book.
 - A slip is the same whatever a withheld chapter's title and words are, or a withheld photograph's
   picture and caption, now or as printed.
-- Comparing the two editions finds any change to the title page, each new chapter and each new
+- A slip is the same whichever photograph is on the title page, if any, now or as printed.
+- Comparing the two editions finds any change to the title page's words, each new chapter and each new
   chapter title. The corrections that it lists turn each printed chapter's paragraphs into the
   current ones. The proof stops at that list, and takes the text of each paragraph as given. A chapter
   that was taken out isn't among the changes.
@@ -169,10 +191,12 @@ Only tested:
 - The list of deliveries, the dry run's forecast and the messages.
 
 Checked at run time: a receipt that's read back only cites its own chapters and photographs, each of
-its photographs has a place in it, and each picture is the one that it names.
+its photographs has a place in it, any title picture is one of them, and each picture is the one that it
+names.
 
 It has only run against stand-ins for a printer. One test has 100 households and 240,000 words.
 Another has 20 households and 50 pictures of 2 MB, where no command took over 0.6 GB of memory.
 
 Neither proved nor tested: how a browser or the printer draws the pages. That a photograph is centered,
-and shares a page with its caption, rests on src/photo_style.html, so look at a print preview.
+and shares a page with its caption, rests on src/photo_style.html. The title picture's size and place,
+and that the title page stays one page, rest on src/title_picture_style.html. So look at a print preview.

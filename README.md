@@ -108,87 +108,90 @@ that haven't reached the press. A printed book needs no correction for it, and n
 the photograph's own picture changes, a slip gives that once, under its number.
 
 ## What's proved and what's tested
+Here an *edition* is what a household's book says, and its *file* is that laid out as HTML. The proofs
+don't show that your files are read rightly, that a book is laid out rightly or that a slip is worded
+rightly. Those jobs are only tested.
+
 Proved, of the books:
-- The households, and who may see each chapter and photograph, are as they were decoded from
-  memoir.json. No two chapters, photographs or households share an id.
+- The households, and who may see each chapter and photograph, are as they were read from
+  memoir.json. No two chapters, no two photographs and no two households share an id.
 - An edition has exactly the chapters that its household may read, in order, with no paragraph lost,
-  repeated or moved. An aside that cites something withheld goes whole, and nothing else goes but a
-  withheld photograph's caption, or a paragraph that's then blank.
+  repeated or moved. From those it leaves out only a withheld photograph and its caption, the whole of
+  an aside that cites something withheld, and a paragraph that's then blank.
 - An edition has exactly the photographs that its household may see and that its chapters show, in
   order, each in its place and with its caption. It carries no other photograph's picture.
-- A memoir is only accepted if its `title_photo`, if any, is a listed photograph that a chapter shows.
-  An edition has that as its title picture exactly if its household gets that photograph, and the choice
+- A `title_photo` is only accepted if it's a listed photograph that a chapter shows.
+- An edition has the title picture exactly if its household gets that photograph, and the choice
   changes nothing else in the edition. That the file is the same after its title page is only tested.
 - Each cross-reference, in a paragraph or a caption, is to one of the edition's own chapters or
-  photographs, and looking one up gives its position in that edition.
+  photographs. The number found for it is its number in that edition.
 - Every chapter of an edition has a photograph, or a paragraph that isn't blank.
-- No book is built, uploaded or ordered if a search of any of its paragraphs, captions or chapter
-  titles finds a typed number or a withheld title. The search itself, and which words and titles it
-  looks for, are only tested.
-- Once the memoir has been read, an edition is refused only if it cites something withheld outside an
-  aside, has an empty chapter, has no chapters though copies are requested, or fails that search.
+- No book is built, uploaded or ordered if a search of its paragraphs, captions and chapter titles
+  finds a typed number or a withheld title. The search itself is only tested, and it misses some ways
+  of typing a title, which [REVIEWS.md](REVIEWS.md) lists.
+- An edition is refused only if it cites something withheld outside an aside, has an empty chapter, has
+  no chapters though copies are requested, or fails that search.
 - Changing, moving, adding or removing a chapter or a photograph that's withheld from a household
-  changes nothing in that household's file, though a new title, or listing the first photograph, can
-  make the search refuse it.
+  changes nothing in that household's file. The proof doesn't cover also editing the asides that cite
+  it. A new title, or listing the first photograph, can still make the search refuse the book.
 - Each file that's built or uploaded is laid out from its own household's edition. Each order that's
-  drafted or confirmed has that file's digest, and that household's name and whole address.
+  drafted or confirmed is for that file, and has that household's name and whole address.
 
-Proved, of the orders:
+Proved, of the orders. An order is first a *draft*, which costs nothing, and is only printed once it's
+*confirmed*. It's *outdated* if its file, name or address has since changed. Each rule is about one
+run, and trusts the printer's list of orders to be complete and up to date.
 - An order is drafted only after the printer has accepted its file.
 - An order is confirmed only if the printer's latest list for the household shows that every outdated
   order is canceled or at the press, that no cancellation is pending, and that the copies come to no
   more than were requested. Its receipt is saved first.
-- An order is canceled only if that list shows that it's before the press, and is outdated or there
-  are too many copies without those that are being canceled. It's never canceled on behalf of another
-  household, whatever the printer lists.
-- Before each confirmation or cancellation, and before reporting success, `order` has read the memoir
-  and its pictures again since the printer's latest list, and found it unchanged. An edit made while a call is under
-  way can't stop that call.
+- An order is canceled only if that list shows that it hasn't reached the press, and either it's
+  outdated or its household has too many copies. Copies that are already being canceled don't count,
+  and nor do another household's, whatever the printer lists.
+- Before each confirmation or cancellation, and before reporting success, `order` reads the memoir and
+  its pictures again, and goes on only if they're unchanged. An edit made after that can't stop the call.
 - `order` only reports success if, for every household, a list from that run showed exactly its
   copies, all confirmed, with nothing left to replace.
 - `order` changes nothing at the printer if its first list lacks an order whose receipt was found,
-  or has an uncanceled one for a household that's gone. `deliveries` and `slips` also fail if such
-  an order is missing, and no slip is then changed.
-- A dry run uploads, drafts, confirms and cancels nothing.
-
-Those rest on the printer's list being complete and up to date, and each is about one run.
+  or has an uncanceled one for a household that has left memoir.json. `deliveries` and `slips` also
+  fail if a receipt's order is missing, and no slip is then changed.
+- A dry run uploads, drafts, confirms and cancels nothing. The rules about success don't apply to it.
 
 Proved, of the slips:
-- Each order that the printer lists as printed from an earlier file is taken up, if its household is
-  still in the memoir. Its slip is made from its own receipt and its own household's current edition,
-  and is saved under its name.
-- A slip is only made from a receipt that, laid out as a book, has the SHA-256 that the printer lists
-  for that order's file.
+- `slips` tries each order that was printed as an earlier edition, if its household is still in the
+  memoir. A slip is made from that order's receipt and that household's current edition, and is saved
+  under that order's name.
+- A slip is only made from a receipt that, laid out again, has the checksum of the file that was printed.
 - `slips` only reports success if every printed order is its household's current book, or has been
   compared with that book.
+- That comparison finds any change to the title page's words, each new chapter and each changed chapter
+  title. Its corrections turn each printed chapter's paragraphs into the current ones. It passes over
+  a chapter that was taken out.
+- It also finds each new photograph, changed picture and changed caption. It gives a printed photograph
+  its printed number, and a new one a number past the printed book's last.
 - A slip is the same whatever a withheld chapter's title and words are, or a withheld photograph's
   picture and caption, now or as printed.
-- A slip is the same whichever photograph is on the title page, if any, now or as printed.
-- Comparing the two editions finds any change to the title page's words, each new chapter and each new
-  chapter title. The corrections that it lists turn each printed chapter's paragraphs into the
-  current ones. The proof stops at that list, and takes the text of each paragraph as given. A chapter
-  that was taken out isn't among the changes.
-- The comparison also finds each new photograph, changed picture and changed caption. It gives a
-  printed photograph its printed number, and a new one a number past the printed book's last.
+- A slip says the same whichever photograph is on the title page, if any, now or as printed. But if
+  you've renamed a chapter's or a photograph's id, changing the title picture can bring on a needless slip.
 
 Only tested:
 - Decoding memoir.json, finding each chapter's file, and reading its paragraphs and marks, with the
   refusal of a photograph that's unknown, misplaced or shown twice.
 - Finding each picture's file, leaving alone those that nobody gets, reading its format and size, and
   the warnings.
-- Finding typed numbers and withheld titles, and letting `plain_words` through. Drawn paragraphs are
+- Finding typed numbers and withheld titles, and letting `plain_words` through. Random paragraphs are
   compared with a plain model.
 - Turning a paragraph into text, and the layout of the book, with the numbers and pictures that it
-  prints. The books of drawn memoirs are compared with a plain model's.
-- The wording of a slip. Over drawn revisions, a model reader who has only the printed book and the
-  slip ends up with the current book, and is never told of a chapter or a photograph that was taken
-  out. It's also only tested that a slip leaves unchanged paragraphs alone, that new photographs are
-  numbered in order, and that a receipt and its pictures read back as saved.
+  prints. The books of random memoirs are compared with a plain model's.
+- That a slip is written whenever the comparison finds a change, gives every change, and words it
+  rightly. Over random revisions, a model reader who has only the printed book and the slip ends up
+  with the current book, and is never told of a chapter or a photograph that was taken out.
+- That a slip leaves unchanged paragraphs alone, that new photographs are numbered in order, and that a
+  receipt and its pictures read back as saved.
 - Finding the receipts and unlisted chapters, and which files `build` and `slips` remove.
 - The URLs of the calls to the printer, and reading its replies.
 - That a run which is killed, loses replies or overlaps another still ends with the right copies, as
-  does a drawn history of revisions, new requests, printings and cancellations.
-- The list of deliveries, the dry run's forecast and the messages.
+  does a random history of revisions, new requests, printings and cancellations.
+- The list of deliveries, the dry run's forecast, the messages and the exit codes.
 
 Checked at run time: a receipt that's read back only cites its own chapters and photographs, each of
 its photographs has a place in it, any title picture is one of them, and each picture is the one that it

@@ -88,3 +88,70 @@ Slips and files:
 - 30,000 paragraphs reversed (0.3 s), a 60 MB title picture, and the large album (23 s, 0.6 GB at most).
 
 Not tried: how the pages are drawn, since there was no browser. Nobody has yet seen the title page.
+
+## 2027-01-07, again, at 553f481
+One more bug. The code hasn't changed, so the four above are still open. This review looked mostly at
+the connection to the printer, the command line, slips and copies of the folder. Every case starts
+from sample/, with a stand-in printer.
+
+### Bug
+**5. An album can't be ordered over a slow connection, and the attempt cancels the earlier order.**
+- Input: keep only Ann's household, and order. Then show 50 photographs of 2 MB each in farm.txt, for
+  everyone, which makes a book of 134 MB. Run `order`, with a printer that reads the upload steadily at
+  375,000 bytes a second (3 Mbit/s, as from a slow home line) and answers once it has it all.
+- Right: the upload ends after six minutes, and Ann gets her 2 copies. NOTES.md names an album of this
+  size, no call to the printer stalls, and README.md says that exit 3 is for work that a new run should finish.
+- Seen: `order` cancels P1. It then starts the upload four times, and drops it each time after 300 s,
+  with 113 MB sent. After 20 minutes it says "can't upload the book: no response in time" and exits 3.
+  Ann has no order, and no option gives an upload longer. Four lines before that speak of a timeout of
+  "10 s by default". At 4 Mbit/s, a book of the same size is ordered in 274 s.
+
+Like bug 4, and worth fixing with it: order, ship Ann's, and type a second space after "Going" in the
+title `Going to Sea`. Luis's order is replaced, and all that Ann's slip corrects is "Its title is now
+“Going to Sea”."
+
+### For the owner to decide
+Each was tried, and could hurt, though none plainly breaks a rule.
+
+Privacy:
+- If the printer answers one cancellation with a 500, that run never asks again, and only says so once
+  every other household's wait is over. A book with a newly withheld chapter stays queued meanwhile.
+  `order` does exit 3.
+- `order` in an old copy of the folder cancels the current order, and orders the book with a chapter
+  that has since been withheld. It exits 0, and doesn't say that the order it canceled has no receipt there.
+- An aside typed with single marks, `{ See [quarrel]. }`, is printed for everyone with no warning. So
+  is `[show x]` with its caption.
+- A withheld title also gets through with an en dash for its hyphen, with "…" for its "...", with a
+  zero-width space in it or after it in memoir.json, or inside a sentence in Chinese.
+- After a chapter is withheld, `order` leaves a slip that gives it in slips/, and doesn't mention that
+  slip. Only `slips` removes it.
+
+Money and wrong books:
+- A second volume, in its own folder but with the same `id`, cancels the first one's queued orders. It
+  counts the first one's shipped books as its own: "ann: 2 copies ordered, as requested", with exit 0.
+- A blank line made of two U+2028, or a U+2029, doesn't end a paragraph. After a withheld photograph's
+  caption, the next paragraph is then silently left out of that household's book.
+- `deliveries` calls a queued order "current" when its address has changed, or its household now asks
+  for 0 copies.
+- Asking for 1 copy, then 5, then 3 cancels both orders, though the first could have stayed.
+
+Slips:
+- If a queued order's receipt is lost, `order` exits 0, and neither warns nor saves it again, though the
+  book is unchanged. The loss only shows after a revision, when no slip can be written.
+- A .txt slip doesn't wrap a paragraph that has no spaces, as in Chinese.
+
+### Tried, and right
+- 460 slips from 240 random revisions, with odd text and repeated paragraphs, followed by a model reader
+  written for this review. Two thirds of the books were ordered by the programs at e8a38e1 and 4eec6c1.
+  No order was replaced on moving to today's program, and the slips of 4eec6c1 were the same.
+- 1,000 random lists of earlier orders: the copies and the exit code were right, and `order` canceled
+  and placed just what `--dry-run` had said.
+- A printer that closes idle connections, refuses an upload before reading it, fails after acting, confirms
+  late, redirects, answers 204, 429 or HTML, adds fields, or gives nine odd kinds of order id.
+- Three signals during a confirmation, a receipt's picture that can't be written in full, and a picture
+  replaced, renamed or deleted during an upload.
+- Mistyped options, settings, `readers` and `copies`, odd file names, each folder as a link, and README.md's trial.
+- 1,000 chapters, 500 photographs and 40 households (10 s at most). The large album with every upload
+  failing (0.5 GB). 200 pictures of 5 MB, ten times the size that NOTES.md names (22 s, 4.7 GB).
+
+Not tried: HTTPS, and again how the pages are drawn. Stet's screenshots need Chromium, which isn't here.

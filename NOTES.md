@@ -1,9 +1,7 @@
 # Notes
 
 ## Open questions
-- What should a household have on its title page if the `title_photo` is withheld from it, by the
-  photograph's readers or by its chapter's? The ticket says that "the books" have the picture, but rule
-  10 forbids showing it to them. For now that book has no title picture, and it isn't a mistake.
+None.
 
 ## Rules that must always hold
 1. Nobody's book contains or cites a chapter that's withheld from them, and nor does their slip.
@@ -47,6 +45,7 @@ The owner has settled these:
 - A slip that gives a picture is .html, and any other is .txt. An order never has both.
 - Changing a picture's contents is a revision, and renaming its file isn't.
 - With 20 households and 50 pictures of 2 MB each, every command stays under 2 GB of memory.
+- A household that doesn't get the title photograph has a plain title page, and that's no mistake.
 
 And the rest:
 - A mistake in memoir.json or in any chapter stops every command, for every household. So does a

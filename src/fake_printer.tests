@@ -12,6 +12,7 @@ pub shared type FakePrinter {
   files: Map<Text, Upload> = Map(),
   requested: Map<Text, Int> = Map.of_pairs([("ann", 2), ("luis", 1)]),
   check_time: Duration = 8s,
+  upload_time: Duration = 0s,
   // What a queued order becomes when it's asked to be canceled.
   after_cancel: Status = :canceled,
   heeds_reference: Bool = true,
@@ -22,6 +23,7 @@ pub shared type FakePrinter {
 pub fn FakePrinter.new() -> FakePrinter { FakePrinter {} }
 pub fn FakePrinter.add(edit self, order: Order) { @orders.push(order) }
 pub fn FakePrinter.set_check_time(edit self, time: Duration) { @check_time = time }
+pub fn FakePrinter.set_upload_time(edit self, time: Duration) { @upload_time = time }
 pub fn FakePrinter.set_after_cancel(edit self, status: Status) { @after_cancel = status }
 pub fn FakePrinter.ignore_reference(edit self) { @heeds_reference = false }
 pub fn FakePrinter.set_after_status(edit self, members: Str) { @after_status = members }
@@ -120,10 +122,10 @@ pub FakePrinter is Peers {
         expect digest == codec.hex(sha256.sha256(request.body))
         _ = @files.get_or_insert(digest, Upload {
           html: request.body,
-          checked_at: request.at + @check_time,
+          checked_at: request.at + @upload_time + @check_time,
         })
 
-        FakeResponse { status: 202 }
+        FakeResponse { status: 202, delay_ms: @upload_time.ms() }
       }
       ["GET", "files", digest] => {
         upload = @files.get(digest) else return refusal(404, "not found")

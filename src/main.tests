@@ -1023,6 +1023,15 @@ test "a book isn't ordered if a picture is changed while it's being checked" {
   })
 }
 
+test "a large book's upload can take over five minutes" {
+  with_photos(() => {
+    expect run_command("order").exit_code == 0
+    write_file("photos/boat.png", camera.png("boat".repeat(100_000)))
+    Peers.set_upload_time(305s)
+    expect_everyone_served("My ship")
+  })
+}
+
 // Starts with P1 shipped to Ann, and P2 to Luis.
 fn with_printed_photos(story: fn()) {
   with_photos(() => {

@@ -301,6 +301,24 @@ test "a check that outlasts the wait is taken up by the next run" {
   })
 }
 
+test "the wait runs out just if a check outlasts it, however long the uploads take" {
+  with_memoir(() => {
+    check_time = each(50s, 10m)
+    Peers.set_check_time(check_time)
+    Peers.set_upload_time(each(0s, 20s, 1m, 299s))
+    expect run_command("order --wait 1m").exit_code == if check_time < 1m { 0 } else { 3 }
+  })
+}
+
+test "a printer that never answers an upload leaves the run unfinished" {
+  with_memoir(() => {
+    Peers.set_upload_time(1000h)
+    since = checkpoint()
+    expect scenarios.start_command("order").wait_for_exit(41m) == 3
+    expect since.outgoing_calls("PUT").size == 8 and Peers.orders.is_empty()
+  })
+}
+
 test "a book isn't ordered if the memoir is edited while it's being checked" {
   with_memoir(() => {
     process = scenarios.start_command("order")

@@ -97,6 +97,14 @@ pub fn Printer.upload(self, edition: Book) {
     request.body is :bytes(_, body) and body == edition.html().bytes
   }
 
+  // Each try has five minutes at least, and longer than its book takes at 0.5 Mbit/s.
+  claim before Printer.call(_, _, _, request, _) {
+    request.body is :bytes(_, body)
+      and request.timeout is some(limit)
+      and limit >= 5m
+      and limit.seconds() * 500_000 > body.size * 8
+  }
+
   html = edition.html()
   request = web.Request {
     method: "PUT",

@@ -18,6 +18,10 @@ All but `build` need `PRINTER_URL` and `PRINTER_TOKEN`, for a service with the A
 put right, 2 for a wrong command or setting, and 3 when the work is unfinished and you should run it
 again.
 
+An upload has five minutes, plus as long as its book takes at 0.5 Mbit/s, which is 16 seconds for each
+MB. A book with 50 pictures of 2 MB is 134 MB, and so has 41 minutes. If four tries each run out of time,
+`order` goes on to the other households, and exits with 3. Time spent uploading doesn't count toward `--wait`.
+
 ## Try it
 This uses a stand-in printer, and changes a chapter of the sample after one book reaches the press.
 
@@ -141,6 +145,7 @@ Proved, of the orders. An order is first a *draft*, which costs nothing, and is 
 *confirmed*. It's *outdated* if its file, name or address has since changed. Each rule is about one
 run, and trusts the printer's list of orders to be complete and up to date.
 - An order is drafted only after the printer has accepted its file.
+- An upload's time limit is at least five minutes, and longer than its book takes at 0.5 Mbit/s.
 - An order is confirmed only if the printer's latest list for the household shows that every outdated
   order is canceled or at the press, that no cancellation is pending, and that the copies come to no
   more than were requested. Its receipt is saved first.
@@ -191,7 +196,7 @@ Only tested:
 - The URLs of the calls to the printer, and reading its replies.
 - That a run which is killed, loses replies or overlaps another still ends with the right copies, as
   does a random history of revisions, new requests, printings and cancellations.
-- The list of deliveries, the dry run's forecast, the messages and the exit codes.
+- How long `order` waits, the list of deliveries, the dry run's forecast, the messages and the exit codes.
 
 Checked at run time: a receipt that's read back only cites its own chapters and photographs, each of
 its photographs has a place in it, any title picture is one of them, and each picture is the one that it
@@ -199,6 +204,7 @@ names.
 
 It has only run against stand-ins for a printer. One test has 100 households and 240,000 words.
 Another has 20 households and 50 pictures of 2 MB, where no command took over 0.6 GB of memory.
+slow/slow_line.py, which is run by hand, orders such an album over a slow line.
 
 Neither proved nor tested: how a browser or the printer draws the pages. That a photograph is centered,
 and shares a page with its caption, rests on src/photo_style.html. The title picture's size and place,

@@ -13,6 +13,7 @@ pub shared type FakePrinter {
   requested: Map<Text, Int> = Map.of_pairs([("ann", 2), ("luis", 1)]),
   check_time: Duration = 8s,
   upload_time: Duration = 0s,
+  stalled_file: Text? = none,
   // What a queued order becomes when it's asked to be canceled.
   after_cancel: Status = :canceled,
   heeds_reference: Bool = true,
@@ -24,6 +25,7 @@ pub fn FakePrinter.new() -> FakePrinter { FakePrinter {} }
 pub fn FakePrinter.add(edit self, order: Order) { @orders.push(order) }
 pub fn FakePrinter.set_check_time(edit self, time: Duration) { @check_time = time }
 pub fn FakePrinter.set_upload_time(edit self, time: Duration) { @upload_time = time }
+pub fn FakePrinter.stall_upload_of(edit self, digest: Str) { @stalled_file = digest }
 pub fn FakePrinter.set_after_cancel(edit self, status: Status) { @after_cancel = status }
 pub fn FakePrinter.ignore_reference(edit self) { @heeds_reference = false }
 pub fn FakePrinter.set_after_status(edit self, members: Str) { @after_status = members }
@@ -120,6 +122,7 @@ pub FakePrinter is Peers {
     match request.route {
       ["PUT", "files", digest] => {
         expect digest == codec.hex(sha256.sha256(request.body))
+        if @stalled_file == digest { return FakeResponse { status: 0, delay_ms: 1000h.ms() } }
         _ = @files.get_or_insert(digest, Upload {
           html: request.body,
           checked_at: request.at + @upload_time + @check_time,

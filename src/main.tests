@@ -310,6 +310,13 @@ test "the wait runs out just if a check outlasts it, however long the uploads ta
   })
 }
 
+test "an upload that's never answered doesn't use up another household's wait" {
+  with_memoir(() => {
+    Peers.stall_upload_of(book.make_all(sample.unchanged())[0].digest)
+    expect run_command("order --wait 1m").exit_code == 3 and Peers.summary() == ["P1 luis 1 queued"]
+  })
+}
+
 test "a printer that never answers an upload leaves the run unfinished" {
   with_memoir(() => {
     Peers.set_upload_time(1000h)

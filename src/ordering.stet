@@ -16,6 +16,7 @@ pub type Errand {
   pub readonly book: Book,
   pub readonly progress: Progress = :waiting("its turn"),
   taken: List<Step> = [],
+  upload_time: Duration = 0s,
 }
   claim if @progress is :settled(orders) { plan.is_settled(@book.job(), orders) }
 
@@ -28,10 +29,21 @@ pub fn advice_to_keep(printed: Int) -> Text {
   "Keep that household, with \"copies\" set to {printed}, the number printed"
 }
 
+// Adds the time that the upload takes, even if it fails.
+fn timed_upload(service: Printer, edition: Book, edit upload_time: Duration) {
+  started = Clock.monotonic()
+  service.upload(edition) catch trouble {
+    upload_time += Clock.monotonic() - started
+    fail trouble
+  }
+
+  upload_time += Clock.monotonic() - started
+}
+
 // Uploads the book if the printer doesn't have it, and says whether it has passed its check.
-fn is_accepted(service: Printer, edition: Book) -> Bool {
+fn is_accepted(service: Printer, edition: Book, edit upload_time: Duration) -> Bool {
   check = service.file_check(edition.digest) else {
-    service.upload(edition)
+    timed_upload(service, edition, edit upload_time)
     announce(edition.household.id, "uploaded the book")
     return false
   }
@@ -75,6 +87,7 @@ fn advance(
   source: Memoir,
   edition: Book,
   edit taken: List<Step>,
+  edit upload_time: Duration,
   only_cancels: Bool,
 ) -> Progress {
   // An order is only confirmed or canceled if the latest list from the printer justifies it.
@@ -126,7 +139,10 @@ fn advance(
         announce(household, "asked to cancel order {order.id}")
       }
       :draft(job) => {
-        if not is_accepted(service, edition) { return :waiting("the printer to check the book") }
+        if not is_accepted(service, edition, edit upload_time) {
+          return :waiting("the printer to check the book")
+        }
+
         note_step(edit taken, step)
         service.draft(household, job)
       }
@@ -161,6 +177,7 @@ fn advance_all(service: Printer, source: Memoir, edit errands: [Errand], only_ca
       source,
       errand.book,
       edit errand.taken,
+      edit errand.upload_time,
       only_cancels,
     ) catch Trouble(trouble) {
       :stopped(trouble)
@@ -245,7 +262,8 @@ pub fn preview(service: Printer, source: Memoir) {
   }
 }
 
-// Works until no household is waiting, or until `patience` runs out.
+// Works until no household is waiting, or until `patience` runs out. Uploads don't use that up, or
+// a slow one would leave no time for its book's check.
 pub fn run(service: Printer, source: Memoir, patience: Duration) -> List<Errand> {
   claim if succeeds {
     result.map(errand => errand.book.household) == source.households
@@ -284,7 +302,8 @@ pub fn run(service: Printer, source: Memoir, patience: Duration) -> List<Errand>
   started = Clock.monotonic()
   loop {
     advance_all(service, source, edit errands, only_cancels: false)
-    time_left = patience - (Clock.monotonic() - started)
+    var time_left = patience - (Clock.monotonic() - started)
+    for errand in errands { time_left += errand.upload_time }
     if time_left <= 0s or not errands.any(errand => errand.progress is :waiting(_)) { break }
     if tasks.sleep(min(poll_interval, time_left)) is not :woke { break }
     check_unrevised(source)

@@ -92,6 +92,9 @@ pub fn Printer.file_check(self, digest: Str) -> FileCheck? {
   if response.status == 404 { none } else { read_reply<FileCheck>(response) }
 }
 
+// The slowest line that a book has to get through, which is 0.5 Mbit/s.
+const slowest_bytes_per_second = 62_500
+
 pub fn Printer.upload(self, edition: Book) {
   claim before Printer.call(_, _, _, request, _) {
     request.body is :bytes(_, body) and body == edition.html().bytes
@@ -109,7 +112,7 @@ pub fn Printer.upload(self, edition: Book) {
   request = web.Request {
     method: "PUT",
     body: :bytes("text/html; charset=utf-8", html),
-    timeout: 5m,
+    timeout: 5m + Duration.from_seconds(html.size / slowest_bytes_per_second),
   }
 
   _ = @call("upload the book", "/files/{edition.digest}", request)

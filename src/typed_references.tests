@@ -179,6 +179,28 @@ test "a title is found however its apostrophes and accents are typed" {
   expect found_in("See {typed}.", title, [typed]) is none
 }
 
+test "a title is found in any mixture of spellings, and is quoted as it was typed" {
+  (title, typed) = each(
+    ("The Summer of '69", "The Summer of ‘69"),
+    ("Walter's Father's Will", "Walter’s Father's Will"),
+    ("José and María", "Jose\u{301} and María"),
+    ("José's and María's Will", "Jose\u{301}’s and María's Will"),
+    ("The \\\"Hale-Ortiz\\\" Quarrel...\u{200b}", "The “Hale–Ortiz” Quar\u{ad}rel…"),
+  )
+  outline = sample.outline.replace("The Quarrel", title)
+  expect mistake_in("I tell of it in {typed} and nowhere else.", outline: outline)
+    == "chapters/sea.txt, paragraph at line 1: “{typed}” is the title of a chapter that's withheld "
+      + "from luis, so put it in an aside that cites [[quarrel]], "
+      + `or add those words to "plain_words" in memoir.json`
+}
+
+test "one entry in plain_words lets a title through in all its spellings" {
+  sea = "We sang The Summer of ‘69, or was it The Summer of ’69?"
+  expect found_in(sea, "The Summer of '69", ["The Summer of '69"]) is none
+}
+
+expect found_in("In the summer of ‘69, and The Summer of ‘691.", "The Summer of '69") is none
+
 test "a title that's only a space is blank, so every title has a word to look for" {
   for code in 0..=0xffff {
     char = Char.of(u32(code)) else continue

@@ -1,6 +1,7 @@
 // Drawn paragraphs go from the author's files to the books, and a plain model says which should be
 // refused. The model shares no code with the program.
 import json
+import sim
 import ./book
 import ./memoir
 import ./sample
@@ -98,7 +99,7 @@ fn typed_titles(stretches: [Stretch], title: Heading) -> List<Text> {
 
 // Returns the mistake that stops the books, if the last chapter has this text.
 fn mistake_in(sea: Str, plain_words: [Text] = [], outline: Str = sample.outline) -> Text? {
-  entries = plain_words.map(words => "\"{words}\"").join(", ")
+  entries = plain_words.map(words => json.quote(words)).join(", ")
   listed = if plain_words.is_empty() { "" } else { "\"plain_words\": [{entries}], " }
   _ = book.make_all(memoir.parse(outline.replace(`"author"`, listed + `"author"`), id => {
     if id == "sea" { sea } else { sample.chapter_source(id) }
@@ -144,6 +145,80 @@ test "a chapter's title is searched just as a paragraph is" (titles: [Pairs; 20]
     }
 
     expect left == []
+  }
+}
+
+// ## Drawn spellings
+
+// What a reader sees, and the ways to type it, with a | between them.
+table Glyph   | is_letter: Bool | ways: Str {
+  apostrophe  | false           | "'|‘|’"
+  quote       | false           | "\"|“|”"
+  dash        | false           | "-|\u{2010}|\u{2011}|–|—"
+  ellipsis    | false           | "…|..."
+  comma       | false           | ","
+  space       | false           | " |\u{a0}|  "
+  unseen      | false           | "\u{ad}|\u{200b}|\u{2060}|\u{feff}"
+  small       | true            | "e"
+  capital     | true            | "E"
+  accent      | true            | "é|e\u{301}"
+  two_accents | true            | "\u{1ec7}|\u{ea}\u{323}|\u{1eb9}\u{302}|e\u{323}\u{302}|e\u{302}\u{323}"
+}
+
+type Glyphs = List<Glyph> where it.size <= 4
+
+// Each glyph is typed in a way that's drawn for it alone.
+fn typed_somehow(glyphs: [Glyph]) -> Text {
+  var text = ""
+  for glyph in glyphs {
+    ways = glyph.ways.split('|').list()
+    text.add(ways[Sim.below(ways.size)])
+  }
+
+  text
+}
+
+fn words_seen(glyphs: [Glyph]) -> List<List<Glyph>> {
+  var words: List<List<Glyph>> = [[]]
+  for glyph in glyphs.filter(glyph => glyph is not :unseen) {
+    if glyph is :space { words.push([]) } else { words[words.size - 1].push(glyph) }
+  }
+
+  words.filter(word => not word.is_empty())
+}
+
+fn shows_title(paragraph: [Glyph], title: [Glyph]) -> Bool {
+  edges = List.filled_by(paragraph.size + 1, at => at).filter(at => {
+    paragraph.get(at - 1)?.is_letter != true or paragraph.get(at)?.is_letter != true
+  })
+
+  edges.any(start => edges.any(end => {
+    start < end and words_seen(paragraph[start..end]) == words_seen(title)
+  }))
+}
+
+// A paragraph that has a title, perhaps with one more glyph in the middle of it.
+data Mention { before: Glyphs, title: Glyphs, extra: Glyph?, after: Glyphs }
+
+test "a withheld title is refused just if a reader would see it, however each glyph is typed" (
+  mentions: [Mention; 20],
+) {
+  for Mention { before, title, extra, after } in mentions {
+    if words_seen(title).is_empty() { continue }
+
+    var paragraph = before + title + after
+    if extra is some(glyph) { paragraph.insert(before.size + title.size / 2, glyph) }
+    sea = "So; {typed_somehow(paragraph)}"
+    outline = sample.outline.replace(`"The Quarrel"`, json.quote(typed_somehow(title)))
+    expect (mistake_in(sea, outline: outline) is not none) == shows_title(paragraph, title)
+
+    retitled = outline.replace(`"The Sea"`, json.quote(sea))
+    expect (mistake_in("Calm.", outline: retitled) is not none) == shows_title(paragraph, title)
+
+    // Both exceptions hold in any spelling too.
+    expect mistake_in(sea, [typed_somehow(title + [:unseen])], outline) is none
+    shared = outline.replace(`"The Farm"`, json.quote(typed_somehow(title + [:unseen])))
+    expect mistake_in(sea, outline: shared) is none
   }
 }
 
@@ -200,6 +275,18 @@ test "one entry in plain_words lets a title through in all its spellings" {
 }
 
 expect found_in("In the summer of ‘69, and The Summer of ‘691.", "The Summer of '69") is none
+
+// What's ignored or respelled can still stand between the title and another word.
+expect found_in("See\u{200b}What Walter Did\u{ad}n't.") == "What Walter Did"
+expect found_in("Truth≠What Walter Did.") == "What Walter Did"
+
+// The message has to quote words that plain_words would accept.
+expect found_in("As for Walter Jr…", "Walter Jr.") == "Walter Jr."
+
+test "a title that's nothing but a soft hyphen is only found as it stands" {
+  expect found_in("Calm.", "\u{ad}") is none
+  expect found_in("Be\u{ad}calmed.", "\u{ad}") == "\u{ad}"
+}
 
 test "a title that's only a space is blank, so every title has a word to look for" {
   for code in 0..=0xffff {

@@ -14,7 +14,8 @@ None.
 6. A book that's already printed gets a correction slip, and is never ordered again.
 7. Nobody's book has a typed number, or a withheld chapter's title, in a paragraph, a caption or a
    chapter's title, unless those words are in `plain_words` or that book has a chapter with the same
-   title. A photograph's number only counts if memoir.json lists any photographs.
+   title. A title counts in all the spellings that README.md lists. A photograph's number only counts
+   if memoir.json lists any photographs.
 8. No slip is written from a receipt that differs from the printed book.
 9. A memoir that's still accepted gives exactly the same books as it did in earlier versions of the
    program, so that no order is replaced, and their receipts still give slips. One without
@@ -55,8 +56,11 @@ And the rest:
 - A typed number is a mistake even in a chapter, a title, a caption or an aside that nobody gets, or if
   it only forms once an aside is left out. The memoir's own title isn't searched.
 - A word is a run of letters, digits and accents, so the title "Walter" is found in "Walter's". A
-  no-break space is a space. A title is found with straight or curly apostrophes, and however its
-  accents are encoded. An entry in `plain_words` has to be as the message quotes it.
+  no-break space is a space. A soft hyphen or a zero-width space at either end of a title still parts
+  it from the next word. A title that has nothing else is only found as it stands.
+- The zero-width spaces are U+200B, U+2060 and U+FEFF, and the hyphens are "-", U+2010 and U+2011.
+- A typed number isn't found through a soft hyphen or a zero-width space, and its entry in
+  `plain_words` has to be as the message quotes it.
 - A photograph may have a chapter's id, or another photograph's file. Each has its own readers.
 - A picture's format and size come from its header, so damage further on isn't noticed. Its metadata
   goes to the printer with it.

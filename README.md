@@ -61,6 +61,17 @@ If the words are innocent, list them in memoir.json just as the message quotes t
 `"plain_words": ["Chapter 11"]`. Numbers that are spelled out ("chapter two") and paraphrases ("as I
 said of Walter") aren't noticed, so every reader gets those as you typed them.
 
+When a withheld title is compared with your text, with `plain_words` or with the reader's own titles,
+soft hyphens and zero-width spaces are ignored, and these are alike, in any mixture:
+- `'`, `‘` and `’`
+- `"`, `“` and `”`
+- hyphens, en dashes and em dashes
+- `…` and `...`
+- an accent, however it's encoded
+
+Capitals and all other punctuation have to match. So the title "What Did Walter Do?" isn't noticed in
+"what did Walter do?" or in "What Did Walter Do.", and every reader would get those.
+
 `build` and `order` warn of each .txt file directly in chapters/ that memoir.json doesn't list.
 
 Keep all of receipts/, which has the text of each book as it was ordered, and in receipts/pictures/ one
@@ -131,8 +142,7 @@ Proved, of the books:
   photographs. The number found for it is its number in that edition.
 - Every chapter of an edition has a photograph, or a paragraph that isn't blank.
 - No book is built, uploaded or ordered if a search of its paragraphs, captions and chapter titles
-  finds a typed number or a withheld title. The search itself is only tested, and it misses some ways
-  of typing a title, which [REVIEWS.md](REVIEWS.md) lists.
+  finds a typed number or a withheld title. The search itself is only tested.
 - An edition is refused only if it cites something withheld outside an aside, has an empty chapter, has
   no chapters though copies are requested, or fails that search.
 - Changing, moving, adding or removing a chapter or a photograph that's withheld from a household
@@ -183,8 +193,8 @@ Only tested:
   refusal of a photograph that's unknown, misplaced or shown twice.
 - Finding each picture's file, leaving alone those that nobody gets, reading its format and size, and
   the warnings.
-- Finding typed numbers and withheld titles, and letting `plain_words` through. Random paragraphs are
-  compared with a plain model.
+- Finding typed numbers and withheld titles, and letting `plain_words` through. Random paragraphs, and
+  titles in random spellings, are compared with a plain model.
 - Turning a paragraph into text, and the layout of the book, with the numbers and pictures that it
   prints. The books of random memoirs are compared with a plain model's.
 - That a slip is written whenever the comparison finds a change, gives every change, and words it

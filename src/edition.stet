@@ -3,7 +3,7 @@ import json { Json }
 import ./chapter_text { Cited, Paragraph, Passage, Span }
 import ./memoir { Household, Memoir, Mistake, PictureFile, Readers }
 import ./picture { Picture }
-import ./typed_references { Title }
+import ./typed_references { Title, TypedTitle }
 
 // A citation keeps its id until it's printed, so editions can be compared whatever their
 // numbering.
@@ -655,18 +655,18 @@ fn line_of(
 
 // The titles that the household's book mustn't have.
 fn withheld_titles(source: Memoir, household: Household) -> List<Title> {
-  var withheld = List<Title>(), allowed = copy source.plain_words
+  var withheld = List<Title>()
+  var allowed = source.plain_words.map(entry => typed_references.title_words(entry))
   for chapter in source.chapters {
-    for title in typed_references.spellings(chapter.id, chapter.title) {
-      if may_read(household, chapter.readers) {
-        allowed.push(title.text())
-      } else {
-        withheld.push(title)
-      }
+    title = Title(chapter.id, chapter.title)
+    if may_read(household, chapter.readers) {
+      allowed.push(title.words)
+    } else {
+      withheld.push(title)
     }
   }
 
-  withheld.filter(title => not allowed.has(title.text()))
+  withheld.filter(title => not allowed.has(title.words))
 }
 
 spec fn Edition.passes_search(self, spans: [Span], titles: [Title], source: Memoir) -> Bool {
@@ -684,8 +684,8 @@ pub spec fn Edition.has_no_typed_reference(self, household: Household, source: M
     }
 }
 
-fn withheld_title(found: Title, household: Household) -> Text {
-  "“{found.text()}” is the title of a chapter that's withheld from {household.id}"
+fn withheld_title(found: TypedTitle, household: Household) -> Text {
+  "“{found.words}” is the title of a chapter that's withheld from {household.id}"
 }
 
 // Says what's wrong with a paragraph or a caption, if it has a typed number or one of these titles.
@@ -700,8 +700,7 @@ fn Edition.search(
 
   if source.find_typed_number(spans) is some(found) { return memoir.typed_number(found) }
 
-  text = @searched_text(spans)
-  found = try titles.first_where(title => title.is_in(text))
+  found = try typed_references.find_title(@searched_text(spans), titles)
   "{withheld_title(found, household)}, "
     + "so put it in an aside that cites [[{found.chapter_id}]], {memoir.or_plain_words}"
 }
@@ -712,7 +711,7 @@ pub fn Edition.check_typed_references(self, household: Household, source: Memoir
 
   titles = withheld_titles(source, household)
   for chapter in @chapters {
-    if titles.first_where(title => title.is_in(chapter.title)) is some(found) {
+    if typed_references.find_title(chapter.title, titles) is some(found) {
       fail memoir.mistake_in_title(
         chapter.id,
         "{withheld_title(found, household)}, so reword it, {memoir.or_plain_words}",

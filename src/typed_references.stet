@@ -14,14 +14,14 @@ fn is_inside_word(text: Str, at: Int) -> Bool {
   is_in_word(before.next_back()) and is_in_word(after.next_char())
 }
 
-// Returns each place where `opening` begins, other than in the middle of a word.
+// Returns each place where `opening` begins.
 fn places_of(opening: Str, text: Str) -> List<Int> {
   require not opening.is_empty()
 
   var places = List<Int>(), from = 0
   while text.bytes[from..].find_bytes(opening) is some(offset) {
     at = from + offset
-    if not is_inside_word(text, at) { places.push(at) }
+    places.push(at)
     from = at + 1
   }
 
@@ -50,6 +50,7 @@ pub fn find_number(spans: [Span], plain_words: [Text], has_photos: Bool) -> Type
   for noun in Noun.all {
     if noun is not :chapter and not has_photos { continue }
     for at in places_of(noun.name, lower) {
+      if is_inside_word(lower, at) { continue }
       var end = at + noun.name.size
       if lower.get(end) == 's' { end += 1 }
       rest = after_spaces(text[end..]) else continue
@@ -64,35 +65,104 @@ pub fn find_number(spans: [Span], plain_words: [Text], has_photos: Bool) -> Type
   none
 }
 
-// One way to type a chapter's title.
-pub data Title { chapter_id: Text, words: List<Text> }
+fn is_ignored(char: Char) -> Bool { char == '\u{ad}' or chapter_text.is_zero_width_space(char) }
 
-// An apostrophe or an accent can be typed in two ways, which read the same.
-pub fn spellings(chapter_id: Str, title: Str) -> List<Title> {
-  var titles = List<Title>()
-  for text in ["{title}", title.replace("’", "'"), title.replace("'", "’")] {
-    for form in [text, unicode.nfc(text), unicode.nfd(text)] {
-      titles.push_unique(Title { chapter_id, words: unicode.words(form).map(word => "{word}") })
+// Gives one spelling to all the ways of typing a title that read the same.
+fn respell(text: Str) -> Text {
+  if text.is_ascii() { return text }
+
+  var respelled = ""
+  for char in text.chars {
+    match char {
+      '‘' | '’' => respelled.add("'")
+      '“' | '”' => respelled.add("\"")
+      '\u{2010}' | '\u{2011}' | '–' | '—' => respelled.add("-")
+      '…' => respelled.add("...")
+      else => if not is_ignored(char) { respelled.push_char(char) }
     }
   }
 
-  titles
+  unicode.nfd(respelled)
 }
 
-pub fn Title.text(self) -> Text { @words.join(" ") }
+// For each offset in the respelled text, returns where its character is in the typed one.
+fn origins_in(typed: Str) -> List<Int> {
+  var origins = List<Int>()
+  for (at, char) in unicode.char_indices(typed) {
+    origins.grow_by(if char.utf8_size() == 1 { 1 } else { respell("{char}").size }, at)
+  }
 
-// Whether the text has the title as whole words, with the same capitals.
-pub fn Title.is_in(self, text: Str) -> Bool {
+  origins + [typed.size]
+}
+
+fn single_spaced(text: Str) -> Text { unicode.words(text).join(" ") }
+
+// Two titles are the same if these are.
+pub fn title_words(title: Str) -> List<Text> { unicode.words(respell(title)).map(word => "{word}") }
+
+pub type Title { chapter_id: Text, text: Text, pub readonly words: List<Text> }
+
+pub fn Title.new(chapter_id: Str, text: Str) -> Title {
+  Title { chapter_id, text: single_spaced(text), words: title_words(text) }
+}
+
+// Returns the start and the end of each stretch that has these words, with spaces between them.
+fn stretches_of(words: [Text], text: Str) -> List<(Int, Int)> {
+  require not words.is_empty()
+
   // This rules out nearly every paragraph quickly.
-  if not @words.all(word => text.contains(word)) { return false }
+  if not words.all(word => text.contains(word)) { return [] }
 
-  first = @words.first() else panic("a title isn't blank")
-  places_of(first, text).any(at => {
-    var rest = text[at + first.size..]
-    for word in @words[1..] {
-      rest = after_spaces(rest)?.strip_prefix(word) else return false
-    }
-
-    not is_inside_word(text, text.size - rest.size)
+  places_of(words[0], text).filter_map(start => {
+    var rest = text[start + words[0].size..]
+    for word in words[1..] { rest = try after_spaces(rest)?.strip_prefix(word) }
+    (start, text.size - rest.size)
   })
+}
+
+// If the text has the title as whole words, with the same capitals, returns them as they're typed.
+fn Title.find_in(self, typed: Str, respelled: Str) -> Text? {
+  // If all of a title would be ignored, it's looked for as it stands.
+  if @words.is_empty() {
+    return if single_spaced(typed).contains(@text) { @text } else { none }
+  }
+
+  stretches = stretches_of(@words, respelled)
+  if stretches.is_empty() { return none }
+
+  origins = origins_in(typed)
+  for (start, end) in stretches {
+    // A character that's ignored can still part the title from another word.
+    is_whole = [start, end].all(at => {
+      not is_inside_word(respelled, at)
+        or (origins[at - 1] < origins[at] and not is_inside_word(typed, origins[at]))
+    })
+
+    if not is_whole { continue }
+
+    // A title that has just some of the dots of a "…" can't be quoted as it's typed.
+    found = single_spaced(unicode.trim_where(typed[origins[start]..origins[end]], is_ignored))
+    return if title_words(found) == @words { found } else { @words.join(" ") }
+  }
+
+  none
+}
+
+pub spec fn Title.is_in(self, text: Str) -> Bool { @find_in(text, respell(text)) is not none }
+
+pub data TypedTitle { chapter_id: Text, words: Text }
+
+pub fn find_title(text: Str, titles: [Title]) -> TypedTitle? {
+  claim (result is none) == every title in titles { not title.is_in(text) }
+
+  if titles.is_empty() { return none }
+
+  respelled = respell(text)
+  for title in titles {
+    if title.find_in(text, respelled) is some(words) {
+      return TypedTitle { chapter_id: title.chapter_id, words }
+    }
+  }
+
+  none
 }

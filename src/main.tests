@@ -168,6 +168,15 @@ test "a chapter that would be empty for a household stops every command" {
   })
 }
 
+test "a chapter that's saved as UTF-16 with no byte-order mark stops every command" {
+  with_memoir(() => {
+    var saved = List<u8>()
+    for byte in `We kept geese.{{ See [[quarrel]].}}`.bytes { saved.put_le16(byte) }
+    write_file("chapters/farm.txt", saved)
+    expect_every_command_to_stop("chapters/farm.txt: it isn't UTF-8 text")
+  })
+}
+
 fn warning_of(name: Str) -> Text {
   "memoir: warning: chapters/{name} isn't listed in memoir.json, so it's in nobody's book\n"
 }

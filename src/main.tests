@@ -1376,6 +1376,47 @@ test "nothing is removed that the program couldn't have written under that name"
   })
 }
 
+table Encoding | unit_size: Int | is_big_endian: Bool {
+  utf8         | 1              | false
+  utf16_le     | 2              | false
+  utf16_be     | 2              | true
+  utf32_le     | 4              | false
+  utf32_be     | 4              | true
+}
+
+// This is only right for characters up to U+FFFF.
+fn Encoding.encode(self, text: Str) -> List<u8> {
+  if self is :utf8 { return copy text.bytes }
+
+  text.char_list().flat_map(char => {
+    unit = copy u32(Int(char)).le_bytes()[..@unit_size]
+    if @is_big_endian { unit.reversed() } else { unit }
+  })
+}
+
+// The aside may have been added to the file by another program.
+test "however a chapter is saved, it gives the usual books or is refused" (
+  first: Encoding,
+  added: Encoding,
+  has_byte_order_mark: Bool,
+) {
+  with_memoir(() => {
+    (text, aside) = ("We kept geese.", `{{ See [[quarrel]].}}`)
+    rewrite("farm", text + aside)
+    (usual, for_luis) = (run_command("build"), contents_of("editions/luis.html"))
+
+    mark = if has_byte_order_mark { "\u{feff}" } else { "" }
+    write_file("chapters/farm.txt", first.encode(mark + text) + added.encode(aside))
+    refusal = CommandResult {
+      exit_code: 1,
+      stderr: "memoir: chapters/farm.txt: it isn't UTF-8 text\n",
+    }
+
+    expect run_command("build") == if first is :utf8 and added is :utf8 { usual } else { refusal }
+    expect contents_of("editions/luis.html") == for_luis
+  })
+}
+
 table Stray         | path: Str         | is_text_file: Bool {
   chapter           | "war.txt"         | true
   not_an_id         | "The War.txt"     | true

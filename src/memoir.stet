@@ -220,6 +220,7 @@ fn Outline.check_photo_id(self, id: Str, chapter_id: Str, line: Int) {
 fn Outline.parse_chapter(self, listing: Listing, source: Str) -> Chapter {
   claim if succeeds { chapter_text.parse(source) == result.paragraphs }
   claim if succeeds { is_as_listed(result, listing) }
+  claim if succeeds { not source.has('\0') }
 
   if @find_typed_number([:words(listing.title)]) is some(found) {
     fail mistake_in_title(

@@ -56,6 +56,7 @@ These are mistakes too, and stop every command:
 - The title of a withheld chapter, as whole words with the same capitals, in a paragraph or a
   chapter's title that the household would get. It's fine if their book has a chapter with the same title.
 - A chapter that would have no paragraph or photograph in some household's book.
+- A chapter's file that isn't UTF-8 text. One with any NUL byte, as UTF-16 has, counts as that.
 
 If the words are innocent, list them in memoir.json just as the message quotes them, as in
 `"plain_words": ["Chapter 11"]`. Numbers that are spelled out ("chapter two") and paraphrases ("as I
@@ -130,6 +131,7 @@ rightly. Those jobs are only tested.
 Proved, of the books:
 - The households, and who may see each chapter and photograph, are as they were read from
   memoir.json. No two chapters, no two photographs and no two households share an id.
+- A chapter's text is only accepted if it has no NUL.
 - An edition has exactly the chapters that its household may read, in order, with no paragraph lost,
   repeated or moved. From those it leaves out only a withheld photograph and its caption, the whole of
   an aside that cites something withheld, and a paragraph that's then blank.

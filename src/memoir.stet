@@ -222,6 +222,11 @@ fn Outline.parse_chapter(self, listing: Listing, source: Str) -> Chapter {
   claim if succeeds { is_as_listed(result, listing) }
   claim if succeeds { not source.has('\0') }
 
+  // UTF-16 can pass for UTF-8 with a NUL inside each mark, which would give everyone the asides.
+  if source.has('\0') {
+    fail Mistake { message: "chapters/{listing.id}.txt: it isn't UTF-8 text" }
+  }
+
   if @find_typed_number([:words(listing.title)]) is some(found) {
     fail mistake_in_title(
       listing.id,

@@ -92,6 +92,9 @@ test "a mistake in the memoir stops the build before it writes anything" {
   })
 }
 
+const reminder: Text = "Any orders already placed may still be printed as they are. "
+  + "Run `memoir order` again once the memoir is ready.\n"
+
 fn expect_every_command_to_stop(message: Str) {
   since = checkpoint()
   for command in ["build", "order", "order --dry-run", "deliveries", "slips"] {
@@ -256,6 +259,17 @@ test "a revision replaces only the orders that it affects" {
     expect run_command("order").exit_code == 0
     expect Peers.summary() == ["P1 ann 2 canceled", "P2 luis 1 queued", "P3 ann 2 queued"]
     expect Peers.copies_for("ann").all(html => html.contains("lost the will"))
+  })
+}
+
+test "a mistake that stops order says that a newly withheld chapter may still be printed" {
+  with_orders(() => {
+    edit_outline(`Sea", "readers": "everyone"`, `Sea", "readers": {"branches": ["hale"]}`)
+    mistake = "memoir: chapters/farm.txt, paragraph at line 3: [[sea]] is withheld from luis, "
+      + "so put its mention in \{\{ and }}\n"
+    expect run_command("order") == CommandResult { exit_code: 1, stderr: mistake + reminder }
+    expect run_command("order --dry-run") == CommandResult { exit_code: 1, stderr: mistake }
+    expect Peers.summary() == ["P1 ann 2 queued", "P2 luis 1 queued"]
   })
 }
 

@@ -98,7 +98,8 @@ const reminder: Text = "Any orders already placed may still be printed as they a
 fn expect_every_command_to_stop(message: Str) {
   since = checkpoint()
   for command in ["build", "order", "order --dry-run", "deliveries", "slips"] {
-    expect run_command(command) == CommandResult { exit_code: 1, stderr: "memoir: {message}\n" }
+    stderr = "memoir: {message}\n" + if command == "order" { reminder } else { "" }
+    expect run_command(command) == CommandResult { exit_code: 1, stderr }
   }
 
   expect read_file("editions/ann.html") is none and since.outgoing_calls("PUT").is_empty()
@@ -397,6 +398,47 @@ test "a run doesn't report success for a memoir that was edited during its last 
     scenarios.wait(20s)
     rewrite("sea", "I flew.")
     expect process.wait_for_exit(5m) == 3
+  })
+}
+
+type Mishap = bad_outline | bad_mark | lost_chapter | cited_withheld | household_left | revision
+
+fn Mishap.happen(self) {
+  match self {
+    :bad_outline => edit_outline(`"copies"`, `"copys"`)
+    :bad_mark => rewrite("sea", "See [[farm.")
+    :lost_chapter => remove_file("chapters/sea.txt")
+    :cited_withheld => rewrite("sea", "Unlike [[quarrel]].")
+    :household_left => edit_outline(`"luis"`, `"lou"`)
+    :revision => rewrite("sea", "I flew.")
+  }
+}
+
+test "whatever in the memoir stops order, and whenever, it ends by saying what may be printed" {
+  with_orders(() => {
+    (mishap, is_during_run) = (each(Mishap.all), each(true, false))
+    rewrite("quarrel", "Walter lost the will.")
+    if not is_during_run { mishap.happen() }
+    process = scenarios.start_command("order")
+    scenarios.wait(7s)
+    if is_during_run { mishap.happen() }
+
+    exit_code = process.wait_for_exit(1m)
+    expect exit_code == match mishap {
+      :bad_outline | :bad_mark | :lost_chapter => 1
+      :cited_withheld | :household_left => if is_during_run { 3 } else { 1 }
+      :revision => if is_during_run { 3 } else { 0 }
+    }
+
+    expect process.stderr().cut('\n').1 == if exit_code == 0 { none } else { reminder }
+    expect (Peers.orders[1].status is :queued) == (exit_code != 0)
+  })
+}
+
+test "trouble with the printer or its settings isn't blamed on the memoir" {
+  with_orders(() => {
+    run = run_command(each("PRINTER_URL= order", "PRINTER_TOKEN=wrong order"))
+    expect run.exit_code != 0 and not run.stderr.contains(reminder)
   })
 }
 

@@ -1,7 +1,9 @@
 # Notes
 
 ## Open questions
-None.
+- Is it "a mistake in the memoir" when `order` refuses to start because a household has left
+  memoir.json, or because the printer doesn't list an order, as after a change of the memoir's id? For
+  now it is, so both get the line about orders already placed.
 
 ## Rules that must always hold
 1. Nobody's book contains or cites a chapter that's withheld from them, and nor does their slip.

@@ -18,6 +18,9 @@ All but `build` need `PRINTER_URL` and `PRINTER_TOKEN`, for a service with the A
 put right, 2 for a wrong command or setting, and 3 when the work is unfinished and you should run it
 again.
 
+If a mistake in the memoir, or an edit during the run, stops `order`, it warns you that any orders already
+placed may still be printed as they are, even with a chapter that you've just withheld.
+
 An upload has five minutes, plus as long as its book takes at 0.5 Mbit/s, which is 16 seconds for each
 MB. A book with 50 pictures of 2 MB is 134 MB, and so has 41 minutes. If four tries each run out of time,
 `order` goes on to the other households, and exits with 3. Time spent uploading doesn't count toward `--wait`.

@@ -370,10 +370,17 @@ fn stop(ending: Ending, message: Str) -> u8 {
   io.report(ending.exit_code, "memoir: {system.unquoted_line(message)}")
 }
 
+// A book with a chapter that has just been withheld may still be queued for the press.
+fn remind_of_placed_orders() {
+  Log.line(
+    "Any orders already placed may still be printed as they are. Run `memoir order` again once the memoir is ready."
+  )
+}
+
 fn main() -> u8 {
   options = cli.read<Options>("memoir") catch e { return cli.report(e) }
   ending = run(options.command) catch e {
-    return match e {
+    exit_code = match e {
       Mistake(mistake) => stop(:needs_author, mistake.message)
       printer.BadSetting(setting) => stop(:bad_setting, setting.message)
       printer.Trouble(trouble) => stop(ending_after(trouble), trouble.message)
@@ -381,6 +388,10 @@ fn main() -> u8 {
         stop(:unfinished, "the memoir was edited during the run, so run this again")
       io.Error(failure) => stop(:unfinished, failure.unquoted())
     }
+
+    is_ordering = options.command is :order(order) and not order.dry_run
+    if is_ordering and e is Mistake(_) | ordering.RevisedMeanwhile(_) { remind_of_placed_orders() }
+    return exit_code
   }
 
   ending.exit_code

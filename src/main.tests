@@ -792,6 +792,21 @@ test "a printed book gets a slip, and a queued one is replaced" {
   })
 }
 
+test "new spacing replaces a queued order, and needs no slip" {
+  with_orders(() => {
+    Peers.set_status("P1", :shipped)
+    match each(0..3) {
+      0 => rewrite("sea", sample.chapter_source("sea").replace("in May", "in\u{a0}May"))
+      1 => edit_outline("The Sea", "The  Sea")
+      else => for name in ["Ann", "Luis"] { edit_outline(name, "{name} ") }
+    }
+
+    expect run_command("slips") == CommandResult { stdout: "No printed book needs a slip.\n" }
+    expect run_command("order").exit_code == 0
+    expect Peers.summary() == ["P1 ann 2 shipped", "P2 luis 1 canceled", "P3 luis 1 queued"]
+  })
+}
+
 test "each printed order's slip is for its own household, and its own edition" {
   with_orders(() => {
     for id in ["P1", "P2"] { Peers.set_status(id, :shipped) }

@@ -1,4 +1,5 @@
 import codec
+import sim
 import ./manuscript { Album, Audience, Edits, Manuscript, PhotoChange, Reader }
 import ./owner
 import ./sample
@@ -295,4 +296,77 @@ test "a slip is the same whatever the title picture is, now or as printed" (
     expect drawn_slip(before.with_title_photo(slots[0]), after.with_title_photo(slots[1]), reader)
       == drawn_slip(before, after, reader)
   }
+}
+
+// ## Spacing
+
+const gaps: List<Text> = [
+  " ",
+  "  ",
+  "\t",
+  "\u{a0}",
+  " \u{a0} ",
+  "\u{2009}",
+  "\u{3000}",
+  " \u{200b}",
+]
+
+fn with_drawn_gaps(text: Str) -> Text {
+  text.char_list().map(char => if char == ' ' { sim.one_of(gaps) } else { "{char}" }).join("")
+}
+
+fn respaced_line(text: Str) -> Text { with_drawn_gaps(" {text} ") }
+
+// The same words, with other spaces between and around them.
+fn respaced(take source: Memoir) -> Memoir {
+  source.title = respaced_line(source.title)
+  source.author = respaced_line(source.author)
+  for edit household in source.households { household.name = respaced_line(household.name) }
+  for edit chapter in source.chapters {
+    chapter.title = respaced_line(chapter.title)
+    for edit paragraph in chapter.paragraphs {
+      margin = chapter_text.Passage { spans: [:words(" ")] }
+      paragraph.passages = [margin] + paragraph.passages + [margin]
+      for edit passage in paragraph.passages {
+        for edit span in passage.spans {
+          if edit span is :words(text) { text = with_drawn_gaps(text) }
+        }
+      }
+    }
+  }
+
+  source
+}
+
+test "a slip has the same corrections however either edition is spaced" (
+  audiences: [Audience; 3],
+  album: Album,
+  photo_changes: [PhotoChange; 4],
+  revision: Edits,
+) {
+  written = manuscript.first_draft(audiences).illustrated(album).revised([])
+  before = written.parsed()
+  after = written.with_photo_changes(photo_changes).revised(revision).parsed()
+  for reader in [ann, luis] {
+    expect slip_between(respaced(before), respaced(before), reader) is none
+    expect slip_between(respaced(before), after, reader) == slip_between(before, after, reader)
+
+    editions = [before, after, respaced(after)].map(
+      source => edition.assemble(source, source.households[reader])
+    )
+    expect changes.between(editions[0], editions[2]) == changes.between(editions[0], editions[1])
+  }
+}
+
+test "joining, splitting or respelling words needs a correction, wherever they are" {
+  changed = each("It'sso", "It's s o", "It's s\u{a0}o", "It's\u{200b}so", "It 'sso", "It’s so")
+  place = each("Calm", "My ship", "The Sea", "The Long Way", "Ruth Hale", "Ann")
+  memoirs = ["It's so", changed].map(
+    words => sample.illustrated(
+      [("sea", "Calm\n\n[[show boat]] My ship".replace(place, words))],
+      sample.illustrated_outline.replace(place, words),
+    )
+  )
+
+  expect slip_between(memoirs[0], memoirs[1], ann)?.contains(changed) == true
 }

@@ -21,13 +21,14 @@
 8. No slip is written from a receipt that differs from the printed book.
 9. A memoir that's still accepted gives exactly the same books as it did in earlier versions of the
    program, so that no order is replaced, and their receipts still give slips. One without
-   `title_photo` gives exactly the same slips too.
+   `title_photo` gives exactly the same slips too, but for rule 14.
 10. No book or slip shows or cites a photograph that's withheld from its reader, even on the title
     page, and changing its picture or caption never replaces their order.
 11. Every citation of a photograph gives the number that it has in that reader's book.
 12. A title picture changes nothing in a book after its title page.
 13. A book that was printed with a title picture still gets its slips after that picture is changed or
     removed.
+14. No slip corrects only spacing, and none misses a changed word.
 
 ## Other rules
 The owner has settled these:
@@ -68,8 +69,8 @@ And the rest:
   goes to the printer with it.
 - A title page with a picture starts higher up, and a long title shrinks the picture, so that the page
   doesn't run over and move the later pages' numbers.
-- `order` and `deliveries` call a printed book an earlier edition even if only its title picture
-  differs, though it needs no slip.
+- `order` and `deliveries` call a printed book an earlier edition even if only its title picture or its
+  spacing differs, though it needs no slip.
 - A rejected book or address holds up only its own household.
 - An outdated order is canceled before its replacement is uploaded, so if the new book is rejected,
   the household has no order until that's mended.
@@ -83,7 +84,10 @@ And the rest:
   order the same books twice.
 - Every command but `build` refuses to start if the printer doesn't list an order that has a receipt.
 - A failure to write a file exits with 3, even if running again won't help until the author mends it.
-- Rewrapping a paragraph or changing its spaces isn't a revision.
+- Rewrapping a paragraph or a caption, or changing its plain spaces or tabs, isn't a revision. Any other
+  change of spacing replaces queued orders.
+- On a slip, a zero-width space at either end of a word is only spacing. Inside a word, or in place of
+  the space between two, it needs a correction.
 - A slip has all the changes since its book was printed, in that book's chapter numbers. It gives a
   new chapter in full and cites it by its title, with a number if another new one has that title.
 - A slip gives photographs after its chapters. It names a new one's chapter, but no place in it. A

@@ -78,6 +78,10 @@ Capitals and all other punctuation have to match. So the title "What Did Walter 
 
 `build` and `order` warn of each .txt file directly in chapters/ that memoir.json doesn't list.
 
+A slip doesn't correct text that differs only in the kind or number of spaces between its words, or in
+spaces at its ends, whether it's a paragraph, a caption, a title or the title page. It does correct words
+that were joined or split. `order` still replaces a queued order if new spacing changes the book's file.
+
 Keep all of receipts/, which has the text of each book as it was ordered, and in receipts/pictures/ one
 copy of each picture that was. Slips can't be written without it. If a receipt isn't the book that was
 printed, `slips` says so, writes the other slips and exits with 1. The ids of chapters and photographs
@@ -185,13 +189,15 @@ Proved, of the slips:
   compared with that book.
 - That comparison finds any change to the title page's words, each new chapter and each changed chapter
   title. Its corrections turn each printed chapter's paragraphs into the current ones. It passes over
-  a chapter that was taken out.
+  a chapter that was taken out. Here and in captions, text is compared once its spacing is taken away.
+  That this takes away all of the spacing, and nothing else, is only tested.
 - It also finds each new photograph, changed picture and changed caption. It gives a printed photograph
   its printed number, and a new one a number past the printed book's last.
 - A slip is the same whatever a withheld chapter's title and words are, or a withheld photograph's
   picture and caption, now or as printed.
 - A slip says the same whichever photograph is on the title page, if any, now or as printed. But if
-  you've renamed a chapter's or a photograph's id, changing the title picture can bring on a needless slip.
+  you've renamed a chapter's or a photograph's id, changing the title picture or the spacing can bring
+  on a slip that gives it as new.
 
 Only tested:
 - Decoding memoir.json, finding each chapter's file, and reading its paragraphs and marks, with the

@@ -1,6 +1,7 @@
 // How the current edition differs from a printed one. The answer holds positions and no text, so
 // nothing that's made from it can repeat words that have since been withheld.
 import diff
+import unicode
 import ./chapter_text { Span }
 import ./edition { Chapter, Edition, Photo }
 
@@ -32,9 +33,18 @@ pub fn Changes.photo_number(self, index: Int) -> Int {
   @printed_photo_count + @photos[..index].count(kept => kept is none) + 1
 }
 
+// Spacing needs no correction, so this keeps only the words. A zero-width space alone doesn't part
+// two of them, since they'd be printed as one.
+fn wording(text: Str) -> Text {
+  unicode.words(text)
+    .map(word => "{unicode.trim_where(word, chapter_text.is_zero_width_space)}")
+    .filter(word => not word.is_empty())
+    .join(" ")
+}
+
 // A citation is compared by what it means, since the printed numbers are still right
 // for the printed book.
-fn comparable(spans: [Span]) -> Text { edition.paragraph_text(spans, cited => cited.mark()) }
+fn comparable(spans: [Span]) -> Text { wording(chapter_text.join(spans, cited => cited.mark())) }
 
 fn comparable_paragraphs(chapter: Chapter) -> List<Text> {
   chapter.paragraphs.map(spans => comparable(spans))
@@ -97,7 +107,7 @@ spec fn is_accounted_for(chapter: Chapter, kept: Kept?, printed: Edition) -> Boo
   found = kept else return every original in printed.chapters { original.id != chapter.id }
   original = printed.chapters.get(found.printed_number - 1) else return false
   original.id == chapter.id
-    and found.is_retitled == (original.title != chapter.title)
+    and found.is_retitled == (wording(original.title) != wording(chapter.title))
     and corrected(
       comparable_paragraphs(original),
       found.corrections,
@@ -112,7 +122,7 @@ fn compare_chapter(printed: Edition, chapter: Chapter) -> Kept? {
   original = printed.chapters[printed_number - 1]
   Kept {
     printed_number,
-    is_retitled: original.title != chapter.title,
+    is_retitled: wording(original.title) != wording(chapter.title),
     corrections: find_corrections(comparable_paragraphs(original), comparable_paragraphs(chapter)),
   }
 }
@@ -139,8 +149,8 @@ fn compare_photo(printed: Edition, photo: Photo) -> KeptPhoto? {
 
 pub fn between(printed: Edition, current: Edition) -> Changes {
   claim result.has_new_title_page
-    == ((printed.title, printed.author, printed.reader)
-      != (current.title, current.author, current.reader))
+    == ((wording(printed.title), wording(printed.author), wording(printed.reader))
+      != (wording(current.title), wording(current.author), wording(current.reader)))
 
   claim result.chapters.size == current.chapters.size
   claim every index, chapter in current.chapters {
@@ -154,9 +164,9 @@ pub fn between(printed: Edition, current: Edition) -> Changes {
   }
 
   Changes {
-    has_new_title_page: printed.title != current.title
-      or printed.author != current.author
-      or printed.reader != current.reader,
+    has_new_title_page: wording(printed.title) != wording(current.title)
+      or wording(printed.author) != wording(current.author)
+      or wording(printed.reader) != wording(current.reader),
     chapters: current.chapters.map(chapter => compare_chapter(printed, chapter)),
     photos: current.photos.map(photo => compare_photo(printed, photo)),
     printed_photo_count: printed.photos.size,

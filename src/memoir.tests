@@ -20,6 +20,20 @@ test "a syntax error gives its line once" {
   expect mistake_after(`"copies": 1,`, `"copies": 1`).count("line 11") == 1
 }
 
+test "a name that isn't allowed is given, with its own line once" {
+  (before, after, name, line) = each(
+    (`"copies": 1`, `"copys": 1`, "copys", 11),
+    (`"copies": 1`, `"copies": 1, "copys": 1`, "copys", 11),
+    (`"copies": 1`, "\"copys\":\n1", "copys", 11),
+    (`"author"`, `"autor"`, "autor", 2),
+    (`"author"`, `"écrivain"`, "écrivain", 2),
+    (`{"branches"`, `{"families"`, "families", 6),
+  )
+  message = mistake_after(before, after)
+  expect message.starts_with("memoir.json: line {line}: ")
+  expect message.contains(name) and message.count("line ") == 1
+}
+
 test "a misspelled branch is refused" {
   expect mistake_after(`{"branches": ["hale"]}`, `{"branches": ["hail"]}`)
     == `memoir.json: the chapter quarrel names the branch hail, which isn't in "branches"`

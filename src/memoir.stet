@@ -118,18 +118,26 @@ fn Outline.check_branches(self, owner: Str, branches: [Id]) {
   }
 }
 
+// An error's own text is meant for a log, and so leaves out any name that the author misspelled.
+fn explain(error: json.Error, source: Str) -> Text {
+  // A syntax error has no path, and its message gives the line already.
+  if error.path.is_empty() { return "{error}" }
+
+  // So does the reason for a name that isn't allowed.
+  reason = "{error.reason}"
+  if reason.starts_with("line ") and reason.cut_text(": ") is (line, some(rest)) {
+    return "{line}: \"{error.path}\": {rest}"
+  }
+
+  place = error.offset.map(offset => "line {scan.position(source, offset).line}: ") else ""
+  place + error.public_message()
+}
+
 fn parse_outline(source: Str) -> Outline {
   claim if succeeds { json.decode_strict<Outline>(source) == result }
 
   outline = json.decode_strict<Outline>(source) catch e {
-    // A syntax error has no path, and its message gives the line already.
-    place = if e.offset is some(offset) and not e.path.is_empty() {
-      "line {scan.position(source, offset).line}: "
-    } else {
-      ""
-    }
-
-    fail mistake_in_outline("{place}{e}")
+    fail mistake_in_outline(explain(e, source))
   }
 
   check_distinct("chapters", outline.chapters.map(chapter => chapter.id))

@@ -1084,6 +1084,16 @@ test "a picture that can't be printed stops every command, if some household get
   })
 }
 
+test "a NUL in a photograph's file name stops every command, and the photograph is named" {
+  with_photos(() => {
+    edit_outline("boat.png", each(`a\u0000b.jpg`, `\u0000`, `boat.png\u0000`))
+    if each(false, true) { rewrite("sea", "No chapter shows it now.") }
+    expect_every_command_to_stop(
+      `memoir.json: the "file" of the photograph boat has a NUL character, which no file's name can`
+    )
+  })
+}
+
 test "build and order warn once of a picture that would print blurred" {
   with_photos(() => {
     (width, height) = each((899, 600), (600, 899), (900, 1), (1, 900))

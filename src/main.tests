@@ -1094,6 +1094,18 @@ test "a NUL in a photograph's file name stops every command, and the photograph 
   })
 }
 
+test "whatever character spoils a file's name, the message leads to its photograph" {
+  with_photos(() => {
+    for code in 0..128 {
+      name = json.quote("ship{Char(u8(code))}.png")
+      write_file("memoir.json", sample.illustrated_outline.replace(`"boat.png"`, name))
+      run = run_command("build")
+      expect run.exit_code == 1
+      expect ["photos/ship", "photos[1]", "photograph boat"].any(lead => run.stderr.contains(lead))
+    }
+  })
+}
+
 test "build and order warn once of a picture that would print blurred" {
   with_photos(() => {
     (width, height) = each((899, 600), (600, 899), (900, 1), (1, 900))

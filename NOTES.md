@@ -65,6 +65,7 @@ And the rest:
 - A typed number isn't found through a soft hyphen or a zero-width space, and its entry in
   `plain_words` has to be as the message quotes it.
 - A photograph may have a chapter's id, or another photograph's file. Each has its own readers.
+- A slash or a NUL in a photograph's `file` is a mistake, even if nobody gets that photograph.
 - A picture's format and size come from its header, so damage further on isn't noticed. Its metadata
   goes to the printer with it.
 - A title page with a picture starts higher up, and a long title shrinks the picture, so that the page

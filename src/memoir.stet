@@ -154,6 +154,12 @@ fn parse_outline(source: Str) -> Outline {
   }
 
   for photo in outline.photos {
+    if photo.file.has('\0') {
+      fail mistake_in_outline(
+        "the \"file\" of the photograph {photo.id} has a NUL character, which no file's name can"
+      )
+    }
+
     if photo.readers is :branches(branches) {
       outline.check_branches("the photograph {photo.id}", branches)
     }

@@ -36,10 +36,13 @@ pub fn Changes.photo_number(self, index: Int) -> Int {
 // Spacing needs no correction, so this keeps only the words. A zero-width space alone doesn't part
 // two of them, since they'd be printed as one.
 fn wording(text: Str) -> Text {
-  unicode.words(text)
-    .map(word => "{unicode.trim_where(word, chapter_text.is_zero_width_space)}")
-    .filter(word => not word.is_empty())
-    .join(" ")
+  var words = List<Str>()
+  for typed in unicode.words(text) {
+    word = unicode.trim_where(typed, chapter_text.is_zero_width_space)
+    if not word.is_empty() { words.push(word) }
+  }
+
+  words.join(" ")
 }
 
 // A citation is compared by what it means, since the printed numbers are still right

@@ -224,8 +224,8 @@ its photographs has a place in it, any title picture is one of them, and each pi
 names.
 
 It has only run against stand-ins for a printer. One test has 100 households and 240,000 words.
-Another has 20 households and 50 pictures of 2 MB, where no command took over 0.6 GB of memory.
-slow/slow_line.py, which is run by hand, orders such an album over a slow line.
+Two more, in slow/, are run by hand. One has 20 households and 50 pictures of 2 MB, where no command took
+over 0.6 GB of memory. The other has ordered such an album at 0.5 Mbit/s, in 36 minutes.
 
 Neither proved nor tested: how a browser or the printer draws the pages. That a photograph is centered,
 and shares a page with its caption, rests on src/photo_style.html. The title picture's size and place,

@@ -1,6 +1,8 @@
 #!/usr/bin/env python3
 # Takes 20 households and 50 pictures of 2 MB each through every command of the built program, and
 # checks that none of them holds 2 GB of memory.
+# Run it in an empty folder, with the program's path in PROGRAM, a free port in PORT and that port's
+# http address in URL, as for a script in test/.
 import base64
 import json
 import os
@@ -54,8 +56,7 @@ def check_pictures_in(path, numbers):
 
 
 if shutil.disk_usage(".").free < 4 * 10**9:
-    pathlib.Path(os.environ["SKIP_FILE"]).write_text("the books need 4 GB of free disk")
-    sys.exit()
+    sys.exit("the books need 4 GB of free disk")
 
 os.mkdir("chapters")
 os.mkdir("photos")

@@ -130,6 +130,25 @@ Adding, changing or removing the title picture is a revision, so `order` replace
 that haven't reached the press. A printed book needs no correction for it, and no slip speaks of it. If
 the photograph's own picture changes, a slip gives that once, under its number.
 
+## Limits
+In the text and the pictures:
+- Single marks, as in `{ See [quarrel]. }`, are printed as typed, for every reader of that chapter. So
+  are "Ch. 3" and "Chapter III".
+- A withheld title isn't found inside text without spaces, such as Chinese.
+- The separators U+2028 and U+2029 don't end a paragraph.
+- A picture's format and size come from its header, so damage further on isn't noticed. Its metadata
+  goes to the printer with it.
+
+In the orders and the slips:
+- `order` in an old copy of the folder orders the old book, in place of the current one.
+- A second volume needs its own `id` in memoir.json, or it's taken for a revision of the first.
+- If the printer answers a cancellation with a 500, that cancellation waits for the next run.
+- If a queued order's receipt is lost, it isn't saved again, so that order can't get a slip.
+- Only `slips` removes a slip that gives a chapter which you've since withheld, so run it again before
+  you send any.
+- An order's id, which the printer chooses, can't have a slash.
+- The program has only run against stand-ins for a printer. A real one will need its own client.
+
 ## What's proved and what's tested
 Here an *edition* is what a household's book says, and its *file* is that laid out as HTML. The proofs
 don't show that your files are read rightly, that a book is laid out rightly or that a slip is worded
@@ -223,7 +242,7 @@ Checked at run time: a receipt that's read back only cites its own chapters and 
 its photographs has a place in it, any title picture is one of them, and each picture is the one that it
 names.
 
-It has only run against stand-ins for a printer. One test has 100 households and 240,000 words.
+One test has 100 households and 240,000 words.
 Two more, in slow/, are run by hand. One has 20 households and 50 pictures of 2 MB, where no command took
 over 0.6 GB of memory. The other has ordered such an album at 0.5 Mbit/s, in 36 minutes.
 

@@ -11,27 +11,22 @@ import random
 import resource
 import shutil
 import struct
-import subprocess
 import sys
-import time
 import zlib
 
 sys.dont_write_bytecode = True
-sys.path.insert(0, str(pathlib.Path(__file__).resolve().parent.parent / "sample"))
-import printer
+sys.path.insert(0, str(pathlib.Path(__file__).resolve().parent.parent / "test"))
+from harness import memoir, start_printer
 
 HOUSEHOLDS, PHOTOS, WIDTH, HEIGHT = 20, 50, 1000, 700
 
 
-def memoir(*arguments):
-    settings = {**os.environ, "PRINTER_URL": os.environ["URL"], "PRINTER_TOKEN": "placeholder-token"}
-    started = time.monotonic()
-    run = subprocess.run([os.environ["PROGRAM"], *arguments], env=settings, capture_output=True, text=True)
+def measured(*arguments):
+    output = memoir(*arguments)
     peak = resource.getrusage(resource.RUSAGE_CHILDREN).ru_maxrss * (1 if sys.platform == "darwin" else 1024)
-    print(f"{' '.join(arguments)}: {time.monotonic() - started:.1f} s, {peak // 10**6} MB at most so far")
-    assert (run.returncode, run.stderr) == (0, ""), run.stdout + run.stderr
+    print(f"  {peak // 10**6} MB at most so far")
     assert peak < 2 * 10**9
-    return run.stdout
+    return output
 
 
 def chunk(kind, data):
@@ -75,21 +70,21 @@ pathlib.Path("memoir.json").write_text(json.dumps({
     ],
 }))
 
-assert memoir("build").count(": 1 chapter, 50 photographs, with a title picture\n") == HOUSEHOLDS
+assert measured("build").count(": 1 chapter, 50 photographs, with a title picture\n") == HOUSEHOLDS
 check_pictures_in("editions/h0.html", [7, *range(PHOTOS)])
 shutil.rmtree("editions")
 
-printer.start(int(os.environ["PORT"]))
-memoir("order")
-assert [order["status"] for order in printer.orders.values()] == ["queued"] * HOUSEHOLDS
+orders = start_printer()
+measured("order")
+assert [order["status"] for order in orders.values()] == ["queued"] * HOUSEHOLDS
 
 # Every book reaches the press, and then every picture is changed.
-for order in printer.orders.values():
+for order in orders.values():
     order["status"] = "printing"
 
 take_pictures(2)
-assert memoir("order", "--dry-run").count("nothing to do") == HOUSEHOLDS
-assert memoir("deliveries").count("earlier") == HOUSEHOLDS
-assert memoir("slips").count(".html: print 1 copy\n") == HOUSEHOLDS
+assert measured("order", "--dry-run").count("nothing to do") == HOUSEHOLDS
+assert measured("deliveries").count("earlier") == HOUSEHOLDS
+assert measured("slips").count(".html: print 1 copy\n") == HOUSEHOLDS
 check_pictures_in("slips/h0-P1.html", range(PHOTOS))
 shutil.rmtree("slips")

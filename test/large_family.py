@@ -4,24 +4,12 @@
 import json
 import os
 import pathlib
-import subprocess
 import sys
-import time
 
 sys.dont_write_bytecode = True
-sys.path.insert(0, str(pathlib.Path(__file__).resolve().parent.parent / "sample"))
-import printer
+from harness import memoir, start_printer
 
 HOUSEHOLDS, CHAPTERS, BRANCHES = 100, 60, 5
-
-
-def memoir(*arguments):
-    settings = {**os.environ, "PRINTER_URL": os.environ["URL"], "PRINTER_TOKEN": "placeholder-token"}
-    started = time.monotonic()
-    run = subprocess.run([os.environ["PROGRAM"], *arguments], env=settings, stdout=subprocess.PIPE, text=True)
-    print(f"{' '.join(arguments)}: {time.monotonic() - started:.1f} s")
-    assert run.returncode == 0, run.stdout
-    return run.stdout
 
 
 # Chapters 1 to 5 are each for one branch, and the rest are for everyone.
@@ -62,23 +50,23 @@ for n in range(BRANCHES):
     for chapter in range(CHAPTERS):
         assert (f"marker{chapter}x" in html) == (branch_of(chapter) in (None, n)), (n, chapter)
 
-printer.start(int(os.environ["PORT"]))
+orders = start_printer()
 memoir("order")
-assert len(printer.orders) == HOUSEHOLDS
+assert len(orders) == HOUSEHOLDS
 
 # Half the books reach the press, and then the first branch's chapter is rewritten.
-for order in printer.orders.values():
+for order in orders.values():
     if int(order["reference"][1:]) % 2 == 0:
         order["status"] = "printing"
 
 write_chapter(1, "ducks")
 assert memoir("order", "--dry-run").count("would cancel") == 10
 memoir("order")
-canceled = {order["reference"] for order in printer.orders.values() if order["status"] == "canceled"}
+canceled = {order["reference"] for order in orders.values() if order["status"] == "canceled"}
 assert canceled == {f"h{n}" for n in range(5, HOUSEHOLDS, 10)}, canceled
 for n in range(HOUSEHOLDS):
     standing = [
-        order["job"]["copies"] for order in printer.orders.values()
+        order["job"]["copies"] for order in orders.values()
         if order["reference"] == f"h{n}" and order["status"] in ("queued", "printing")
     ]
     assert standing == [1 + n % 3], (n, standing)

@@ -14,11 +14,16 @@ import ./manuscript { Audience, Manuscript, Reader }
 import ./owner
 import ./plan { Job, Order }
 import ./sample
+import ./end_to_end/setup {
+  captions_in, change_title_photo, contents_of, edit_outline, expect_everyone_served, reminder,
+  rewrite, set_title_photo, with_mule, with_orders, with_photos, with_printed_photos,
+  with_printed_title_photo, withhold_will,
+}
 
 with scenarios
 with Peers = FakePrinter.new()
 
-fn with_memoir(story: fn()) {
+pub fn with_memoir(story: fn()) {
   settings: [Str] = ["PRINTER_URL={peer_address("printer")}", "PRINTER_TOKEN=placeholder-token"]
   scenarios.run(
     main,
@@ -26,56 +31,16 @@ fn with_memoir(story: fn()) {
     settings: settings,
     files: [("memoir.json", sample.outline)],
     () => {
-      for id in ["farm", "quarrel", "sea"] { rewrite(id, sample.chapter_source(id)) }
+      for id in ["farm", "quarrel", "sea"] {
+        write_file("chapters/{id}.txt", sample.chapter_source(id))
+      }
+
       story()
     },
   )
 }
 
-fn contents_of(path: Str) -> Text { read_file(path) else panic("there's no {path}") }
-
-fn rewrite(chapter: Str, source: Str) { write_file("chapters/{chapter}.txt", source) }
-
-fn edit_outline(before: Str, after: Str) {
-  outline = contents_of("memoir.json")
-  expect outline.contains(before)
-  write_file("memoir.json", outline.replace(before, after))
-}
-
 // ## Building
-
-test "build writes each household's edition" {
-  with_memoir(() => {
-    expect run_command("build")
-      == CommandResult { stdout: "editions/ann.html: 3 chapters\neditions/luis.html: 2 chapters\n" }
-    expect contents_of("editions/ann.html").contains("Walter")
-    expect not contents_of("editions/luis.html").contains("Walter")
-  })
-}
-
-test "build removes the edition of a household that's gone" {
-  with_memoir(() => {
-    _ = run_command("build")
-    edit_outline(`"luis"`, `"lou"`)
-    expect run_command("build").exit_code == 0
-    expect read_file("editions/luis.html") is none and read_file("editions/lou.html") is not none
-  })
-}
-
-test "build and slips leave the author's own files alone" {
-  with_memoir(() => {
-    path = each(
-      "editions/ann.txt",
-      "editions/cover.html",
-      "editions/old.html/ann.html",
-      "slips/letter.html",
-      "slips/cover letter.txt",
-    )
-    write_file(path, "Mine.")
-    expect run_command("build").exit_code == 0 and run_command("slips").exit_code == 0
-    expect read_file(path) == "Mine."
-  })
-}
 
 test "a mistake in the memoir stops the build before it writes anything" {
   with_memoir(() => {
@@ -91,9 +56,6 @@ test "a mistake in the memoir stops the build before it writes anything" {
     }
   })
 }
-
-const reminder: Text = "Any orders already placed may still be printed as they are. "
-  + "Run `memoir order` again once the memoir is ready.\n"
 
 fn expect_every_command_to_stop(message: Str) {
   since = checkpoint()
@@ -196,14 +158,6 @@ test "build warns of a chapter's file that isn't listed, and goes on" {
 }
 
 // ## Ordering
-
-// Starts with P1 queued for Ann, and P2 for Luis.
-fn with_orders(story: fn()) {
-  with_memoir(() => {
-    expect run_command("order").exit_code == 0
-    story()
-  })
-}
 
 test "each household's own edition is ordered once it has passed its check" {
   with_memoir(() => {
@@ -644,15 +598,6 @@ test "losing the receipts doesn't order anything again" {
 
 // ## Ordering when things go wrong. The fake printer checks the rules at each call.
 
-fn expect_everyone_served(words: Str) {
-  expect run_command("order").exit_code == 0
-  expect Peers.copies_for("ann").size == 2 and Peers.copies_for("luis").size == 1
-  expect (Peers.copies_for("ann") + Peers.copies_for("luis")).all(html => html.contains(words))
-  for order in Peers.orders.filter(order => order.status is :queued) {
-    expect contents_of("receipts/{order.id}.json").contains(words)
-  }
-}
-
 test "whatever fails in a first order, each household gets its copies once" {
   set_time_limit(120s)
   with_memoir(() => {
@@ -985,30 +930,6 @@ test "build and order warn once of each photograph that no chapter shows" {
   })
 }
 
-// The farm shows a mule, which is only for a branch that has no household, and has no file.
-fn with_mule(story: fn()) {
-  with_memoir(() => {
-    edit_outline(
-      `["hale", "ortiz"]`,
-      `["hale", "ortiz", "moss"], `
-        + `"photos": [{"id": "mule", "file": "mule.jpg", "readers": {"branches": ["moss"]}}]`,
-    )
-    rewrite("farm", "We kept forty geese.\n\n[[show mule]] Our mule, who is also in [[quarrel]].\n")
-    story()
-  })
-}
-
-test "a photograph that nobody gets isn't read, counted or cited" {
-  with_mule(() => {
-    rewrite("sea", `I sailed in May.{{ I missed the beast in [[photo mule]].}}`)
-    expect run_command("build")
-      == CommandResult { stdout: "editions/ann.html: 3 chapters\neditions/luis.html: 2 chapters\n" }
-    expect not ["mule", "beast", "figure"].any(
-      word => contents_of("editions/ann.html").contains(word)
-    )
-  })
-}
-
 test "a mistake with a photograph stops every command, even if nobody gets it" {
   with_mule(() => {
     (sea, problem) = each(
@@ -1028,36 +949,6 @@ test "a mistake with a photograph stops every command, even if nobody gets it" {
     )
     rewrite("sea", sea)
     expect_every_command_to_stop("chapters/sea.txt, paragraph at line {problem}")
-  })
-}
-
-// The farm ends with the will, which only Ann may see, and the sea begins with the boat.
-fn with_photos(story: fn()) {
-  with_memoir(() => {
-    write_file("memoir.json", sample.illustrated_outline)
-    for name in ["will.jpg", "boat.png"] { write_file("photos/{name}", sample.picture_file(name)) }
-    rewrite("farm", sample.chapter_source("farm") + "\n\n[[show will]] The deed.")
-    rewrite(
-      "sea",
-      `[[show boat]] My ship.{{ Compare [[photo will]].}}` + "\n\n" + sample.chapter_source("sea"),
-    )
-    story()
-  })
-}
-
-fn captions_in(path: Str) -> List<Text> {
-  manuscript.visible_lines(contents_of(path)).filter(line => line.starts_with("Photograph "))
-}
-
-test "build counts each book's photographs" {
-  with_photos(() => {
-    expect run_command("build") == CommandResult {
-      stdout: "editions/ann.html: 3 chapters, 2 photographs\neditions/luis.html: 2 chapters, 1 photograph\n",
-    }
-
-    expect captions_in("editions/ann.html")
-      == ["Photograph 1. The deed.", "Photograph 2. My ship. Compare Photograph 1."]
-    expect captions_in("editions/luis.html") == ["Photograph 1. My ship."]
   })
 }
 
@@ -1157,20 +1048,6 @@ test "a large book's upload can take over five minutes" {
     Peers.set_upload_time(305s)
     expect_everyone_served("My ship")
   })
-}
-
-// Starts with P1 shipped to Ann, and P2 to Luis.
-fn with_printed_photos(story: fn()) {
-  with_photos(() => {
-    expect run_command("order").exit_code == 0
-    for id in ["P1", "P2"] { Peers.set_status(id, :shipped) }
-    story()
-  })
-}
-
-fn withhold_will() {
-  edit_outline(`jpg", "readers": {"branches": ["hale"]}`, `jpg", "readers": {"branches": []}`)
-  remove_file("photos/will.jpg")
 }
 
 const news_of_will: Str = "ann: order P1 was printed with the photograph will, which is no longer in that edition. No slip mentions it\n"
@@ -1298,10 +1175,6 @@ test "a receipt whose photographs aren't those printed gives no slip, and holds 
 
 // ## The title picture
 
-fn set_title_photo(id: Str) {
-  edit_outline(`"author"`, "\"title_photo\": \"{id}\", \"author\"")
-}
-
 test "a title picture that's unknown, or that no chapter shows, stops every command" {
   with_memoir(() => {
     (has_photos, id, problem) = each(
@@ -1321,22 +1194,6 @@ test "a title picture that can't be printed stops every command" {
     write_file("photos/boat.png", "not a picture\n")
     expect_every_command_to_stop("photos/boat.png isn't a JPEG or PNG picture")
   })
-}
-
-test "build says which books have a title picture, and counts its photograph once" {
-  with_photos(() => {
-    (id, for_luis) = each(("boat", ", with a title picture"), ("will", ""))
-    set_title_photo(id)
-    expect run_command("build") == CommandResult {
-      stdout: "editions/ann.html: 3 chapters, 2 photographs, with a title picture\n"
-        + "editions/luis.html: 2 chapters, 1 photograph{for_luis}\n",
-    }
-  })
-}
-
-fn change_title_photo(before: Str, after: Str?) {
-  edit_outline("\"title_photo\": \"{before}\", ", "")
-  if after is some(id) { set_title_photo(id) }
 }
 
 test "a title picture is built, changed and removed, and no slip speaks of it" {
@@ -1397,16 +1254,6 @@ test "adding, retaking or removing a title picture replaces only the orders that
   })
 }
 
-// Starts with P1 shipped to Ann, with the will on its title page.
-fn with_printed_title_photo(story: fn()) {
-  with_photos(() => {
-    set_title_photo("will")
-    expect run_command("order").exit_code == 0
-    Peers.set_status("P1", :shipped)
-    story()
-  })
-}
-
 test "a book still gets its slip once its title picture is withheld, and that file is gone" {
   with_printed_title_photo(() => {
     withhold_will()
@@ -1433,41 +1280,6 @@ test "a receipt whose title picture isn't the one printed gives no slip" {
 }
 
 // ## Drawn files
-
-table Affix  | text: Str {
-  nothing    | ""
-  word       | "old"
-  spaced     | " sent "
-  hyphenated | "-2-"
-  capital    | "P1"
-}
-
-test "nothing is removed that the program couldn't have written under that name" (
-  prefix: Affix,
-  suffix: Affix,
-  is_copy: Bool,
-) {
-  with_orders(() => {
-    Peers.set_status("P1", :shipped)
-    rewrite("sea", "I flew.")
-    expect run_command("build").exit_code == 0 and run_command("slips").exit_code == 0
-
-    edition_path = "editions/{prefix.text}ann{suffix.text}.html"
-    slip_path = "slips/{prefix.text}ann-P1{suffix.text}.txt"
-    edition_text = if is_copy { contents_of("editions/ann.html") } else { "<!doctype html>\nMine." }
-    slip_text = if is_copy { contents_of("slips/ann-P1.txt") } else { "Mine." }
-    write_file(edition_path, edition_text)
-    write_file(slip_path, slip_text)
-
-    // Ann's edition and her slip are now left over.
-    edit_outline(`"ann"`, `"anne"`)
-    expect run_command("build").exit_code == 0 and run_command("slips").exit_code == 1
-
-    is_like_an_id = [prefix, suffix].all(affix => affix is not :spaced | :capital)
-    expect read_file(edition_path) == if is_copy and is_like_an_id { none } else { edition_text }
-    expect read_file(slip_path) == if slip_path == "slips/ann-P1.txt" { none } else { slip_text }
-  })
-}
 
 table Encoding | unit_size: Int | is_big_endian: Bool {
   utf8         | 1              | false

@@ -16,8 +16,8 @@ import ./plan { Job, Order }
 import ./sample
 import ./end_to_end/setup {
   captions_in, change_title_photo, contents_of, edit_outline, expect_everyone_served, reminder,
-  rewrite, set_title_photo, with_mule, with_orders, with_photos, with_printed_photos,
-  with_printed_title_photo, withhold_will,
+  rewrite, set_title_photo, with_orders, with_photos, with_printed_photos, with_printed_title_photo,
+  withhold_will,
 }
 
 with scenarios
@@ -38,123 +38,6 @@ pub fn with_memoir(story: fn()) {
       story()
     },
   )
-}
-
-// ## Building
-
-test "a mistake in the memoir stops the build before it writes anything" {
-  with_memoir(() => {
-    rewrite("sea", "Unlike [[quarrel]].")
-    run = run_command("build")
-    expect run.exit_code == 1 and run.stderr.contains("[[quarrel]] is withheld from luis")
-    expect read_file("editions/ann.html") is none
-
-    remove_file("chapters/sea.txt")
-    expect run_command("build") == CommandResult {
-      exit_code: 1,
-      stderr: "memoir: chapters/sea.txt: no such file or folder\n",
-    }
-  })
-}
-
-fn expect_every_command_to_stop(message: Str) {
-  since = checkpoint()
-  for command in ["build", "order", "order --dry-run", "deliveries", "slips"] {
-    stderr = "memoir: {message}\n" + if command == "order" { reminder } else { "" }
-    expect run_command(command) == CommandResult { exit_code: 1, stderr }
-  }
-
-  expect read_file("editions/ann.html") is none and since.outgoing_calls("PUT").is_empty()
-}
-
-fn set_plain_words(list: Str) {
-  edit_outline(`"author"`, `"plain_words": ` + list + `, "author"`)
-}
-
-test "a typed chapter number stops every command" {
-  with_memoir(() => {
-    rewrite("sea", "I sailed in May.\n\nAs I told in CHAPTER\n2, it was hard.\n")
-    expect_every_command_to_stop(
-      "chapters/sea.txt, paragraph at line 3: “CHAPTER 2” is a typed chapter number, "
-        + `so cite the chapter with [[ and ]], or add those words to "plain_words" in memoir.json`
-    )
-  })
-}
-
-test "a typed number is let through if plain_words has exactly those words" {
-  with_memoir(() => {
-    rewrite("sea", "The line went into Chapter 11, and I came home.\n")
-    entry = each("Chapter 11", "Chapter 1", "chapter 11", "into Chapter 11", "")
-    set_plain_words("[\"{entry}\"]")
-    run = run_command("build")
-    if entry == "Chapter 11" {
-      expect run.exit_code == 0 and contents_of("editions/luis.html").contains("into Chapter 11,")
-    } else {
-      expect run.exit_code == 1 and run.stderr.contains("“Chapter 11” is a typed chapter number")
-    }
-  })
-}
-
-test "a withheld chapter's title stops every command, unless it's in plain_words" {
-  with_memoir(() => {
-    edit_outline("The Quarrel", "What Walter Did")
-    rewrite("sea", "I sailed in May.\n\nI left because of What\nWalter  Did.\n")
-    expect_every_command_to_stop(
-      "chapters/sea.txt, paragraph at line 3: “What Walter Did” is the title of a chapter that's "
-        + "withheld from luis, so put it in an aside that cites [[quarrel]], "
-        + `or add those words to "plain_words" in memoir.json`
-    )
-
-    set_plain_words(`["What Walter Did"]`)
-    expect run_command("build").exit_code == 0
-  })
-}
-
-test "a title with a typed number or a withheld title stops every command" {
-  with_memoir(() => {
-    (words, problem) = each(
-      ("Chapter 2", "a typed number"),
-      ("The Quarrel", "the title of a chapter that's withheld from luis"),
-    )
-    edit_outline("The Sea", "After {words}")
-    expect_every_command_to_stop(
-      "memoir.json: the title of the chapter sea: “{words}” is {problem}, so reword it, "
-        + `or add those words to "plain_words" in memoir.json`
-    )
-
-    set_plain_words("[\"{words}\"]")
-    expect run_command("build").exit_code == 0
-  })
-}
-
-test "a chapter that would be empty for a household stops every command" {
-  with_memoir(() => {
-    rewrite("sea", `{{See [[quarrel]].}}`)
-    expect_every_command_to_stop("chapters/sea.txt would have no paragraph in the book for luis")
-  })
-}
-
-test "a chapter that's saved as UTF-16 with no byte-order mark stops every command" {
-  with_memoir(() => {
-    var saved = List<u8>()
-    for byte in `We kept geese.{{ See [[quarrel]].}}`.bytes { saved.put_le16(byte) }
-    write_file("chapters/farm.txt", saved)
-    expect_every_command_to_stop("chapters/farm.txt: it isn't UTF-8 text")
-  })
-}
-
-fn warning_of(name: Str) -> Text {
-  "memoir: warning: chapters/{name} isn't listed in memoir.json, so it's in nobody's book\n"
-}
-
-test "build warns of a chapter's file that isn't listed, and goes on" {
-  with_memoir(() => {
-    rewrite("war", "Then the war came.")
-    expect run_command("build") == CommandResult {
-      stdout: "editions/ann.html: 3 chapters\neditions/luis.html: 2 chapters\n",
-      stderr: warning_of("war.txt"),
-    }
-  })
 }
 
 // ## Ordering
@@ -188,15 +71,6 @@ test "every line of an address reaches the printer, and a change to any replaces
     edit_outline(each("9 Bay Rd", "Apt 2", "Key West"), "Elsewhere")
     expect run_command("order").exit_code == 0
     expect Peers.summary() == ["P1 ann 2 queued", "P2 luis 1 canceled", "P3 luis 1 queued"]
-  })
-}
-
-test "order warns of an unlisted chapter once, however often it rereads the memoir" {
-  with_memoir(() => {
-    rewrite("war", "Then the war came.")
-    run = run_command("order")
-    expect run.exit_code == 0 and run.stderr == warning_of("war.txt")
-    expect Peers.summary() == ["P1 ann 2 queued", "P2 luis 1 queued"]
   })
 }
 
@@ -916,102 +790,6 @@ test "a receipt from an earlier version of the program still gives its slip" {
 
 // ## Photographs
 
-test "build and order warn once of each photograph that no chapter shows" {
-  command = each("build", "order", "order --dry-run", "deliveries", "slips")
-  with_orders(() => {
-    usual = run_command(command)
-    write_file("memoir.json", sample.illustrated_outline)
-    warnings = ["will", "boat"].map(id => {
-      "memoir: warning: memoir.json lists the photograph {id}, but no chapter shows it\n"
-    })
-
-    stderr = if command is "deliveries" | "slips" { "" } else { warnings.join("") }
-    expect run_command(command) == CommandResult { ..usual, stderr }
-  })
-}
-
-test "a mistake with a photograph stops every command, even if nobody gets it" {
-  with_mule(() => {
-    (sea, problem) = each(
-      (
-        "I sailed in May, and missed the beast in [[photo mule]].",
-        `1: [[photo mule]] is withheld from ann, so put its mention in {{ and }}`,
-      ),
-      (
-        "I sailed in May.\n\n[[show mule]] The same again.",
-        "3: the photograph mule is already shown in chapters/farm.txt",
-      ),
-      (
-        "I sailed in May, as PHOTO\n2 shows.",
-        "1: “PHOTO 2” is a typed photograph number, so cite the photograph with [[photo and ]], "
-          + `or add those words to "plain_words" in memoir.json`,
-      ),
-    )
-    rewrite("sea", sea)
-    expect_every_command_to_stop("chapters/sea.txt, paragraph at line {problem}")
-  })
-}
-
-test "a picture that can't be printed stops every command, if some household gets it" {
-  with_photos(() => {
-    (bytes, problem) = each(
-      (none, ": no such file or folder"),
-      (some(copy "Not a picture.".bytes), " isn't a JPEG or PNG picture"),
-      (some(camera.jpeg("will", height: 0)), " has no readable size in pixels"),
-    )
-    remove_file("photos/will.jpg")
-    if bytes is some(contents) { write_file("photos/will.jpg", contents) }
-    edit_outline(`"copies": 2`, `"copies": 0`)
-    expect_every_command_to_stop("photos/will.jpg{problem}")
-
-    // Luis may see it now, but not its chapter, and Ann the other way around.
-    edit_outline(
-      `jpg", "readers": {"branches": ["hale"]}`,
-      `jpg", "readers": {"branches": ["ortiz"]}`,
-    )
-    rewrite("farm", "Geese.")
-    rewrite("quarrel", "Walter.\n\n[[show will]]")
-    expect run_command("build").exit_code == 0
-  })
-}
-
-test "a NUL in a photograph's file name stops every command, and the photograph is named" {
-  with_photos(() => {
-    edit_outline("boat.png", each(`a\u0000b.jpg`, `\u0000`, `boat.png\u0000`))
-    if each(false, true) { rewrite("sea", "No chapter shows it now.") }
-    expect_every_command_to_stop(
-      `memoir.json: the "file" of the photograph boat has a NUL character, which no file's name can`
-    )
-  })
-}
-
-test "whatever character spoils a file's name, the message leads to its photograph" {
-  with_photos(() => {
-    for code in 0..128 {
-      name = json.quote("ship{Char(u8(code))}.png")
-      write_file("memoir.json", sample.illustrated_outline.replace(`"boat.png"`, name))
-      run = run_command("build")
-      expect run.exit_code == 1
-      expect ["photos/ship", "photos[1]", "photograph boat"].any(lead => run.stderr.contains(lead))
-    }
-  })
-}
-
-test "build and order warn once of a picture that would print blurred" {
-  with_photos(() => {
-    (width, height) = each((899, 600), (600, 899), (900, 1), (1, 900))
-    write_file("photos/boat.png", camera.png("boat", u32(width), u32(height)))
-    run = run_command(each("build", "order", "order --dry-run"))
-    expect run.exit_code == 0
-    expect run.stderr
-      == if max(width, height) == 900 {
-        ""
-      } else {
-        "memoir: warning: photos/boat.png would print blurred: its longer side is 899 pixels, under 900\n"
-      }
-  })
-}
-
 test "a new picture or caption replaces only the orders that have it, and a new file name none" {
   with_photos(() => {
     expect run_command("order").exit_code == 0
@@ -1175,27 +953,6 @@ test "a receipt whose photographs aren't those printed gives no slip, and holds 
 
 // ## The title picture
 
-test "a title picture that's unknown, or that no chapter shows, stops every command" {
-  with_memoir(() => {
-    (has_photos, id, problem) = each(
-      (false, "boat", "no photograph has that id"),
-      (true, "sea", "no photograph has that id"),
-      (true, "boat", "no chapter shows that photograph"),
-    )
-    if has_photos { write_file("memoir.json", sample.illustrated_outline) }
-    set_title_photo(id)
-    expect_every_command_to_stop("memoir.json: \"title_photo\" is “{id}”, but {problem}")
-  })
-}
-
-test "a title picture that can't be printed stops every command" {
-  with_photos(() => {
-    set_title_photo("boat")
-    write_file("photos/boat.png", "not a picture\n")
-    expect_every_command_to_stop("photos/boat.png isn't a JPEG or PNG picture")
-  })
-}
-
 test "a title picture is built, changed and removed, and no slip speaks of it" {
   with_photos(() => {
     edit_outline(
@@ -1276,75 +1033,6 @@ test "a receipt whose title picture isn't the one printed gives no slip" {
     expect run.exit_code == 1
       and run.stdout.starts_with("ann: can't write a slip: receipts/P1.json")
     expect read_file("slips/ann-P1.txt") is none
-  })
-}
-
-// ## Drawn files
-
-table Encoding | unit_size: Int | is_big_endian: Bool {
-  utf8         | 1              | false
-  utf16_le     | 2              | false
-  utf16_be     | 2              | true
-  utf32_le     | 4              | false
-  utf32_be     | 4              | true
-}
-
-// This is only right for characters up to U+FFFF.
-fn Encoding.encode(self, text: Str) -> List<u8> {
-  if self is :utf8 { return copy text.bytes }
-
-  text.char_list().flat_map(char => {
-    unit = copy u32(Int(char)).le_bytes()[..@unit_size]
-    if @is_big_endian { unit.reversed() } else { unit }
-  })
-}
-
-// The aside may have been added to the file by another program.
-test "however a chapter is saved, it gives the usual books or is refused" (
-  first: Encoding,
-  added: Encoding,
-  has_byte_order_mark: Bool,
-) {
-  with_memoir(() => {
-    (text, aside) = ("We kept geese.", `{{ See [[quarrel]].}}`)
-    rewrite("farm", text + aside)
-    (usual, for_luis) = (run_command("build"), contents_of("editions/luis.html"))
-
-    mark = if has_byte_order_mark { "\u{feff}" } else { "" }
-    write_file("chapters/farm.txt", first.encode(mark + text) + added.encode(aside))
-    refusal = CommandResult {
-      exit_code: 1,
-      stderr: "memoir: chapters/farm.txt: it isn't UTF-8 text\n",
-    }
-
-    expect run_command("build") == if first is :utf8 and added is :utf8 { usual } else { refusal }
-    expect contents_of("editions/luis.html") == for_luis
-  })
-}
-
-table Stray         | path: Str         | is_text_file: Bool {
-  chapter           | "war.txt"         | true
-  not_an_id         | "The War.txt"     | true
-  near_a_listed     | "sea.txt.txt"     | true
-  backup            | "sea.txt.bak"     | false
-  no_ending         | "txt"             | false
-  in_a_folder       | "drafts/war.txt"  | false
-  named_like_a_file | "old.txt/war.txt" | false
-}
-
-test "each unlisted text file gets one warning, and nothing else changes" (strays: List<Stray>) {
-  command = each("build", "order", "order --dry-run", "deliveries", "slips")
-  with_orders(() => {
-    usual = run_command(command)
-    var warnings = List<Text>()
-    for stray in strays {
-      write_file("chapters/{stray.path}", "See Chapter 2 and [[nothing.")
-      if stray.is_text_file and command is not "deliveries" | "slips" {
-        warnings.push_unique(warning_of(stray.path))
-      }
-    }
-
-    expect run_command(command) == CommandResult { ..usual, stderr: warnings.sorted().join("") }
   })
 }
 

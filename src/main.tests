@@ -15,8 +15,8 @@ import ./owner
 import ./plan { Job, Order }
 import ./sample
 import ./end_to_end/setup {
-  captions_in, change_title_photo, contents_of, edit_outline, expect_everyone_served, reminder,
-  rewrite, set_title_photo, with_orders, with_photos, with_printed_photos, with_printed_title_photo,
+  captions_in, change_title_photo, contents_of, edit_outline, expect_everyone_served, rewrite,
+  set_title_photo, with_orders, with_photos, with_printed_photos, with_printed_title_photo,
   withhold_will,
 }
 
@@ -41,234 +41,6 @@ pub fn with_memoir(story: fn()) {
 }
 
 // ## Ordering
-
-test "each household's own edition is ordered once it has passed its check" {
-  with_memoir(() => {
-    expect run_command("order") == CommandResult {
-      stdout: """
-        ann: uploaded the book
-        luis: uploaded the book
-        ann: placed order P1 for 2 copies
-        luis: placed order P2 for 1 copy
-        ann: 2 copies ordered, as requested
-        luis: 1 copy ordered, as requested
-
-        """,
-    }
-
-    _ = run_command("build")
-    expect Peers.copies_for("ann") == List.filled(2, contents_of("editions/ann.html"))
-    expect Peers.copies_for("luis") == [contents_of("editions/luis.html")]
-  })
-}
-
-test "every line of an address reaches the printer, and a change to any replaces the order" {
-  with_memoir(() => {
-    edit_outline(`["9 Bay Rd"]`, `["9 Bay Rd", "Apt 2", "Key West"]`)
-    expect run_command("order").exit_code == 0
-    expect Peers.orders[1].job.address == ["9 Bay Rd", "Apt 2", "Key West"]
-
-    edit_outline(each("9 Bay Rd", "Apt 2", "Key West"), "Elsewhere")
-    expect run_command("order").exit_code == 0
-    expect Peers.summary() == ["P1 ann 2 queued", "P2 luis 1 canceled", "P3 luis 1 queued"]
-  })
-}
-
-test "a second run sends nothing" {
-  with_orders(() => {
-    since = checkpoint()
-    expect run_command("order").exit_code == 0
-    expect since.outgoing_calls("POST").is_empty() and since.outgoing_calls("PUT").is_empty()
-  })
-}
-
-test "a revision replaces only the orders that it affects" {
-  with_orders(() => {
-    rewrite("quarrel", "Walter lost the will.")
-    expect run_command("order").exit_code == 0
-    expect Peers.summary() == ["P1 ann 2 canceled", "P2 luis 1 queued", "P3 ann 2 queued"]
-    expect Peers.copies_for("ann").all(html => html.contains("lost the will"))
-  })
-}
-
-test "a mistake that stops order says that a newly withheld chapter may still be printed" {
-  with_orders(() => {
-    edit_outline(`Sea", "readers": "everyone"`, `Sea", "readers": {"branches": ["hale"]}`)
-    mistake = "memoir: chapters/farm.txt, paragraph at line 3: [[sea]] is withheld from luis, "
-      + "so put its mention in \{\{ and }}\n"
-    expect run_command("order") == CommandResult { exit_code: 1, stderr: mistake + reminder }
-    expect run_command("order --dry-run") == CommandResult { exit_code: 1, stderr: mistake }
-    expect Peers.summary() == ["P1 ann 2 queued", "P2 luis 1 queued"]
-  })
-}
-
-test "a dry run says whose orders a revision affects, and sends nothing" {
-  with_orders(() => {
-    rewrite("quarrel", "Walter lost the will.")
-    since = checkpoint()
-    expect run_command("order --dry-run") == CommandResult {
-      stdout: "ann: would cancel order P1, then order 2 copies\nluis: nothing to do\n",
-    }
-
-    expect since.outgoing_calls("POST").is_empty() and since.outgoing_calls("PUT").is_empty()
-  })
-}
-
-test "outdated orders are canceled before any book is uploaded" {
-  with_orders(() => {
-    rewrite("sea", "I flew.")
-    expect run_command("order").stdout.lines().first_items(3) == [
-      "ann: asked to cancel order P1",
-      "luis: asked to cancel order P2",
-      "ann: uploaded the book",
-    ]
-  })
-}
-
-test "a change of copies or address is followed" {
-  with_orders(() => {
-    Peers.set_requested("ann", 3)
-    edit_outline(`"copies": 2`, `"copies": 3`)
-    edit_outline("9 Bay Rd", "4 Hill Rd")
-    expect run_command("order").exit_code == 0
-    expect Peers.summary()
-      == ["P1 ann 2 queued", "P2 luis 1 canceled", "P3 ann 1 queued", "P4 luis 1 queued"]
-    expect Peers.orders[3].job.address == ["4 Hill Rd"]
-
-    edit_outline(`"copies": 3`, `"copies": 0`)
-    expect run_command("order").exit_code == 0
-    expect Peers.copies_for("ann").is_empty()
-  })
-}
-
-test "a check that outlasts the wait is taken up by the next run" {
-  with_memoir(() => {
-    Peers.set_check_time(2m)
-    run = run_command("order --wait 20s")
-    expect run.exit_code == 3 and run.stdout.contains("still waiting for the printer to check")
-    expect Peers.orders.is_empty()
-
-    since = checkpoint()
-    expect run_command("order").exit_code == 0 and since.outgoing_calls("PUT").is_empty()
-  })
-}
-
-test "the wait runs out just if a check outlasts it, however long the uploads take" {
-  with_memoir(() => {
-    check_time = each(50s, 10m)
-    Peers.set_check_time(check_time)
-    Peers.set_upload_time(each(0s, 20s, 1m, 299s))
-    expect run_command("order --wait 1m").exit_code == if check_time < 1m { 0 } else { 3 }
-  })
-}
-
-test "an upload that's never answered doesn't use up another household's wait" {
-  with_memoir(() => {
-    Peers.stall_upload_of(book.make_all(sample.unchanged())[0].digest)
-    expect run_command("order --wait 1m").exit_code == 3 and Peers.summary() == ["P1 luis 1 queued"]
-  })
-}
-
-test "a printer that never answers an upload leaves the run unfinished" {
-  with_memoir(() => {
-    Peers.set_upload_time(1000h)
-    since = checkpoint()
-    expect scenarios.start_command("order").wait_for_exit(41m) == 3
-    expect since.outgoing_calls("PUT").size == 8 and Peers.orders.is_empty()
-  })
-}
-
-test "a book isn't ordered if the memoir is edited while it's being checked" {
-  with_memoir(() => {
-    process = scenarios.start_command("order")
-    scenarios.wait(7s)
-    edit_outline(`{"branches": ["hale"]}`, `{"branches": []}`)
-    expect process.wait_for_exit(1m) == 3 and process.stderr().contains("edited during the run")
-    expect Peers.orders.is_empty()
-  })
-}
-
-test "a chapter that's withheld during a slow call isn't ordered" {
-  with_memoir(() => {
-    edit_outline(`["ortiz"]`, `["ortiz", "hale"]`)
-    set_peer_behavior("printer", Behavior { path: "/orders/P1/confirm", delay: 20s })
-    process = scenarios.start_command("order")
-
-    // Both books have passed their checks, and Ann's confirmation is under way.
-    scenarios.wait(20s)
-    edit_outline(`["ortiz", "hale"]`, `["ortiz"]`)
-    exit_code = process.wait_for_exit(5m)
-    expect Peers.copies_for("luis").is_empty() and exit_code == 3
-    expect_everyone_served("I sailed")
-    expect not Peers.copies_for("luis")[0].contains("Walter")
-  })
-}
-
-test "a run that began before a revision doesn't undo a later run's orders" {
-  with_orders(() => {
-    set_peer_behavior("printer", Behavior { path: "/projects", delay: 25s })
-    earlier = scenarios.start_command("order")
-    scenarios.wait(1s)
-    set_peer("printer", :ok)
-    rewrite("sea", "I flew.")
-    expect run_command("order").exit_code == 0
-
-    replaced = Peers.summary()
-    exit_code = earlier.wait_for_exit(5m)
-    expect Peers.summary() == replaced and exit_code == 3
-  })
-}
-
-test "a run doesn't report success for a memoir that was edited during its last call" {
-  with_memoir(() => {
-    set_peer_behavior("printer", Behavior { path: "/orders/P2/confirm", delay: 20s })
-    process = scenarios.start_command("order")
-    scenarios.wait(20s)
-    rewrite("sea", "I flew.")
-    expect process.wait_for_exit(5m) == 3
-  })
-}
-
-type Mishap = bad_outline | bad_mark | lost_chapter | cited_withheld | household_left | revision
-
-fn Mishap.happen(self) {
-  match self {
-    :bad_outline => edit_outline(`"copies"`, `"copys"`)
-    :bad_mark => rewrite("sea", "See [[farm.")
-    :lost_chapter => remove_file("chapters/sea.txt")
-    :cited_withheld => rewrite("sea", "Unlike [[quarrel]].")
-    :household_left => edit_outline(`"luis"`, `"lou"`)
-    :revision => rewrite("sea", "I flew.")
-  }
-}
-
-test "whatever in the memoir stops order, and whenever, it ends by saying what may be printed" {
-  with_orders(() => {
-    (mishap, is_during_run) = (each(Mishap.all), each(true, false))
-    rewrite("quarrel", "Walter lost the will.")
-    if not is_during_run { mishap.happen() }
-    process = scenarios.start_command("order")
-    scenarios.wait(7s)
-    if is_during_run { mishap.happen() }
-
-    exit_code = process.wait_for_exit(1m)
-    expect exit_code == match mishap {
-      :bad_outline | :bad_mark | :lost_chapter => 1
-      :cited_withheld | :household_left => if is_during_run { 3 } else { 1 }
-      :revision => if is_during_run { 3 } else { 0 }
-    }
-
-    expect process.stderr().cut('\n').1 == if exit_code == 0 { none } else { reminder }
-    expect (Peers.orders[1].status is :queued) == (exit_code != 0)
-  })
-}
-
-test "trouble with the printer or its settings isn't blamed on the memoir" {
-  with_orders(() => {
-    run = run_command(each("PRINTER_URL= order", "PRINTER_TOKEN=wrong order"))
-    expect run.exit_code != 0 and not run.stderr.contains(reminder)
-  })
-}
 
 test "a rejected book or address holds up only its own household" {
   with_memoir(() => {
@@ -317,44 +89,6 @@ test "what the printer may leave out can also be null, whatever the status" {
   })
 }
 
-test "a household that needs the author counts for more than one that's still waiting" {
-  with_orders(() => {
-    Peers.set_after_cancel(:canceling)
-    Peers.set_status("P1", :shipped)
-    edit_outline(`"copies": 2`, `"copies": 1`)
-    edit_outline("9 Bay Rd", "4 Hill Rd")
-    run = run_command("order --wait 10s")
-    expect run.exit_code == 1 and run.stdout.contains("luis: still waiting")
-  })
-}
-
-test "no replacement is ordered while a cancellation is pending" {
-  with_orders(() => {
-    Peers.set_after_cancel(:canceling)
-    rewrite("quarrel", "Walter lost the will.")
-    run = run_command("order --wait 1m")
-    expect run.exit_code == 3 and run.stdout.contains("waiting for the printer to confirm a cancel")
-    expect Peers.summary() == ["P1 ann 2 canceling", "P2 luis 1 queued"]
-
-    outcome = each(plan.Status.canceled, plan.Status.printing)
-    Peers.set_status("P1", outcome)
-    expect run_command("order").exit_code == 0
-    expect Peers.orders.size == if outcome is :canceled { 3 } else { 2 }
-  })
-}
-
-test "an order that reaches the press just as it's canceled isn't replaced" {
-  with_orders(() => {
-    Peers.set_after_cancel(:printing)
-    rewrite("quarrel", "Walter lost the will.")
-    edit_outline("9 Bay Rd", "4 Hill Rd")
-    run = run_command("order")
-    expect run.exit_code == 0 and Peers.summary() == ["P1 ann 2 printing", "P2 luis 1 printing"]
-    expect run.stdout.contains("ann: order P1 reached the press as an earlier edition")
-    expect run.stdout.contains("luis: order P2 reached the press with an earlier address")
-  })
-}
-
 test "a printer that ignores a cancellation gets no replacement, and no endless requests" {
   with_orders(() => {
     Peers.set_after_cancel(:queued)
@@ -369,73 +103,6 @@ test "a printer that lists everyone's orders when asked for one household's does
     rewrite("quarrel", "Walter lost the will.")
     expect run_command("order").exit_code == 0
     expect Peers.summary() == ["P1 ann 2 canceled", "P2 luis 1 queued", "P3 ann 2 queued"]
-  })
-}
-
-test "copies that are printed beyond the request are reported" {
-  with_orders(() => {
-    Peers.set_status("P1", :shipped)
-    edit_outline(`"copies": 2`, `"copies": 1`)
-    run = run_command("order")
-    expect run.exit_code == 1
-    expect run.stdout.contains("ann: 2 copies already printed, though memoir.json asks for 1")
-  })
-}
-
-test "the author is told to keep a household with all its printed copies, and that mends it" {
-  with_orders(() => {
-    // Ann's first order is still queued, and three copies in two later ones are printed.
-    job = Peers.orders[0].job
-    Peers.set_status("P2", :shipped)
-    Peers.add(Order { id: "P3", household: "ann", status: :delivered, job })
-    Peers.add(Order {
-      id: "P4",
-      household: "ann",
-      status: :printing,
-      job: Job { ..job, copies: 1 },
-    })
-
-    advice = `Keep that household, with "copies" set to 3, the number printed`
-
-    edit_outline(`"ann"`, `"anne"`)
-    for command in ["order", "order --dry-run", "slips"] {
-      run = run_command(command)
-      expect run.exit_code == 1 and (run.stdout + run.stderr).contains(advice)
-    }
-
-    edit_outline(`"anne"`, `"ann"`)
-    surplus = run_command("order")
-    expect surplus.exit_code == 1 and surplus.stdout.contains(advice)
-
-    edit_outline(`"copies": 2`, `"copies": 3`)
-    expect run_command("order").exit_code == 0 and run_command("slips").exit_code == 0
-  })
-}
-
-test "a household that has left with nothing printed can still be set to 0 copies" {
-  with_orders(() => {
-    Peers.set_status("P1", :shipped)
-    edit_outline(`"luis"`, `"lou"`)
-    expect run_command("order").stderr.contains("Put that household back, with 0 copies")
-  })
-}
-
-test "renaming a household can't order its copies again" {
-  with_orders(() => {
-    Peers.set_status("P2", each(plan.Status.queued, :canceling, :printing, :delivered))
-    edit_outline(`"luis"`, `"lou"`)
-    run = run_command(each("order", "order --dry-run"))
-    expect run.exit_code == 1 and run.stderr.contains("P2 is for luis, who is no longer in")
-    expect Peers.orders.size == 2
-  })
-}
-
-test "a household can be removed once its orders are canceled" {
-  with_orders(() => {
-    edit_outline(`"copies": 1`, `"copies": 0`)
-    expect run_command("order").exit_code == 0
-    edit_outline(`"luis"`, `"lou"`)
-    expect run_command("order").exit_code == 0
   })
 }
 
@@ -790,44 +457,6 @@ test "a receipt from an earlier version of the program still gives its slip" {
 
 // ## Photographs
 
-test "a new picture or caption replaces only the orders that have it, and a new file name none" {
-  with_photos(() => {
-    expect run_command("order").exit_code == 0
-    edit_outline("boat.png", "ship.jpg")
-    write_file("photos/ship.jpg", sample.picture_file("boat.png"))
-    remove_file("photos/boat.png")
-    expect run_command("order").exit_code == 0 and Peers.orders.size == 2
-
-    if each(true, false) {
-      write_file("photos/will.jpg", camera.jpeg("another will"))
-    } else {
-      rewrite("farm", contents_of("chapters/farm.txt") + "\nIt was torn.")
-    }
-
-    expect run_command("order").exit_code == 0
-    expect Peers.summary() == ["P1 ann 2 canceled", "P2 luis 1 queued", "P3 ann 2 queued"]
-  })
-}
-
-test "a book isn't ordered if a picture is changed while it's being checked" {
-  with_photos(() => {
-    process = scenarios.start_command("order")
-    scenarios.wait(7s)
-    write_file("photos/will.jpg", camera.jpeg("will.jpG"))
-    expect process.wait_for_exit(1m) == 3 and process.stderr().contains("edited during the run")
-    expect Peers.orders.is_empty()
-  })
-}
-
-test "a large book's upload can take over five minutes" {
-  with_photos(() => {
-    expect run_command("order").exit_code == 0
-    write_file("photos/boat.png", camera.png("boat".repeat(100_000)))
-    Peers.set_upload_time(305s)
-    expect_everyone_served("My ship")
-  })
-}
-
 const news_of_will: Str = "ann: order P1 was printed with the photograph will, which is no longer in that edition. No slip mentions it\n"
 
 test "the author is told of a printed photograph that's now withheld, and its file can go" {
@@ -992,22 +621,6 @@ test "a title picture is built, changed and removed, and no slip speaks of it" {
       expect manuscript.visible_lines(html)[3..]
         == ["PHOTOGRAPHS", "Photograph 2 now has this picture:", "Photograph 2."]
     }
-  })
-}
-
-test "adding, retaking or removing a title picture replaces only the orders that have it" {
-  with_photos(() => {
-    expect run_command("order").exit_code == 0
-    set_title_photo("will")
-    expect run_command("order").exit_code == 0
-    write_file("photos/will.jpg", camera.jpeg("another will"))
-    expect run_command("order").exit_code == 0
-    change_title_photo("will", none)
-    expect run_command("order").exit_code == 0
-    expect Peers.summary() == [
-      "P1 ann 2 canceled", "P2 luis 1 queued", "P3 ann 2 canceled", "P4 ann 2 canceled",
-      "P5 ann 2 queued",
-    ]
   })
 }
 

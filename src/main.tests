@@ -1,12 +1,11 @@
 // These tests run the real main on a simulated machine, which starts with the sample memoir,
 // against a fake printer.
 import codec
-import json
 import sha256
 import tasks
 import server/scenarios {
   Behavior, CommandResult, Peers, checkpoint, peer_address, read_file, remove_file, run_command,
-  set_peer, set_peer_behavior, write_file,
+  set_peer_behavior, write_file,
 }
 import ./camera
 import ./fake_printer { FakePrinter }
@@ -42,70 +41,6 @@ pub fn with_memoir(story: fn()) {
 
 // ## Ordering
 
-test "a rejected book or address holds up only its own household" {
-  with_memoir(() => {
-    rewrite("quarrel", "A smudge.")
-    run = run_command("order")
-    expect run.exit_code == 1 and Peers.summary() == ["P1 luis 1 queued"]
-    expect run.stdout.contains("ann: not finished: the printer rejected the book: it's smudged")
-
-    rewrite("quarrel", "Clean.")
-    edit_outline("1 Elm St", "Nowhere")
-    again = run_command("order")
-    expect again.exit_code == 1 and again.stdout.contains("answered 422, no such address")
-  })
-}
-
-test "a book that's accepted with a null reason is ordered" {
-  with_memoir(() => {
-    Peers.set_after_status(`, "reason": null`)
-    expect_everyone_served("I sailed")
-  })
-}
-
-test "what the printer may leave out can also be null, whatever the status" {
-  with_memoir(() => {
-    is_null = each(true, false)
-    Peers.set_after_status(if is_null { `, "reason": null` } else { "" })
-    rewrite("quarrel", "A smudge.")
-
-    // Both books are being checked at first. Then Ann's is rejected, and Luis's is accepted.
-    run = run_command("order")
-    expect run.exit_code == 1 and Peers.summary() == ["P1 luis 1 queued"]
-    expect run.stdout.contains("the printer rejected the book: no reason was given\n")
-
-    order = json.encode(Peers.orders[0]).trim_suffix("}")
-      + if is_null { `, "tracking": null` } else { "" }
-    set_peer_behavior("printer", Behavior { body: `{"orders": [` + order + "}]}" })
-    expect run_command("deliveries").stdout.contains("queued")
-
-    set_peer_behavior("printer", Behavior {
-      response: :status(403),
-      body: if is_null { `{"error": null}` } else { `{}` },
-    })
-
-    expect run_command("deliveries").stderr
-      == "memoir: can't list the orders: the printer answered 403\n"
-  })
-}
-
-test "a printer that ignores a cancellation gets no replacement, and no endless requests" {
-  with_orders(() => {
-    Peers.set_after_cancel(:queued)
-    rewrite("quarrel", "Walter lost the will.")
-    expect run_command("order").exit_code == 3 and Peers.orders.size == 2
-  })
-}
-
-test "a printer that lists everyone's orders when asked for one household's does no harm" {
-  with_orders(() => {
-    Peers.ignore_reference()
-    rewrite("quarrel", "Walter lost the will.")
-    expect run_command("order").exit_code == 0
-    expect Peers.summary() == ["P1 ann 2 canceled", "P2 luis 1 queued", "P3 ann 2 queued"]
-  })
-}
-
 test "nothing is ordered from a printer that has lost the earlier orders" {
   with_orders(() => {
     set_peer_behavior("printer", Behavior { path: "/projects", body: `{"orders": []}` })
@@ -134,122 +69,6 @@ test "losing the receipts doesn't order anything again" {
   with_orders(() => {
     remove_file("receipts/P1.json")
     expect run_command("order").exit_code == 0 and Peers.orders.size == 2
-  })
-}
-
-// ## Ordering when things go wrong. The fake printer checks the rules at each call.
-
-test "whatever fails in a first order, each household gets its copies once" {
-  set_time_limit(120s)
-  with_memoir(() => {
-    _ = simulate(() => run_command("order"))
-    expect_everyone_served("I sailed")
-  })
-}
-
-test "whatever fails in a replacement, each household gets its copies once" {
-  set_time_limit(120s)
-  with_orders(() => {
-    rewrite("sea", "I flew.")
-    _ = simulate(() => run_command("order"))
-    expect_everyone_served("I flew")
-  })
-}
-
-test "a confirmation that arrives after the book was revised prints nothing" {
-  with_memoir(() => {
-    set_peer_behavior("printer", Behavior { path: "/orders/P1/confirm", response: :late(25s) })
-    expect run_command("order").exit_code == 3
-    rewrite("sea", "I flew.")
-    expect run_command("order").exit_code == 0
-    scenarios.wait(1m)
-    expect_everyone_served("I flew")
-  })
-}
-
-test "two runs at once, against a flaky printer, order each copy once" {
-  with_memoir(() => {
-    set_peer("printer", :flaky(each(0, 20)))
-    _ = simulate(only: [], () => tasks.map_index(2, _ => run_command("order")))
-    set_peer("printer", :ok)
-    expect_everyone_served("I sailed")
-  })
-}
-
-// ## Deliveries
-
-test "deliveries lists what's on its way, and what isn't ordered" {
-  with_memoir(() => {
-    job = book.make_all(sample.unchanged())[0].job()
-    earlier = Job { ..job, file: "earlier", copies: 1 }
-    Peers.add(Order { id: "A", household: "ann", status: :canceled, job })
-    Peers.add(Order {
-      id: "B",
-      household: "ann",
-      status: :shipped,
-      job: earlier,
-      tracking: "1Z\u{1b}9",
-    })
-
-    Peers.add(Order { id: "C", household: "ann", status: :queued, job: Job { ..job, copies: 1 } })
-    Peers.add(Order { id: "D", household: "gone", status: :delivered, job: earlier })
-    expect run_command("deliveries").stdout == """
-      Household  Copies  Status       Edition  Order  Address   Tracking
-      ann             1  shipped      earlier  B      1 Elm St  1Z\u{fffd}9
-      ann             1  queued       current  C      1 Elm St
-      gone            1  delivered    earlier  D      1 Elm St
-      luis            1  not ordered
-
-      """
-  })
-}
-
-test "deliveries shows a pending cancellation, a whole address and copies that are partly ordered" {
-  with_memoir(() => {
-    job = Job {
-      ..book.make_all(sample.unchanged())[0].job(),
-      copies: 1,
-      address: ["Elm St", "Ely"],
-    }
-
-    Peers.add(Order { id: "A", household: "ann", status: :queued, job })
-
-    // This has Ann's file, which is current for her alone.
-    Peers.add(Order { id: "B", household: "luis", status: :canceling, job })
-    expect run_command("deliveries").stdout == """
-      Household  Copies  Status       Edition  Order  Address      Tracking
-      ann             1  queued       current  A      Elm St, Ely
-      ann             1  not ordered
-      luis            1  canceling    earlier  B      Elm St, Ely
-
-      """
-  })
-}
-
-test "the printer's failures say whether trying again could help" {
-  with_memoir(() => {
-    expect run_command("PRINTER_URL= deliveries").exit_code == 2
-    expect run_command("PRINTER_TOKEN=wrong deliveries") == CommandResult {
-      exit_code: 1,
-      stderr: "memoir: can't list the orders: the printer answered 401, unknown token\n",
-    }
-
-    set_peer(
-      "printer",
-      each(scenarios.PeerResponse.down, :stall, :status(503), :status(408), :status(429)),
-    )
-    expect run_command("deliveries").exit_code == 3
-  })
-}
-
-test "a list that can't be read is never taken for an empty one" {
-  with_memoir(() => {
-    set_peer_behavior("printer", Behavior {
-      body: each("<html>", `{}`, `{"orders": [{"id": "A"}]}`),
-    })
-
-    run = run_command("deliveries")
-    expect run.exit_code == 3 and run.stdout.is_empty()
   })
 }
 

@@ -1,26 +1,8 @@
-// These tests run the real main on a simulated machine, which starts with the sample memoir,
-// against a fake printer.
-import codec
-import sha256
-import tasks
-import server/scenarios {
-  Behavior, CommandResult, Peers, checkpoint, peer_address, read_file, remove_file, run_command,
-  set_peer_behavior, write_file,
-}
-import ./camera
-import ./fake_printer { FakePrinter }
-import ./manuscript { Audience, Manuscript, Reader }
-import ./owner
-import ./plan { Job, Order }
+// The tests of whole commands are in end_to_end/, which has a file for each subject.
+import server/scenarios { peer_address, write_file }
 import ./sample
-import ./end_to_end/setup {
-  contents_of, expect_everyone_served, rewrite, with_orders, with_photos, with_printed_photos,
-  with_printed_title_photo, withhold_will,
-}
 
-with scenarios
-with Peers = FakePrinter.new()
-
+// Runs a story on a simulated machine that has the real main and the sample memoir.
 pub fn with_memoir(story: fn()) {
   settings: [Str] = ["PRINTER_URL={peer_address("printer")}", "PRINTER_TOKEN=placeholder-token"]
   scenarios.run(
@@ -36,297 +18,4 @@ pub fn with_memoir(story: fn()) {
       story()
     },
   )
-}
-
-// ## Ordering
-
-test "nothing is ordered from a printer that has lost the earlier orders" {
-  with_orders(() => {
-    set_peer_behavior("printer", Behavior { path: "/projects", body: `{"orders": []}` })
-    since = checkpoint()
-    run = run_command("order")
-    expect run.exit_code == 1 and run.stderr.contains("the printer doesn't list order P1")
-    expect since.outgoing_calls("POST").is_empty()
-  })
-}
-
-test "receipts that can't be listed aren't taken for none" {
-  with_memoir(() => {
-    write_file("receipts", "not a folder")
-    expect run_command("order").exit_code == 3 and Peers.orders.is_empty()
-  })
-}
-
-test "a hidden file among the receipts isn't taken for a lost order" {
-  with_orders(() => {
-    write_file("receipts/._P1.json", "")
-    expect run_command("order").exit_code == 0
-  })
-}
-
-test "losing the receipts doesn't order anything again" {
-  with_orders(() => {
-    remove_file("receipts/P1.json")
-    expect run_command("order").exit_code == 0 and Peers.orders.size == 2
-  })
-}
-
-// ## Slips
-
-test "a list that lacks the earlier orders removes no slip, and isn't shown as the deliveries" {
-  with_orders(() => {
-    Peers.set_status("P2", :shipped)
-    rewrite("sea", "I flew.")
-    expect run_command("slips").exit_code == 0
-
-    // This is what the printer says after a change to the memoir's id, or of account.
-    set_peer_behavior("printer", Behavior { path: "/projects", body: `{"orders": []}` })
-    run = run_command(each("slips", "deliveries"))
-    expect run.stdout == "" and run.exit_code == 1
-    expect run.stderr.contains("the printer doesn't list order P1")
-    expect contents_of("slips/luis-P2.txt").contains("I flew.")
-  })
-}
-
-test "a lost or damaged receipt holds up only its own slip" {
-  with_orders(() => {
-    for id in ["P1", "P2"] { Peers.set_status(id, :shipped) }
-    if each(true, false) {
-      remove_file("receipts/P1.json")
-    } else {
-      write_file("receipts/P1.json", "[")
-    }
-
-    rewrite("sea", "I flew.")
-    run = run_command("slips")
-    expect run.exit_code == 1 and run.stdout.contains("ann: can't write a slip: receipts/P1.json")
-    expect contents_of("slips/luis-P2.txt").contains("I flew.")
-  })
-}
-
-fn refusal_of(household: Str, id: Str) -> Text {
-  "{household}: can't write a slip: receipts/{id}.json isn't the book that order {id} printed. "
-    + "Has it been edited, or swapped with another?\n"
-}
-
-test "receipts that were swapped give no slips" {
-  with_orders(() => {
-    for id in ["P1", "P2"] { Peers.set_status(id, :shipped) }
-    (first, second) = (contents_of("receipts/P1.json"), contents_of("receipts/P2.json"))
-    write_file("receipts/P1.json", second)
-    write_file("receipts/P2.json", first)
-    rewrite("sea", sample.chapter_source("sea") + "\n\nAhoy.")
-    expect run_command("slips")
-      == CommandResult { exit_code: 1, stdout: refusal_of("ann", "P1") + refusal_of("luis", "P2") }
-    expect read_file("slips/ann-P1.txt") is none and read_file("slips/luis-P2.txt") is none
-  })
-}
-
-test "any edit to what a receipt prints withdraws its slip, and holds up no other" {
-  with_orders(() => {
-    for id in ["P1", "P2"] { Peers.set_status(id, :shipped) }
-    rewrite("sea", "I flew.")
-    expect run_command("slips").exit_code == 0
-
-    (before, after) = each(
-      ("Long", "Short"),
-      ("Ruth", "Ruby"),
-      ("Ann", "Anne"),
-      ("The Sea", "The sea"),
-      ("May.", "May!"),
-      (`{"citation":"sea"}`, `{"citation":"farm"}`),
-      (`May."}],[`, `May."},`),
-    )
-    write_file("receipts/P1.json", contents_of("receipts/P1.json").replace(before, after))
-    rewrite("sea", "I swam.")
-    expect run_command("slips") == CommandResult {
-      exit_code: 1,
-      stdout: refusal_of("ann", "P1") + "slips/luis-P2.txt: print 1 copy\n",
-    }
-
-    expect read_file("slips/ann-P1.txt") is none
-    expect contents_of("slips/luis-P2.txt").contains("I swam.")
-  })
-}
-
-// The receipt and the digest are from a version that let a typed reference and an empty chapter be
-// printed. If a change of layout fails this test, it would stop the slips for every printed book.
-test "a receipt from an earlier version of the program still gives its slip" {
-  with_memoir(() => {
-    file = "9b30860e24b8213a63011392d0965d92529b14736cbeb9fe30897a46fdd74780"
-    job = Job { file, copies: 1, name: "Luis", address: ["9 Bay Rd"] }
-    Peers.add(Order { id: "P1", household: "luis", status: :shipped, job })
-    write_file(
-      "receipts/P1.json",
-      `{"title":"The Long Way","author":"Ruth Hale","reader":"Luis","chapters":[`
-        + `{"id":"farm","title":"The Farm","paragraphs":[`
-        + `[{"words":"Pa's geese & mule are in Chapter 2, The Quarrel."}],`
-        + `[{"words":"I left in "},{"citation":"sea"},{"words":"."}]]},`
-        + `{"id":"sea","title":"The Sea","paragraphs":[]}]}`,
-    )
-    expect run_command("slips") == CommandResult { stdout: "slips/luis-P1.txt: print 1 copy\n" }
-    text = contents_of("slips/luis-P1.txt")
-    expect text.contains("In place of paragraph 1, read:\n\n    We kept geese.\n")
-    expect text.contains("CHAPTER 2\n\nAt the start, add:") and not text.contains("Quarrel")
-  })
-}
-
-// ## Photographs
-
-test "whatever fails in an order, or if two run at once, its pictures are kept for its slip" {
-  set_time_limit(120s)
-  with_photos(() => {
-    if each(true, false) {
-      _ = simulate(() => run_command("order"))
-    } else {
-      _ = simulate(only: [], () => tasks.map_index(2, _ => run_command("order")))
-    }
-
-    expect_everyone_served("My ship")
-    for order in Peers.orders.filter(order => order.status is :queued) {
-      Peers.set_status(order.id, :shipped)
-    }
-
-    write_file("photos/boat.png", camera.png("another boat"))
-    withhold_will()
-    run = run_command("slips")
-    expect run.exit_code == 0 and run.stdout.count("slips/luis-") == 1
-  })
-}
-
-fn digest_of(bytes: [u8]) -> Text { codec.hex(sha256.sha256(bytes)) }
-
-test "a receipt whose photographs aren't those printed gives no slip, and holds up no other" {
-  with_printed_photos(() => {
-    (will, boat) =
-      (digest_of(sample.picture_file("will.jpg")), digest_of(sample.picture_file("boat.png")))
-    unprinted = `,{"id":"x","chapter_id":"gone","after":0,"caption":[],"digest":"` + boat + `"}]}`
-    receipt = contents_of("receipts/P1.json")
-    match each(0..8) {
-      0 => remove_file("receipts/pictures/{will}")
-      1 => write_file("receipts/pictures/{will}", camera.jpeg("another will"))
-      2 => write_file("receipts/P1.json", receipt.replace(will, boat))
-      3 => write_file("receipts/P1.json", receipt.replace(will, "../../photos/will.jpg"))
-      4 => write_file("receipts/P1.json", receipt.replace("deed", "dead"))
-      5 => write_file("receipts/P1.json", receipt.replace(`"after":2`, `"after":1`))
-      6 => write_file("receipts/P1.json", receipt.replace(`"after":2`, `"after":3`))
-      else => write_file("receipts/P1.json", receipt.trim_suffix("]}") + unprinted)
-    }
-
-    rewrite("sea", contents_of("chapters/sea.txt") + "\n\nAhoy.")
-    run = run_command("slips")
-    expect run.exit_code == 1
-      and run.stdout.starts_with("ann: can't write a slip: receipts/P1.json")
-    expect read_file("slips/ann-P1.txt") is none
-      and contents_of("slips/luis-P2.txt").contains("Ahoy.")
-  })
-}
-
-// ## The title picture
-
-test "a receipt whose title picture isn't the one printed gives no slip" {
-  with_printed_title_photo(() => {
-    edited = each("", `,"title_photo":"boat"`, `,"title_photo":"gone"`)
-    write_file(
-      "receipts/P1.json",
-      contents_of("receipts/P1.json").replace(`,"title_photo":"will"`, edited),
-    )
-    rewrite("sea", contents_of("chapters/sea.txt") + "\n\nAhoy.")
-    run = run_command("slips")
-    expect run.exit_code == 1
-      and run.stdout.starts_with("ann: can't write a slip: receipts/P1.json")
-    expect read_file("slips/ann-P1.txt") is none
-  })
-}
-
-// ## Drawn histories
-
-type Copies = Int where 0 <= it <= 3
-type Fate = printed | printed_if_canceled | canceled_at_printer | still_queued
-
-// What happens between two runs. `fates` are those of the first and second queued orders.
-data Round { edits: List<manuscript.Edit>, request: (Reader, Copies)?, fates: [Fate; 2] }
-  where edits.size <= 2
-
-type Rounds = List<Round> where it.size <= 4
-
-fn write_out(written: Manuscript) {
-  write_file("memoir.json", written.outline())
-  for slot in 0..4 { rewrite("c{slot}", written.chapter_file("c{slot}")) }
-  for reader in Reader.all {
-    Peers.set_requested(reader.name, written.copies[Int(reader)])
-  }
-}
-
-fn befall(fates: [Fate]) {
-  Peers.set_after_cancel(if fates.has(:printed_if_canceled) { :printing } else { :canceled })
-  queued = Peers.orders.filter(order => order.status is :queued)
-  for index, order in queued.first_items(fates.size) {
-    if fates[index] is :printed { Peers.set_status(order.id, :shipped) }
-    if fates[index] is :canceled_at_printer { Peers.set_status(order.id, :canceled) }
-  }
-}
-
-fn orders_for(reader: Reader, statuses: [plan.Status]) -> List<Order> {
-  Peers.orders.filter(order => order.household == reader.name and statuses.has(order.status))
-}
-
-fn copies_in(orders: [Order]) -> Int { orders.sum(order => Int(order.job.copies)) }
-
-fn is_current(order: Order, written: Manuscript, reader: Reader) -> Bool {
-  manuscript.visible_lines(Peers.file_of(order)) == written.volume_for(reader).lines()
-}
-
-// The queued orders that the next run has no cause to touch.
-fn unaffected_orders(written: Manuscript) -> List<Order> {
-  Reader.all.flat_map(reader => {
-    current = orders_for(reader, [:queued]).filter(order => is_current(order, written, reader))
-    standing = orders_for(reader, [:queued, :printing, :shipped])
-    if copies_in(standing) <= written.copies[Int(reader)] { current } else { [] }
-  })
-}
-
-fn order_and_check(written: Manuscript) {
-  write_out(written)
-  unaffected = unaffected_orders(written)
-  exit_code = run_command("order").exit_code
-  expect unaffected.all(order => Peers.orders.has(order))
-
-  var has_surplus = false
-  for reader in Reader.all {
-    (queued, requested) = (orders_for(reader, [:queued]), written.copies[Int(reader)])
-    printed = copies_in(orders_for(reader, [:printing, :shipped]))
-    expect copies_in(queued) == max(requested - printed, 0)
-    expect queued.all(order => is_current(order, written, reader))
-    if printed > requested { has_surplus = true }
-  }
-
-  expect exit_code == if has_surplus { 1 } else { 0 }
-}
-
-test "through any history, each household ends with its copies, and each reads as the memoir does" (
-  audiences: [Audience; 3],
-  rounds: Rounds,
-) {
-  set_time_limit(120s)
-  with_memoir(() => {
-    var written = manuscript.first_draft(audiences), ordered_from = Map<Text, Manuscript>()
-    for round in [Round { edits: [], request: none, fates: [:still_queued; 2] }] + rounds {
-      befall(round.fates)
-      written = written.revised(round.edits)
-      if round.request is some((reader, copies)) { written.copies[Int(reader)] = copies }
-      order_and_check(written)
-      for order in Peers.orders { _ = ordered_from.get_or_insert(order.id, written) }
-    }
-
-    expect run_command("slips").exit_code == 0
-    for reader in Reader.all {
-      for order in orders_for(reader, [:printing, :shipped]) {
-        printed = ordered_from[order.id]
-        text = read_file("slips/{reader.name}-{order.id}.txt") else ""
-        expect owner.follow(text, printed.volume_for(reader), printed.dropped_by(written, reader))
-          == written.volume_for(reader)
-      }
-    }
-  })
 }

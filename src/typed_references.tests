@@ -288,7 +288,7 @@ test "a title that's nothing but a soft hyphen is only found as it stands" {
   expect found_in("Be\u{ad}calmed.", "\u{ad}") == "\u{ad}"
 }
 
-test "a title that's only a space is blank, so every title has a word to look for" {
+test "every kind of space is blank, so no title can be only spaces" {
   for code in 0..=0xffff {
     char = Char.of(u32(code)) else continue
     if char.is_space() { expect "{char}".is_blank() }

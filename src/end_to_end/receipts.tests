@@ -178,21 +178,33 @@ test "any edit to what a receipt prints withdraws its slip, and holds up no othe
 
 fn digest_of(bytes: [u8]) -> Text { codec.hex(sha256.sha256(bytes)) }
 
+type Damage =
+  | picture_lost
+  | picture_replaced
+  | names_other_picture
+  | names_a_path
+  | caption_edited
+  | photo_moved
+  | photo_past_the_end
+  | photo_added
+
 test "a receipt whose photographs aren't those printed gives no slip, and holds up no other" {
   with_printed_photos(() => {
     (will, boat) =
       (digest_of(sample.picture_file("will.jpg")), digest_of(sample.picture_file("boat.png")))
     unprinted = `,{"id":"x","chapter_id":"gone","after":0,"caption":[],"digest":"` + boat + `"}]}`
     receipt = contents_of("receipts/P1.json")
-    match each(0..8) {
-      0 => remove_file("receipts/pictures/{will}")
-      1 => write_file("receipts/pictures/{will}", camera.jpeg("another will"))
-      2 => write_file("receipts/P1.json", receipt.replace(will, boat))
-      3 => write_file("receipts/P1.json", receipt.replace(will, "../../photos/will.jpg"))
-      4 => write_file("receipts/P1.json", receipt.replace("deed", "dead"))
-      5 => write_file("receipts/P1.json", receipt.replace(`"after":2`, `"after":1`))
-      6 => write_file("receipts/P1.json", receipt.replace(`"after":2`, `"after":3`))
-      else => write_file("receipts/P1.json", receipt.trim_suffix("]}") + unprinted)
+    match each(Damage.all) {
+      :picture_lost => remove_file("receipts/pictures/{will}")
+      :picture_replaced => write_file("receipts/pictures/{will}", camera.jpeg("another will"))
+      :names_other_picture => write_file("receipts/P1.json", receipt.replace(will, boat))
+      :names_a_path =>
+        write_file("receipts/P1.json", receipt.replace(will, "../../photos/will.jpg"))
+      :caption_edited => write_file("receipts/P1.json", receipt.replace("deed", "dead"))
+      :photo_moved => write_file("receipts/P1.json", receipt.replace(`"after":2`, `"after":1`))
+      :photo_past_the_end =>
+        write_file("receipts/P1.json", receipt.replace(`"after":2`, `"after":3`))
+      :photo_added => write_file("receipts/P1.json", receipt.trim_suffix("]}") + unprinted)
     }
 
     rewrite("sea", contents_of("chapters/sea.txt") + "\n\nAhoy.")

@@ -39,13 +39,15 @@ test "a printed book gets a slip, and a queued one is replaced" {
   })
 }
 
+type Respaced = paragraph | chapter_title | readers_names
+
 test "new spacing replaces a queued order, and needs no slip" {
   with_orders(() => {
     Peers.set_status("P1", :shipped)
-    match each(0..3) {
-      0 => rewrite("sea", sample.chapter_source("sea").replace("in May", "in\u{a0}May"))
-      1 => edit_outline("The Sea", "The  Sea")
-      else => for name in ["Ann", "Luis"] { edit_outline(name, "{name} ") }
+    match each(Respaced.all) {
+      :paragraph => rewrite("sea", sample.chapter_source("sea").replace("in May", "in\u{a0}May"))
+      :chapter_title => edit_outline("The Sea", "The  Sea")
+      :readers_names => for name in ["Ann", "Luis"] { edit_outline(name, "{name} ") }
     }
 
     expect run_command("slips") == CommandResult { stdout: "No printed book needs a slip.\n" }

@@ -156,22 +156,18 @@ test "a caption is tailored as a paragraph is" {
   ]
 }
 
-fn mistake_in(sea: Str) -> Text {
-  _ = last_chapters(sea) catch memoir.Mistake(mistake) { return mistake.message }
-  "none"
-}
-
 test "a caption is searched for the households that get it, and no others" {
   (caption, quoted) = each(
     ("See [[quarrel]].", "[[quarrel]] is withheld from luis"),
     ("See The Quarrel.", "“The Quarrel” is the title"),
     (`See photo{{ [[quarrel]] or}} 2.`, "“photo 2” is a typed"),
   )
-  expect mistake_in("Calm.\n\n[[show will]] {caption}") == "none"
-  expect mistake_in("[[show will]] {caption}\n\n[[show boat]] {caption}")
-    .starts_with("chapters/sea.txt, paragraph at line 3: {quoted}")
-  expect mistake_in("[[show will]] {caption}\n\n{caption}")
-    .starts_with("chapters/sea.txt, paragraph at line 3: {quoted}")
+  listed = sample.illustrated_outline
+  expect sample.mistake_in("Calm.\n\n[[show will]] {caption}", [], listed) is none
+  for for_everyone in ["[[show boat]] {caption}", "{caption}"] {
+    message = sample.mistake_in("[[show will]] {caption}\n\n{for_everyone}", [], listed)
+    expect message?.starts_with("chapters/sea.txt, paragraph at line 3: {quoted}") == true
+  }
 }
 
 test "a citation has the photograph's number in that book, and an aside goes with its photograph" {

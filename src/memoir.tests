@@ -1,8 +1,9 @@
-import ./sample
+import ./sample { illustrated_outline }
 
-fn mistake_after(before: Str, after: Str) -> Text {
-  _ = sample.with_outline_edit(before, after) catch Mistake(mistake) { return mistake.message }
-  "none"
+// Returns the mistake that an edit to memoir.json makes, or "none".
+fn mistake_after(before: Str, after: Str, listed: Str = sample.outline) -> Text {
+  expect listed.contains(before)
+  sample.mistake_in(sample.chapter_source("sea"), listed: listed.replace(before, after)) else "none"
 }
 
 test "the chapters come in the listed order, with their readers" {
@@ -77,29 +78,28 @@ test "a mistake in a chapter says where it is" {
 
 // ## Photographs
 
-fn mistake_in_photos(before: Str, after: Str) -> Text {
-  expect sample.illustrated_outline.contains(before)
-  outline = sample.illustrated_outline.replace(before, after)
-  _ = parse(outline, sample.chapter_source) catch Mistake(mistake) { return mistake.message }
-  "none"
-}
-
 test "photographs have distinct ids, though one may have a chapter's" {
-  expect mistake_in_photos(`"boat"`, `"will"`) == "memoir.json: two photographs have the id will"
-  expect mistake_in_photos(`"boat"`, `"Boat"`).contains("must be lower-case")
-  expect mistake_in_photos(`"boat"`, `"sea"`) == "none"
+  expect mistake_after(`"boat"`, `"will"`, illustrated_outline)
+    == "memoir.json: two photographs have the id will"
+  expect mistake_after(`"boat"`, `"Boat"`, illustrated_outline).contains("must be lower-case")
+  expect mistake_after(`"boat"`, `"sea"`, illustrated_outline) == "none"
 }
 
 test "a photograph has to say who may see it, by branches that exist" {
-  expect mistake_in_photos(`png", "readers": "everyone"`, `png"`).contains("photos[1].readers")
-  expect mistake_in_photos(`png", "readers": "everyone"`, `png", "readers": {"branches": ["x"]}`)
-    == `memoir.json: the photograph boat names the branch x, which isn't in "branches"`
+  expect mistake_after(`png", "readers": "everyone"`, `png"`, illustrated_outline)
+    .contains("photos[1].readers")
+  expect mistake_after(
+    `png", "readers": "everyone"`,
+    `png", "readers": {"branches": ["x"]}`,
+    illustrated_outline,
+  ) == `memoir.json: the photograph boat names the branch x, which isn't in "branches"`
 }
 
 test "a photograph's file is directly in photos/" {
   file = each("", ".", "..", "../memoir.json", "old/boat.png", "/boat.png")
-  expect mistake_in_photos("boat.png", file).contains("must name a file directly in photos/")
-  expect mistake_in_photos("boat.png", "The Boat, 1961..PNG") == "none"
+  expect mistake_after("boat.png", file, illustrated_outline)
+    .contains("must name a file directly in photos/")
+  expect mistake_after("boat.png", "The Boat, 1961..PNG", illustrated_outline) == "none"
 }
 
 test "a photograph that's unknown, misplaced, shown twice or cited unshown is named, with its place" {

@@ -1,4 +1,6 @@
 // A small memoir that several modules' tests share. Only Ann may read the second chapter.
+import json
+import ./book
 import ./camera
 import ./edition
 import ./memoir { Memoir }
@@ -67,4 +69,15 @@ pub fn illustrated(rewritten: [(Str, Str)], listed: Str = illustrated_outline) -
   })
 
   edition.with_pictures(parsed, name => picture.parse(picture_file(name)))
+}
+
+// Returns the mistake that stops the books, if the last chapter has this text.
+pub fn mistake_in(sea: Str, plain_words: [Text] = [], listed: Str = outline) -> Text? {
+  entry = if plain_words.is_empty() { "" } else { "\"plain_words\": {json.encode(plain_words)}, " }
+  written = listed.replace(`"author"`, entry + `"author"`)
+  _ = book.make_all(illustrated([("sea", sea)], written)) catch memoir.Mistake(mistake) {
+    return mistake.message
+  }
+
+  none
 }

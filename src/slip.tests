@@ -13,9 +13,9 @@ fn slip_between(original: Memoir, revised: Memoir, household: Int) -> Text? {
   write(current, changes.between(printed, current))?.contents()
 }
 
-// Returns the slip, without its heading, for a book that was printed from the sample.
-fn slip_for(household: Int, revised: Memoir) -> Text? {
-  text = try slip_between(sample.unchanged(), revised, household)
+// Returns the slip without its heading. The book was printed from the sample, unless that's given.
+fn slip_for(household: Int, revised: Memoir, printed: Memoir = sample.unchanged()) -> Text? {
+  text = try slip_between(printed, revised, household)
   text.cut_text("\n\n").1?.trim_end()
 }
 
@@ -121,51 +121,48 @@ test "new titles and a new order are noted" {
 
 // ## Photographs
 
-// Returns Ann's slip, without its heading, for a revision of the last chapter.
-fn slip_at_sea(printed: Str, revised: Str) -> Text? {
-  text = try slip_between(
-    sample.illustrated([("sea", printed)]),
-    sample.illustrated([("sea", revised)]),
-    ann,
-  )
-  text.cut_text("\n\n").1?.trim_end()
-}
+// The sample with its photographs listed, and with this text for its last chapter.
+fn at_sea(source: Str) -> Memoir { sample.illustrated([("sea", source)]) }
 
 test "paragraph numbers and quoted openings skip photographs" {
   opening = "[[show will]] The deed.\n\nCalm.\n\n[[show boat]] My ship.\n\n"
-  expect slip_at_sea("{opening}Rain.", "{opening}Snow.")
+  expect slip_for(ann, at_sea("{opening}Snow."), printed: at_sea("{opening}Rain."))
     == "CHAPTER 3\n\nIn place of paragraph 2 (after the one that begins “Calm.”), read:\n\n    Snow."
 }
 
 test "a photograph that has moved needs no correction, and keeps its printed number" {
   printed = "[[show will]] Like [[photo boat]].\n\nSee [[photo will]].\n\n[[show boat]]"
   moved = "[[show boat]]\n\n[[show will]] Like  [[photo boat]].\n\nSee [[photo will]]."
-  expect slip_at_sea(printed, moved) is none
-  expect slip_at_sea(printed, moved + "\n\nAnd [[photo boat]].")
+  expect slip_for(ann, at_sea(moved), printed: at_sea(printed)) is none
+  expect slip_for(ann, at_sea(moved + "\n\nAnd [[photo boat]]."), printed: at_sea(printed))
     == "CHAPTER 3\n\nAfter paragraph 1, which begins “See Photograph 1.”, add:\n\n    And Photograph 2."
 }
 
 test "a caption can be changed or taken away" {
   printed = "[[show will]] The deed.\n\n[[show boat]] My ship."
-  expect slip_at_sea(printed, "[[show will]]\n\n[[show boat]] Our ship.") == """
-    PHOTOGRAPHS
+  expect slip_for(ann, at_sea("[[show will]]\n\n[[show boat]] Our ship."), printed: at_sea(printed))
+    == """
+      PHOTOGRAPHS
 
-    Photograph 1 now has no caption.
+      Photograph 1 now has no caption.
 
-    Photograph 2 now has this caption:
+      Photograph 2 now has this caption:
 
-        Our ship.
-    """
+          Our ship.
+      """
 }
 
 test "a photograph that's deleted isn't mentioned" {
-  expect slip_at_sea("[[show will]] The deed.\n\n[[show boat]]", "[[show boat]]") is none
+  expect slip_for(
+    ann,
+    at_sea("[[show boat]]"),
+    printed: at_sea("[[show will]] The deed.\n\n[[show boat]]"),
+  ) is none
 }
 
 test "a new photograph is numbered on from the printed book's last, and given with its chapter" {
-  printed = sample.illustrated([("sea", "Calm.\n\n[[show will]]")])
-  revised =
-    sample.illustrated([("sea", "[[show boat]] <My> ship.\n\nCalm.\n\nSee [[photo boat]].")])
+  printed = at_sea("Calm.\n\n[[show will]]")
+  revised = at_sea("[[show boat]] <My> ship.\n\nCalm.\n\nSee [[photo boat]].")
   boat = codec.base64(sample.picture_file("boat.png"))
   expect slip_between(printed, revised, ann)?.cut_text("</style>\n<header>\n").1 == """
     <div>Corrections to “The Long Way”</div>

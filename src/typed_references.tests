@@ -2,9 +2,7 @@
 // refused. The model shares no code with the program.
 import json
 import sim
-import ./book
-import ./memoir
-import ./sample
+import ./sample { mistake_in }
 
 table Token  | text: Str {
   chapter    | " Chapter"
@@ -97,54 +95,41 @@ fn typed_titles(stretches: [Stretch], title: Heading) -> List<Text> {
   []
 }
 
-// Returns the mistake that stops the books, if the last chapter has this text.
-fn mistake_in(sea: Str, plain_words: [Text] = [], outline: Str = sample.outline) -> Text? {
-  entries = plain_words.map(words => json.quote(words)).join(", ")
-  listed = if plain_words.is_empty() { "" } else { "\"plain_words\": [{entries}], " }
-  _ = book.make_all(memoir.parse(outline.replace(`"author"`, listed + `"author"`), id => {
-    if id == "sea" { sea } else { sample.chapter_source(id) }
-  })) catch memoir.Mistake(mistake) {
-    return mistake.message
+// The author lets the words through one find at a time, so each has to be found. `mistake_despite`
+// returns the mistake that's left with these entries in plain_words.
+fn expect_finds_in(stretches: [Stretch], title: Heading, mistake_despite: fn([Text]) -> Text?) {
+  var left = typed_numbers(stretches) + typed_titles(stretches, title), plain_words = List<Text>()
+  if title is :numbered { left.push(title.text) }
+  while mistake_despite(plain_words) is some(message) {
+    found = left.find_where(words => message.contains("“{words}”")) else panic("{message}")
+    plain_words.push(left[found])
+    left.retain(words => not plain_words.has(words))
   }
 
-  none
+  expect left == []
+}
+
+fn Heading.outline(self) -> Text {
+  sample.outline.replace("The Quarrel", @text).replace("The Farm", "The")
 }
 
 test "a paragraph is refused just if a book would have a typed number or a withheld title" (
   paragraphs: [Stretches; 20],
   title: Heading,
 ) {
-  outline = sample.outline.replace("The Quarrel", title.text).replace("The Farm", "The")
   for stretches in paragraphs {
-    // The author lets the words through one find at a time, so each has to be found.
-    var left = typed_numbers(stretches) + typed_titles(stretches, title), plain_words = List<Text>()
-    if title is :numbered { left.push(title.text) }
-    while mistake_in(source_of(stretches), plain_words, outline) is some(message) {
-      found = left.find_where(words => message.contains("“{words}”")) else panic("{message}")
-      plain_words.push(left[found])
-      left.retain(words => not plain_words.has(words))
-    }
-
-    expect left == []
+    sea = source_of(stretches)
+    expect_finds_in(stretches, title, plain_words => mistake_in(sea, plain_words, title.outline()))
   }
 }
 
 type Pairs = List<(Token, Token)> where it.size <= 3
 
 test "a chapter's title is searched just as a paragraph is" (titles: [Pairs; 20], title: Heading) {
-  outline = sample.outline.replace("The Quarrel", title.text).replace("The Farm", "The")
   for pairs in titles {
     stretches = pairs.map(((one, other)) => Stretch.typed(one, other))
-    retitled = outline.replace(`"The Sea"`, json.quote(source_of(stretches)))
-    var left = typed_numbers(stretches) + typed_titles(stretches, title), plain_words = List<Text>()
-    if title is :numbered { left.push(title.text) }
-    while mistake_in("Calm.", plain_words, retitled) is some(message) {
-      found = left.find_where(words => message.contains("“{words}”")) else panic("{message}")
-      plain_words.push(left[found])
-      left.retain(words => not plain_words.has(words))
-    }
-
-    expect left == []
+    retitled = title.outline().replace(`"The Sea"`, json.quote(source_of(stretches)))
+    expect_finds_in(stretches, title, plain_words => mistake_in("Calm.", plain_words, retitled))
   }
 }
 
@@ -210,15 +195,15 @@ test "a withheld title is refused just if a reader would see it, however each gl
     if extra is some(glyph) { paragraph.insert(before.size + title.size / 2, glyph) }
     sea = "So; {typed_somehow(paragraph)}"
     outline = sample.outline.replace(`"The Quarrel"`, json.quote(typed_somehow(title)))
-    expect (mistake_in(sea, outline: outline) is not none) == shows_title(paragraph, title)
+    expect (mistake_in(sea, listed: outline) is not none) == shows_title(paragraph, title)
 
     retitled = outline.replace(`"The Sea"`, json.quote(sea))
-    expect (mistake_in("Calm.", outline: retitled) is not none) == shows_title(paragraph, title)
+    expect (mistake_in("Calm.", listed: retitled) is not none) == shows_title(paragraph, title)
 
     // Both exceptions hold in any spelling too.
     expect mistake_in(sea, [typed_somehow(title + [:unseen])], outline) is none
     shared = outline.replace(`"The Farm"`, json.quote(typed_somehow(title + [:unseen])))
-    expect mistake_in(sea, outline: shared) is none
+    expect mistake_in(sea, listed: shared) is none
   }
 }
 
@@ -263,7 +248,7 @@ test "a title is found in any mixture of spellings, and is quoted as it was type
     ("The \\\"Hale-Ortiz\\\" Quarrel...\u{200b}", "The “Hale–Ortiz” Quar\u{ad}rel…"),
   )
   outline = sample.outline.replace("The Quarrel", title)
-  expect mistake_in("I tell of it in {typed} and nowhere else.", outline: outline)
+  expect mistake_in("I tell of it in {typed} and nowhere else.", listed: outline)
     == "chapters/sea.txt, paragraph at line 1: “{typed}” is the title of a chapter that's withheld "
       + "from luis, so put it in an aside that cites [[quarrel]], "
       + `or add those words to "plain_words" in memoir.json`
@@ -300,16 +285,16 @@ test "a withheld title is no mistake in a book that has its own chapter of that 
     `"chapters": [`,
     `"chapters": [{"id": "gentler", "title": "The Quarrel", "readers": {"branches": ["ortiz"]}},`,
   )
-  expect mistake_in("I left because of The Quarrel.", outline: outline) is none
-  expect mistake_in("Calm.", outline: outline.replace("The Sea", "After The Quarrel")) is none
+  expect mistake_in("I left because of The Quarrel.", listed: outline) is none
+  expect mistake_in("Calm.", listed: outline.replace("The Sea", "After The Quarrel")) is none
 }
 
 test "a number is refused even where no book would have it" {
   unread = sample.outline.replace(`{"branches": ["hale"]}`, `{"branches": []}`)
-  message = mistake_in(`I left.{{ See [[quarrel]] and Chapter 1.}}`, outline: unread)
+  message = mistake_in(`I left.{{ See [[quarrel]] and Chapter 1.}}`, listed: unread)
   expect message?.contains("“Chapter 1” is a typed chapter number") == true
 
-  in_title = mistake_in("Calm.", outline: unread.replace("The Quarrel", "More on Chapter 1"))
+  in_title = mistake_in("Calm.", listed: unread.replace("The Quarrel", "More on Chapter 1"))
   expect in_title?.contains("the title of the chapter quarrel: “Chapter 1”") == true
 }
 
@@ -323,17 +308,17 @@ test "a photograph's number is found as a chapter's is, if any photographs are l
   sea = each("See {noun} 2.", "See—{noun}\n\u{a0}2–4.", "See {noun}" + `{{ [[quarrel]] or}} 2.`)
   expect mistake_in(sea) is none
   expect mistake_in(sea, ["{noun} 2"], sample.illustrated_outline) is none
-  expect mistake_in(sea, outline: sample.illustrated_outline)
+  expect mistake_in(sea, listed: sample.illustrated_outline)
     == "chapters/sea.txt, paragraph at line 1: “{noun} 2” is a typed photograph number, so cite "
       + `the photograph with [[photo and ]], or add those words to "plain_words" in memoir.json`
 }
 
 test "a photograph's number is found in a title" {
   outline = sample.illustrated_outline.replace("The Sea", "On Photo 2")
-  expect mistake_in("Calm.", outline: outline)?.contains("chapter sea: “Photo 2”") == true
+  expect mistake_in("Calm.", listed: outline)?.contains("chapter sea: “Photo 2”") == true
 }
 
 test "other words about photographs aren't taken for a number" {
   sea = "A telephoto 200, photography 101, photo two, photo2, a photo in 1961."
-  expect mistake_in(sea, outline: sample.illustrated_outline) is none
+  expect mistake_in(sea, listed: sample.illustrated_outline) is none
 }

@@ -39,6 +39,50 @@ test "a mistake in the memoir stops the build before it writes anything" {
   })
 }
 
+test "a mistake in a chapter's marks stops every command" {
+  with_memoir(() => {
+    (farm, problem) = each(
+      (
+        "We lost the farm in [[quarrel]].",
+        `[[quarrel]] is withheld from luis, so put its mention in {{ and }}`,
+      ),
+      (
+        `We kept geese.{{ Just between us.}}`,
+        "an aside has to cite a chapter or a photograph, or else everyone would read it",
+      ),
+      ("See [[quarrel.", "[[ and ]] have to come in pairs, within a paragraph"),
+    )
+    rewrite("farm", farm)
+    expect_every_command_to_stop("chapters/farm.txt, paragraph at line 1: {problem}")
+  })
+}
+
+test "a misspelled branch or a repeated id stops every command" {
+  with_memoir(() => {
+    (before, after, problem) = each(
+      (
+        `{"branches": ["hale"]}`,
+        `{"branches": ["hail"]}`,
+        `the chapter quarrel names the branch hail, which isn't in "branches"`,
+      ),
+      (`"luis"`, `"ann"`, "two households have the id ann"),
+    )
+    edit_outline(before, after)
+    expect_every_command_to_stop("memoir.json: {problem}")
+  })
+}
+
+test "a book with no chapters stops every command, unless it has no copies either" {
+  with_memoir(() => {
+    edit_outline(`"everyone"`, `{"branches": ["hale"]}`)
+    expect_every_command_to_stop("no chapter is meant for luis, so that book would be empty")
+
+    edit_outline(`"copies": 1`, `"copies": 0`)
+    expect run_command("build")
+      == CommandResult { stdout: "editions/ann.html: 3 chapters\neditions/luis.html: 0 chapters\n" }
+  })
+}
+
 test "a chapter that would be empty for a household stops every command" {
   with_memoir(() => {
     rewrite("sea", `{{See [[quarrel]].}}`)
@@ -57,6 +101,16 @@ test "a typed chapter number stops every command" {
     rewrite("sea", "I sailed in May.\n\nAs I told in CHAPTER\n2, it was hard.\n")
     expect_every_command_to_stop(
       "chapters/sea.txt, paragraph at line 3: “CHAPTER 2” is a typed chapter number, "
+        + `so cite the chapter with [[ and ]], or add those words to "plain_words" in memoir.json`
+    )
+  })
+}
+
+test "a number that only forms once an aside is left out stops every command" {
+  with_memoir(() => {
+    rewrite("farm", `See chapter{{ [[quarrel]] or}} 1.`)
+    expect_every_command_to_stop(
+      "chapters/farm.txt, paragraph at line 1: “chapter 1” is a typed chapter number, "
         + `so cite the chapter with [[ and ]], or add those words to "plain_words" in memoir.json`
     )
   })

@@ -1,9 +1,9 @@
 // How the current edition differs from a printed one. The answer holds positions and no text, so
 // nothing that's made from it can repeat words that have since been withheld.
 import diff
-import unicode
 import ./chapter_text { Span }
 import ./edition { Chapter, Edition, Photo }
+import ./spacing { wording }
 
 // The paragraphs from `start` up to `end`, counting from 0.
 pub data Run { start: Int, end: Int }
@@ -31,18 +31,6 @@ pub data Changes {
 pub fn Changes.photo_number(self, index: Int) -> Int {
   if @photos[index] is some(kept) { return kept.printed_number }
   @printed_photo_count + @photos[..index].count(kept => kept is none) + 1
-}
-
-// Spacing needs no correction, so this keeps only the words. A zero-width space alone doesn't part
-// two of them, since they'd be printed as one.
-fn wording(text: Str) -> Text {
-  var words = List<Str>()
-  for typed in unicode.words(text) {
-    word = unicode.trim_where(typed, chapter_text.is_zero_width_space)
-    if not word.is_empty() { words.push(word) }
-  }
-
-  words.join(" ")
 }
 
 // A citation is compared by what it means, since the printed numbers are still right

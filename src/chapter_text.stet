@@ -54,8 +54,6 @@ pub fn has_mark(text: Str) -> Bool {
   text.contains("[[") or text.contains("]]") or text.contains(`{{`) or text.contains(`}}`)
 }
 
-pub fn is_zero_width_space(char: Char) -> Bool { char is '\u{200b}' | '\u{2060}' | '\u{feff}' }
-
 // Text between a pair of marks, or between one pair and the next.
 data Piece { text: Str, is_enclosed: Bool }
 

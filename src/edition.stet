@@ -3,6 +3,7 @@ import json { Json }
 import ./chapter_text { Cited, Paragraph, Passage, Span }
 import ./memoir { Household, Memoir, Mistake, PictureFile, Readers }
 import ./picture { Picture }
+import ./spacing
 import ./typed_references { Title, TypedTitle }
 
 // A citation keeps its id until it's printed, so editions can be compared whatever their
@@ -606,7 +607,7 @@ pub fn Edition.restore_pictures<E>(edit self, read_picture: fn(Str) -> Picture f
 // Writes a paragraph out, with `cite` wording each citation. Runs of spaces become one, so that
 // rewrapping a paragraph, or adding an aside that this reader doesn't get, changes nothing.
 pub fn paragraph_text(spans: [Span], cite: fn(Cited) -> Text) -> Text {
-  chapter_text.join(spans, cite).words().list().join(" ")
+  spacing.for_print(chapter_text.join(spans, cite))
 }
 
 pub fn Edition.number_cited(self, cited: Cited) -> Int {

@@ -5,15 +5,14 @@ import ./changes { Changes, Correction, Kept, KeptPhoto }
 import ./edition { Chapter, Edition, Photo }
 import ./memoir { Household, Memoir }
 import ./slip_layout { Block, Slip }
+import ./spacing
 
 const words_to_quote = 6
 
 data Revision { current: read Edition, changes: read Changes }
 
 // Titles that look the same on a slip have the same key.
-fn title_key(chapter: Chapter) -> Text {
-  unicode.name_key(unicode.words(chapter.title).list().join(" "))
-}
+fn title_key(chapter: Chapter) -> Text { unicode.name_key(spacing.single_spaced(chapter.title)) }
 
 // A new chapter goes by its title, so those that share one are numbered. This is empty otherwise.
 fn Revision.tiebreak(self, index: Int) -> Text {

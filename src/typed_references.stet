@@ -3,6 +3,7 @@
 // are innocent.
 import unicode
 import ./chapter_text { Span }
+import ./spacing { single_spaced }
 
 // A letter, a digit or an accent. A footnote's raised number is no part of its word.
 fn is_in_word(char: Char?) -> Bool {
@@ -65,7 +66,7 @@ pub fn find_number(spans: [Span], plain_words: [Text], has_photos: Bool) -> Type
   none
 }
 
-fn is_ignored(char: Char) -> Bool { char == '\u{ad}' or chapter_text.is_zero_width_space(char) }
+fn is_ignored(char: Char) -> Bool { char == '\u{ad}' or spacing.is_zero_width_space(char) }
 
 // Gives one spelling to all the ways of typing a title that read the same.
 fn respell(text: Str) -> Text {
@@ -94,8 +95,6 @@ fn origins_in(typed: Str) -> List<Int> {
 
   origins + [typed.size]
 }
-
-fn single_spaced(text: Str) -> Text { unicode.words(text).join(" ") }
 
 // Two titles are the same if these are.
 pub fn title_words(title: Str) -> List<Text> { unicode.words(respell(title)).map(word => "{word}") }

@@ -96,6 +96,19 @@ fn origins_in(typed: Str) -> List<Int> {
   origins + [typed.size]
 }
 
+// Whether a title may start or end at this offset in the respelled text.
+fn is_word_edge(at: Int, respelled: Str, typed: Str, origins: [Int]) -> Bool {
+  if not is_inside_word(respelled, at) { return true }
+
+  // Respelling parts a letter from its accent, and a title can't stop between them.
+  splits_a_character = origins[at - 1] == origins[at]
+  if splits_a_character { return false }
+
+  // It also joins two words that had only an ignored character between them. They still count as
+  // two.
+  not is_inside_word(typed, origins[at])
+}
+
 // Two titles are the same if these are.
 pub fn title_words(title: Str) -> List<Text> { unicode.words(respell(title)).map(word => "{word}") }
 
@@ -131,13 +144,7 @@ fn Title.find_in(self, typed: Str, respelled: Str) -> Text? {
 
   origins = origins_in(typed)
   for (start, end) in stretches {
-    // A character that's ignored can still part the title from another word.
-    is_whole = [start, end].all(at => {
-      not is_inside_word(respelled, at)
-        or (origins[at - 1] < origins[at] and not is_inside_word(typed, origins[at]))
-    })
-
-    if not is_whole { continue }
+    if not [start, end].all(at => is_word_edge(at, respelled, typed, origins)) { continue }
 
     // A title that has just some of the dots of a "…" can't be quoted as it's typed.
     found = single_spaced(unicode.trim_where(typed[origins[start]..origins[end]], is_ignored))

@@ -118,14 +118,14 @@ fn make(source: Memoir, household: Household) -> Book {
 
 // So a revision of a withheld chapter or photograph neither shows in the file nor replaces its
 // order. Nor does it change whether the book can be made, as edition.stet's proof shows.
-pub proof fn withheld_chapters_change_no_file(one: Memoir, other: Memoir, household: Household) {
+pub proof fn withheld_content_changes_no_file(one: Memoir, other: Memoir, household: Household) {
   require edition.look_alike(one, other, household)
 
   claim if make(one, household) returns first and make(other, household) returns second {
     first == second
   }
 
-  edition.withheld_chapters_leave_no_trace(one, other, household)
+  edition.withheld_content_leaves_no_trace(one, other, household)
 }
 
 pub fn make_all(source: Memoir) -> List<Book> {

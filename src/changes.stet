@@ -195,7 +195,7 @@ pub spec fn differ_only_in_dropped(one: Edition, other: Edition, current: Editio
     }
 }
 
-pub proof fn dropped_chapters_leave_no_trace(one: Edition, other: Edition, current: Edition) {
+pub proof fn dropped_content_leaves_no_trace(one: Edition, other: Edition, current: Edition) {
   require differ_only_in_dropped(one, other, current)
 
   claim between(one, current) == between(other, current)

@@ -2,8 +2,13 @@
 // the chapter whose id is farm, and `{{…}}` marks an aside, which is left out of an edition that
 // lacks something that it cites. A paragraph that begins `[[show mule]]` prints a photograph, and
 // `[[photo mule]]` cites it.
+import json { Json }
 
-pub type Span = words(Text) | citation(Text) | photo(Text)
+// Words, or a citation of the chapter or the photograph that has this id.
+pub type Span = words(Text) | chapter(Text) | photo(Text)
+
+// Receipts have always saved a chapter's citation under this name.
+pub Span is Json { chapter as "citation" }
 
 // What a citation is of. A chapter and a photograph may have the same id.
 pub type Cited = chapter(Str) | photo(Str)
@@ -22,7 +27,7 @@ pub fn join(spans: [Span], cite: fn(Cited) -> Text) -> Text {
   for span in spans {
     match span {
       :words(words) => text.add(words)
-      :citation(id) => text.add(cite(:chapter(id)))
+      :chapter(id) => text.add(cite(:chapter(id)))
       :photo(id) => text.add(cite(:photo(id)))
     }
   }
@@ -83,7 +88,7 @@ fn id_after(keyword: Str, mark: Str) -> Text? {
 
 fn parse_mark(mark: Str) -> Span {
   if id_after("show", mark) is some(id) { fail MarkupError.misplaced_photo(id) }
-  if id_after("photo", mark) is some(id) { :photo(id) } else { :citation(mark.trim()) }
+  if id_after("photo", mark) is some(id) { :photo(id) } else { :chapter(mark.trim()) }
 }
 
 fn parse_passage(text: Str, is_aside: Bool) -> Passage {

@@ -22,8 +22,8 @@ test "the paragraphs and their line numbers don't depend on how lines end" (is_b
 
 test "citations and asides are picked out" {
   expect parse(`See [[farm]].{{ And [[ war ]].}}`)[0].passages == [
-    Passage { spans: [:words("See "), :citation("farm"), :words(".")] },
-    Passage { spans: [:words(" And "), :citation("war"), :words(".")], is_aside: true },
+    Passage { spans: [:words("See "), :chapter("farm"), :words(".")] },
+    Passage { spans: [:words(" And "), :chapter("war"), :words(".")], is_aside: true },
   ]
 }
 
@@ -66,8 +66,7 @@ test "an aside may cite just a photograph" {
 
 test "a chapter may have a keyword for its id" {
   id = each("show", "showboat", "photo", "photos")
-  expect parse("[[{id}]]")
-    == [Paragraph { line: 1, passages: [Passage { spans: [:citation(id)] }] }]
+  expect parse("[[{id}]]") == [Paragraph { line: 1, passages: [Passage { spans: [:chapter(id)] }] }]
 }
 
 table Token     | text: Str {
@@ -108,7 +107,7 @@ test "a paragraph's passages have all that was written, in order" (stretches: Li
   passages = paragraph.passages.map(passage => {
     spans = passage.spans.map(span => match span {
       :words(words) => words
-      :citation(id) => "[[{id}]]"
+      :chapter(id) => "[[{id}]]"
       :photo(id) => "[[photo {id}]]"
     })
 

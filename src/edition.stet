@@ -57,7 +57,7 @@ pub Edition is Json {
 fn is_within(span: Span, chapters: [Chapter], photos: [Photo]) -> Bool {
   match span {
     :words(_) => true
-    :citation(id) => chapters.any(chapter => chapter.id == id)
+    :chapter(id) => chapters.any(chapter => chapter.id == id)
     :photo(id) => photos.any(photo => photo.id == id)
   }
 }
@@ -109,7 +109,7 @@ spec fn cites_only(spans: [Span], included: Included) -> Bool {
   every span in spans {
     match span {
       :words(_) => true
-      :citation(id) => included.chapters.has(id)
+      :chapter(id) => included.chapters.has(id)
       :photo(id) => included.photos.has(id)
     }
   }
@@ -274,7 +274,7 @@ fn missing_citation(passage: Passage, included: Included) -> Text? {
   claim (result is none) == cites_only(passage.spans, included)
 
   for span in passage.spans {
-    if span is :citation(id) and not included.chapters.has(id) { return Cited.chapter(id).mark() }
+    if span is :chapter(id) and not included.chapters.has(id) { return Cited.chapter(id).mark() }
     if span is :photo(id) and not included.photos.has(id) { return Cited.photo(id).mark() }
   }
 
@@ -516,7 +516,7 @@ pub spec fn look_alike(one: Memoir, other: Memoir, household: Household) -> Bool
     }
 }
 
-pub proof fn withheld_chapters_leave_no_trace(one: Memoir, other: Memoir, household: Household) {
+pub proof fn withheld_content_leaves_no_trace(one: Memoir, other: Memoir, household: Household) {
   require look_alike(one, other, household)
 
   claim can_be_assembled(one, household) == can_be_assembled(other, household)

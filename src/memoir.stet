@@ -262,7 +262,7 @@ fn Outline.parse_chapter(self, listing: Listing, source: Str) -> Chapter {
     spans = paragraph.passages.flat_map(passage => passage.spans)
     for span in spans {
       if span is :photo(id) { @check_photo_id(id, listing.id, paragraph.line) }
-      if span is :citation(id) and not @chapters.any(chapter => chapter.id == id) {
+      if span is :chapter(id) and not @chapters.any(chapter => chapter.id == id) {
         fail mistake_in_chapter(listing.id, paragraph.line, "no chapter has the id [[{id}]]")
       }
     }

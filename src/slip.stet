@@ -178,7 +178,7 @@ pub fn write(current: Edition, differences: Changes) -> Slip? {
 
 // A slip is the same whatever a withheld chapter or photograph has now, and whatever it had when it
 // was printed.
-pub proof fn withheld_chapters_change_no_slip(
+pub proof fn withheld_content_changes_no_slip(
   household: Household,
   source: Memoir,
   printed: Edition,
@@ -194,10 +194,10 @@ pub proof fn withheld_chapters_change_no_slip(
       == write(other_current, changes.between(other_printed, other_current))
   }
 
-  edition.withheld_chapters_leave_no_trace(source, other_source, household)
+  edition.withheld_content_leaves_no_trace(source, other_source, household)
   if edition.assemble(source, household) returns current
       and changes.differ_only_in_dropped(printed, other_printed, current) {
-    changes.dropped_chapters_leave_no_trace(printed, other_printed, current)
+    changes.dropped_content_leaves_no_trace(printed, other_printed, current)
   }
 }
 

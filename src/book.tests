@@ -211,6 +211,19 @@ test "a picture is inside the book as it was in its file, above its caption" {
   expect not books[1].html().contains(will)
 }
 
+test "two photographs may share a file, whoever gets the first" {
+  readers = each(`["hale"]`, "[]")
+  listed = sample.illustrated_outline.replace(
+    `will.jpg", "readers": {"branches": ["hale"]`,
+    `boat.png", "readers": {"branches": ` + readers,
+  )
+  books = make_all(sample.illustrated([("sea", "[[show will]]\n\n[[show boat]]")], listed))
+  boat = codec.base64(sample.picture_file("boat.png"))
+  expect manuscript.pictures_in(books[0].html())
+    == List.filled(if readers == "[]" { 1 } else { 2 }, boat)
+  expect manuscript.pictures_in(books[1].html()) == [boat]
+}
+
 test "each book has the photographs that the model says, and no trace of the others" (
   audiences: [Audience; 3],
   album: Album,

@@ -1,7 +1,7 @@
 // One household's version of the memoir. This module alone decides what a reader may see.
 import json { Json }
 import ./chapter_text { Cited, Paragraph, Passage, Span }
-import ./memoir { Household, Memoir, Mistake, PictureFile, Readers }
+import ./memoir { Household, Memoir, Mistake, Readers }
 import ./picture { Picture }
 import ./spacing
 import ./typed_references { Title, TypedTitle }
@@ -10,7 +10,8 @@ import ./typed_references { Title, TypedTitle }
 // numbering.
 pub data Chapter { id: Text, title: Text, paragraphs: List<List<Span>> }
 
-// `after` is how many of its chapter's paragraphs come before it, and `digest` is its picture's.
+// `after` is how many of its chapter's paragraphs come before it. It names its picture by `digest`,
+// since that's all that a receipt holds of one.
 pub data Photo { id: Text, chapter_id: Text, after: Int, digest: Text, caption: List<Span> }
 
 pub type Edition {
@@ -62,19 +63,23 @@ fn is_within(span: Span, chapters: [Chapter], photos: [Photo]) -> Bool {
   }
 }
 
-// The ids of the chapters and the photographs that a household gets, and those photographs'
-// pictures, each with that id.
-data Included { chapters: List<Text>, photos: List<Text>, pictures: List<(Text, Picture)> }
+// A photograph without its file's name or its readers, since neither may show in a book.
+data IncludedPhoto { id: Text, picture: Picture? }
 
-fn Included.digest_of(self, photo_id: Text) -> Text? {
+// The ids of the chapters that a household gets, and its photographs.
+data Included { chapters: List<Text>, photos: List<IncludedPhoto> }
+
+fn Included.has_photo(self, id: Text) -> Bool { @photos.any(photo => photo.id == id) }
+
+fn Included.digest_of(self, id: Text) -> Text? {
   claim if result is some(digest) {
-    any (id, found) in @pictures { id == photo_id and found.digest == digest }
+    any photo in @photos { photo.id == id and photo.picture?.digest == digest }
   }
 
-  @pictures.first_where(((id, _)) => id == photo_id)?.1.digest
+  @photos.first_where(photo => photo.id == id)?.picture?.digest
 }
 
-fn Included.bare_pictures(self) -> List<Picture> { @pictures.map(((_, found)) => found) }
+fn Included.pictures(self) -> List<Picture> { @photos.filter_map(photo => photo.picture) }
 
 spec fn shuts_out(readers: Readers, household: Household) -> Bool {
   readers is :branches(allowed) and every branch in household.branches { not allowed.has(branch) }
@@ -110,7 +115,7 @@ spec fn cites_only(spans: [Span], included: Included) -> Bool {
     match span {
       :words(_) => true
       :chapter(id) => included.chapters.has(id)
-      :photo(id) => included.photos.has(id)
+      :photo(id) => included.has_photo(id)
     }
   }
 }
@@ -131,7 +136,7 @@ spec fn visible_title_photo(source: Memoir, household: Household) -> Text? {
 // Leaves out each withheld photograph with its caption, and the line numbers that those would move.
 spec fn drawn_on(chapter: memoir.Chapter, included: Included) -> [Paragraph] {
   chapter.paragraphs
-    .filter(paragraph => paragraph.shows is not some(id) or included.photos.has(id))
+    .filter(paragraph => paragraph.shows is not some(id) or included.has_photo(id))
     .map(paragraph => Paragraph { ..paragraph, line: 0 })
 }
 
@@ -208,7 +213,7 @@ pub spec fn Edition.is_for(self, household: Household, source: Memoir) -> Bool {
     and every index, chapter in @chapters {
       is_tailored_from(chapter, readable[index], included_for(source, household))
     }
-    and @pictures == included_for(source, household).bare_pictures()
+    and @pictures == included_for(source, household).pictures()
     and @photos.map(photo => photo.placed())
       == readable.flat_map(chapter => photos_of(chapter, included_for(source, household)))
 }
@@ -228,44 +233,55 @@ fn may_see(household: Household, photo: memoir.Photo, source: Memoir) -> Bool {
   })
 }
 
+// A file that two photographs share is only read once.
+fn picture_already_read(file: Str, photos: [memoir.Photo]) -> Picture? {
+  claim if result is not none {
+    any photo in photos { photo.file == file and photo.picture == result }
+  }
+
+  photos.first_where(photo => photo.file == file and photo.picture is not none)?.picture
+}
+
 // Reads the picture of each photograph that some household gets, and no other.
 pub fn with_pictures<E>(source: Memoir, read_picture: fn(Str) -> Picture fails E) -> Memoir {
-  claim if succeeds { result == Memoir { ..source, pictures: result.pictures } }
   claim if succeeds {
-    every file in result.pictures {
-      any photo in source.photos {
-        photo.file == file.name
-          and any household in source.households { is_visible(photo, source, household) }
+    result == Memoir { ..source, photos: result.photos }
+      and result.photos.size == source.photos.size
+      and every index, photo in result.photos {
+        photo == memoir.Photo { ..source.photos[index], picture: photo.picture }
       }
+  }
+
+  claim if succeeds {
+    every photo in result.photos {
+      (photo.picture is not none)
+        == any household in source.households { is_visible(photo, source, household) }
     }
   }
 
-  var pictures = List<PictureFile>()
+  var photos = List<memoir.Photo>()
   for photo in source.photos {
-    is_needed = source.households.any(household => may_see(household, photo, source))
-    if is_needed and not pictures.any(file => file.name == photo.file) {
-      pictures.push(PictureFile { name: photo.file, picture: read_picture(photo.file) })
+    var found: Picture? = none
+    if source.households.any(household => may_see(household, photo, source)) {
+      found = picture_already_read(photo.file, photos) else read_picture(photo.file)
     }
+
+    photos.push(memoir.Photo { ..photo, picture: found })
   }
 
-  Memoir { ..source, pictures }
+  Memoir { ..source, photos }
 }
 
 fn included_for(source: Memoir, household: Household) -> Included {
   claim result.chapters == readable_chapters(source, household).map(chapter => chapter.id)
-  claim result.photos == visible_photos(source, household).map(photo => photo.id)
-  claim every (id, found) in result.pictures {
-    any photo in visible_photos(source, household) {
-      photo.id == id and source.pictures.has(PictureFile { name: photo.file, picture: found })
-    }
-  }
+  claim result.photos == visible_photos(source, household)
+    .map(photo => IncludedPhoto { id: photo.id, picture: photo.picture })
 
   chapters = source.chapters.filter(chapter => may_read(household, chapter.readers))
   photos = source.photos.filter(photo => may_see(household, photo, source))
   Included {
     chapters: chapters.map(chapter => chapter.id),
-    photos: photos.map(photo => photo.id),
-    pictures: photos.filter_map(photo => (photo.id, try source.picture_of(photo))),
+    photos: photos.map(photo => IncludedPhoto { id: photo.id, picture: photo.picture }),
   }
 }
 
@@ -275,7 +291,7 @@ fn missing_citation(passage: Passage, included: Included) -> Text? {
 
   for span in passage.spans {
     if span is :chapter(id) and not included.chapters.has(id) { return Cited.chapter(id).mark() }
-    if span is :photo(id) and not included.photos.has(id) { return Cited.photo(id).mark() }
+    if span is :photo(id) and not included.has_photo(id) { return Cited.photo(id).mark() }
   }
 
   none
@@ -321,7 +337,7 @@ fn tailor_chapter(source: memoir.Chapter, included: Included) -> (Chapter, List<
 
   claim if succeeds {
     every photo in result.1 {
-      included.photos.has(photo.id)
+      included.has_photo(photo.id)
         and photo.chapter_id == source.id
         and 0 <= photo.after <= result.0.paragraphs.size
         and cites_only(photo.caption, included)
@@ -329,9 +345,9 @@ fn tailor_chapter(source: memoir.Chapter, included: Included) -> (Chapter, List<
   }
 
   claim if succeeds {
-    every id in included.photos {
-      if source.shows(id) {
-        any photo in result.1 { photo.id == id }
+    every wanted in included.photos {
+      if source.shows(wanted.id) {
+        any photo in result.1 { photo.id == wanted.id }
       }
     }
   }
@@ -342,7 +358,7 @@ fn tailor_chapter(source: memoir.Chapter, included: Included) -> (Chapter, List<
   var paragraphs = List<List<Span>>(), photos = List<Photo>()
   for paragraph in source.paragraphs {
     if paragraph.shows is some(id) {
-      if not included.photos.has(id) { continue }
+      if not included.has_photo(id) { continue }
       digest = included.digest_of(id) else panic("a picture is read if any household gets it")
       caption = tailor_paragraph(paragraph, included)
       photos.push(Photo { id, chapter_id: source.id, after: paragraphs.size, digest, caption })
@@ -385,9 +401,7 @@ pub fn assemble(source: Memoir, household: Household) -> Edition {
   // Nor does it carry any picture but those of the photographs that the household may see.
   claim if succeeds {
     every found in result.pictures {
-      any listed in visible_photos(source, household) {
-        source.pictures.has(PictureFile { name: listed.file, picture: found })
-      }
+      any listed in visible_photos(source, household) { listed.picture == found }
     }
   }
 
@@ -433,7 +447,7 @@ pub fn assemble(source: Memoir, household: Household) -> Edition {
     invariant photos.map(photo => photo.placed())
       == readable[..index].flat_map(done => photos_of(done, included))
     invariant every photo in photos {
-      included.photos.has(photo.id) and cites_only(photo.caption, included)
+      included.has_photo(photo.id) and cites_only(photo.caption, included)
     }
 
     invariant every photo in photos {
@@ -448,9 +462,9 @@ pub fn assemble(source: Memoir, household: Household) -> Edition {
     }
 
     invariant every at in 0..index {
-      every id in included.photos {
-        if readable[at].shows(id) {
-          any photo in photos { photo.id == id }
+      every wanted in included.photos {
+        if readable[at].shows(wanted.id) {
+          any photo in photos { photo.id == wanted.id }
         }
       }
     }
@@ -477,8 +491,8 @@ pub fn assemble(source: Memoir, household: Household) -> Edition {
     prove if first_shown is some(photo) { photos.has(photo) and photo.chapter_id == chapter.id }
   }
 
-  prove every id in included.photos {
-    any photo in photos { photo.id == id }
+  prove every wanted in included.photos {
+    any photo in photos { photo.id == wanted.id }
   }
 
   prove identical(included, included_for(source, household))
@@ -487,7 +501,7 @@ pub fn assemble(source: Memoir, household: Household) -> Edition {
   prove photos.map(photo => photo.placed()) == readable_chapters(source, household)
     .flat_map(chapter => photos_of(chapter, included_for(source, household)))
 
-  gets_title_photo = source.title_photo is some(id) and included.photos.has(id)
+  gets_title_photo = source.title_photo is some(id) and included.has_photo(id)
   Edition {
     title: source.title,
     author: source.author,
@@ -495,7 +509,7 @@ pub fn assemble(source: Memoir, household: Household) -> Edition {
     chapters,
     photos,
     title_photo: if gets_title_photo { source.title_photo } else { none },
-    pictures: included.bare_pictures(),
+    pictures: included.pictures(),
   }
 }
 

@@ -87,11 +87,13 @@ fn warn_of_photos(source: Memoir) {
     }
   }
 
-  for file in source.pictures {
-    side = file.picture.longer_side
-    if side < sharp_side {
+  // Two photographs may share a file.
+  var blurred = Set<Text>()
+  for photo in source.photos {
+    side = photo.picture?.longer_side else continue
+    if side < sharp_side and blurred.add(photo.file) {
       warn(
-        "photos/{file.name} would print blurred: its longer side is {side} pixels, under {sharp_side}"
+        "photos/{photo.file} would print blurred: its longer side is {side} pixels, under {sharp_side}"
       )
     }
   }

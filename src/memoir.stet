@@ -27,10 +27,14 @@ pub data Household { id: Id, name: Line, branches: List<Id>, copies: u32, addres
 // `readers` has no default, so that forgetting it can't publish a private chapter.
 data Listing { id: Id, title: Line, readers: Readers }
 
+// A NUL is left to `check_file_name`, since a `where` can't give the photograph's id.
 type FileName = Text
   where it is not "" | "." | ".." and not it.has('/'), "must name a file directly in photos/"
 
-pub data Photo { id: Id, file: FileName, readers: Readers }
+// `edition.with_pictures` gives a photograph its picture, if some household gets it.
+pub data Photo { id: Id, file: FileName, readers: Readers, picture: Picture? = none }
+
+Photo is Json { skip picture }
 
 // The contents of memoir.json.
 data Outline {
@@ -53,8 +57,6 @@ pub fn Chapter.shows(self, photo_id: Str) -> Bool {
   @paragraphs.any(paragraph => paragraph.shows == photo_id)
 }
 
-pub data PictureFile { name: Text, picture: Picture }
-
 pub data Memoir {
   id: Text,
   title: Text,
@@ -63,13 +65,7 @@ pub data Memoir {
   photos: List<Photo>,
   title_photo: Text?,  // the id of the photograph to repeat on the title page
   households: List<Household>,
-  plain_words: List<Text>,           // These may look like a reference, but aren't one.
-  pictures: List<PictureFile> = [],  // `edition.with_pictures` reads those that are needed.
-}
-
-// Returns none if no household gets the photograph.
-pub fn Memoir.picture_of(self, photo: Photo) -> Picture? {
-  @pictures.first_where(file => file.name == photo.file)?.picture
+  plain_words: List<Text>,  // These may look like a reference, but aren't one.
 }
 
 pub fn Memoir.find_typed_number(self, spans: [Span]) -> TypedNumber? {
@@ -118,6 +114,14 @@ fn Outline.check_branches(self, owner: Str, branches: [Id]) {
   }
 }
 
+fn check_file_name(photo: Photo) {
+  if photo.file.has('\0') {
+    fail mistake_in_outline(
+      "the \"file\" of the photograph {photo.id} has a NUL character, which no file's name can"
+    )
+  }
+}
+
 // An error's own text is meant for a log, and so leaves out any name that the author misspelled.
 fn explain(error: json.Error, source: Str) -> Text {
   // A syntax error has no path, and its message gives the line already.
@@ -154,12 +158,7 @@ fn parse_outline(source: Str) -> Outline {
   }
 
   for photo in outline.photos {
-    if photo.file.has('\0') {
-      fail mistake_in_outline(
-        "the \"file\" of the photograph {photo.id} has a NUL character, which no file's name can"
-      )
-    }
-
+    check_file_name(photo)
     if photo.readers is :branches(branches) {
       outline.check_branches("the photograph {photo.id}", branches)
     }

@@ -95,6 +95,11 @@ test "a photograph has to say who may see it, by branches that exist" {
   ) == `memoir.json: the photograph boat names the branch x, which isn't in "branches"`
 }
 
+test "memoir.json can't give a photograph its picture" {
+  message = mistake_after(`"boat.png"`, `"boat.png", "picture": null`, illustrated_outline)
+  expect message.contains("photos[1].picture")
+}
+
 test "a photograph's file is directly in photos/" {
   file = each("", ".", "..", "../memoir.json", "old/boat.png", "/boat.png")
   expect mistake_after("boat.png", file, illustrated_outline)

@@ -4,7 +4,7 @@ import ../camera
 import ../fake_printer { FakePrinter }
 import ../main { with_memoir }
 import ../sample
-import ./setup { rewrite, with_orders, with_photos }
+import ./setup { edit_outline, rewrite, with_orders, with_photos }
 
 with scenarios
 with Peers = FakePrinter.new()
@@ -88,5 +88,13 @@ test "build and order warn once of a picture that would print blurred" {
       } else {
         "memoir: warning: photos/boat.png would print blurred: its longer side is 899 pixels, under 900\n"
       }
+  })
+}
+
+test "a blurred file that two photographs share gets one warning" {
+  with_photos(() => {
+    edit_outline("will.jpg", "boat.png")
+    write_file("photos/boat.png", camera.png("boat", 899, 600))
+    expect run_command("build").stderr.count("photos/boat.png would print blurred") == 1
   })
 }

@@ -6,6 +6,7 @@ import ./edition { Chapter, Edition, Photo }
 import ./memoir { Household, Memoir }
 import ./picture
 import ./plan { Job }
+import ./proofreading
 
 // An order is replaced whenever its file's digest changes, so a change of style or layout replaces
 // every order that hasn't reached the press. A receipt is checked by laying it out again, so the
@@ -37,7 +38,7 @@ pub fn Book.html(self) -> Text {
 pub spec fn Book.is_from(self, source: Memoir) -> Bool {
   source.households.has(@household)
     and @edition.is_for(@household, source)
-    and @edition.has_no_typed_reference(@household, source)
+    and proofreading.has_no_typed_reference(@edition, @household, source)
 }
 
 // The job prints this book and sends it to its household, in whose name it's ordered.
@@ -135,7 +136,7 @@ pub fn make_all(source: Memoir) -> List<Book> {
   }
 
   books = source.households.map(household => make(source, household))
-  for book in books { book.edition.check_typed_references(book.household, source) }
+  for book in books { proofreading.check(book.edition, book.household, source) }
   books
 }
 

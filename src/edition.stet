@@ -4,7 +4,6 @@ import ./chapter_text { Cited, Paragraph, Passage, Span }
 import ./memoir { Household, Memoir, Mistake, Readers }
 import ./picture { Picture }
 import ./spacing
-import ./typed_references { Title, TypedTitle }
 
 // A citation keeps its id until it's printed, so editions can be compared whatever their
 // numbering.
@@ -218,7 +217,7 @@ pub spec fn Edition.is_for(self, household: Household, source: Memoir) -> Bool {
       == readable.flat_map(chapter => photos_of(chapter, included_for(source, household)))
 }
 
-fn may_read(household: Household, readers: Readers) -> Bool {
+pub fn may_read(household: Household, readers: Readers) -> Bool {
   match readers {
     :everyone => true
     :branches(branches) => branches.any(branch => household.branches.has(branch))
@@ -644,13 +643,8 @@ pub fn Edition.printed_text(self, spans: [Span]) -> Text {
   paragraph_text(spans, cited => @citation(cited))
 }
 
-// The same with its spaces as they were typed, which is much quicker, and does as well to search.
-fn Edition.searched_text(self, spans: [Span]) -> Text {
-  chapter_text.join(spans, cited => @citation(cited))
-}
-
 // Returns the line of a chapter's file where one of an edition's paragraphs or captions starts.
-fn line_of(
+pub fn line_of(
   spans: [Span],
   shows: Text?,
   chapter_id: Str,
@@ -666,85 +660,4 @@ fn line_of(
   }
 
   panic("an edition only has its memoir's paragraphs")
-}
-
-// The titles that the household's book mustn't have.
-fn withheld_titles(source: Memoir, household: Household) -> List<Title> {
-  var withheld = List<Title>()
-  var allowed = source.plain_words.map(entry => typed_references.title_words(entry))
-  for chapter in source.chapters {
-    title = Title(chapter.id, chapter.title)
-    if may_read(household, chapter.readers) {
-      allowed.push(title.words)
-    } else {
-      withheld.push(title)
-    }
-  }
-
-  withheld.filter(title => not allowed.has(title.words))
-}
-
-spec fn Edition.passes_search(self, spans: [Span], titles: [Title], source: Memoir) -> Bool {
-  source.find_typed_number(spans) is none
-    and every title in titles { not title.is_in(@searched_text(spans)) }
-}
-
-pub spec fn Edition.has_no_typed_reference(self, household: Household, source: Memoir) -> Bool {
-  opaque
-  titles = withheld_titles(source, household)
-  (every photo in @photos { @passes_search(photo.caption, titles, source) })
-    and every chapter in @chapters {
-      (every title in titles { not title.is_in(chapter.title) })
-        and every spans in chapter.paragraphs { @passes_search(spans, titles, source) }
-    }
-}
-
-fn withheld_title(found: TypedTitle, household: Household) -> Text {
-  "“{found.words}” is the title of a chapter that's withheld from {household.id}"
-}
-
-// Says what's wrong with a paragraph or a caption, if it has a typed number or one of these titles.
-fn Edition.search(
-  self,
-  spans: [Span],
-  titles: [Title],
-  household: Household,
-  source: Memoir,
-) -> Text? {
-  claim (result is none) == @passes_search(spans, titles, source)
-
-  if source.find_typed_number(spans) is some(found) { return memoir.typed_number(found) }
-
-  found = try typed_references.find_title(@searched_text(spans), titles)
-  "{withheld_title(found, household)}, "
-    + "so put it in an aside that cites [[{found.chapter_id}]], {memoir.or_plain_words}"
-}
-
-// This looks at the finished paragraphs, since leaving out an aside brings other words together.
-pub fn Edition.check_typed_references(self, household: Household, source: Memoir) {
-  claim succeeds == @has_no_typed_reference(household, source)
-
-  titles = withheld_titles(source, household)
-  for chapter in @chapters {
-    if typed_references.find_title(chapter.title, titles) is some(found) {
-      fail memoir.mistake_in_title(
-        chapter.id,
-        "{withheld_title(found, household)}, so reword it, {memoir.or_plain_words}",
-      )
-    }
-
-    for spans in chapter.paragraphs {
-      if @search(spans, titles, household, source) is some(problem) {
-        line = line_of(spans, none, chapter.id, source, household)
-        fail memoir.mistake_in_chapter(chapter.id, line, problem)
-      }
-    }
-  }
-
-  for photo in @photos {
-    if @search(photo.caption, titles, household, source) is some(problem) {
-      line = line_of(photo.caption, photo.id, photo.chapter_id, source, household)
-      fail memoir.mistake_in_chapter(photo.chapter_id, line, problem)
-    }
-  }
 }

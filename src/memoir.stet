@@ -2,9 +2,9 @@
 // households.
 import json { Json }
 import scan
-import ./chapter_text { Paragraph, Span }
+import ./chapter_text { Paragraph }
 import ./picture { Picture }
-import ./typed_references { TypedNumber }
+import ./typed_references { Search }
 
 // An id names a file, so it's kept to what every file system tells apart.
 pub type Id = Text where is_id(it), "must be lower-case letters, digits and hyphens"
@@ -65,11 +65,7 @@ pub data Memoir {
   photos: List<Photo>,
   title_photo: Text?,  // the id of the photograph to repeat on the title page
   households: List<Household>,
-  plain_words: List<Text>,  // These may look like a reference, but aren't one.
-}
-
-pub fn Memoir.find_typed_number(self, spans: [Span]) -> TypedNumber? {
-  typed_references.find_number(spans, @plain_words, has_photos: not @photos.is_empty())
+  search: Search,
 }
 
 // Something that the author has to put right.
@@ -81,13 +77,6 @@ pub fn mistake_in_chapter(id: Str, line: Int, message: Str) -> Mistake {
 
 pub fn mistake_in_title(id: Str, message: Str) -> Mistake {
   mistake_in_outline("the title of the chapter {id}: {message}")
-}
-
-pub const or_plain_words: Str = `or add those words to "plain_words" in memoir.json`
-
-pub fn typed_number(found: TypedNumber) -> Text {
-  "“{found.words}” is a typed {found.noun.means} number, so cite the {found.noun.means} with "
-    + "{found.noun.opening_mark} and ]], {or_plain_words}"
 }
 
 fn mistake_in_outline(message: Str) -> Mistake { Mistake { message: "memoir.json: {message}" } }
@@ -220,17 +209,13 @@ spec fn is_as_listed(chapter: Chapter, listing: Listing) -> Bool {
   chapter.id == listing.id and chapter.title == listing.title and chapter.readers == listing.readers
 }
 
-fn Outline.find_typed_number(self, spans: [Span]) -> TypedNumber? {
-  typed_references.find_number(spans, @plain_words, has_photos: not @photos.is_empty())
-}
-
 fn Outline.check_photo_id(self, id: Str, chapter_id: Str, line: Int) {
   if not @photos.any(photo => photo.id == id) {
     fail mistake_in_chapter(chapter_id, line, "no photograph has the id {id}")
   }
 }
 
-fn Outline.parse_chapter(self, listing: Listing, source: Str) -> Chapter {
+fn Outline.parse_chapter(self, listing: Listing, source: Str, search: Search) -> Chapter {
   claim if succeeds { chapter_text.parse(source) == result.paragraphs }
   claim if succeeds { is_as_listed(result, listing) }
   claim if succeeds { not source.has('\0') }
@@ -240,11 +225,8 @@ fn Outline.parse_chapter(self, listing: Listing, source: Str) -> Chapter {
     fail Mistake { message: "chapters/{listing.id}.txt: it isn't UTF-8 text" }
   }
 
-  if @find_typed_number([:words(listing.title)]) is some(found) {
-    fail mistake_in_title(
-      listing.id,
-      "“{found.words}” is a typed number, so reword it, {or_plain_words}",
-    )
+  if search.find_number([:words(listing.title)]) is some(found) {
+    fail mistake_in_title(listing.id, found.message_for_title())
   }
 
   paragraphs = chapter_text.parse(source) catch e {
@@ -266,8 +248,8 @@ fn Outline.parse_chapter(self, listing: Listing, source: Str) -> Chapter {
       }
     }
 
-    if @find_typed_number(spans) is some(found) {
-      fail mistake_in_chapter(listing.id, paragraph.line, typed_number(found))
+    if search.find_number(spans) is some(found) {
+      fail mistake_in_chapter(listing.id, paragraph.line, found.message_for_paragraph())
     }
   }
 
@@ -304,14 +286,23 @@ pub fn parse<E>(source: Str, read_chapter: fn(Str) -> Text fails E) -> Memoir {
     are_distinct(result.households.map(household => household.id))
   }
 
+  // The search only lets through what memoir.json says to.
+  claim if succeeds {
+    parse_outline(source) returns listed
+      and result.search.plain_words == listed.plain_words
+      and result.search.has_photos == (listed.photos.size > 0)
+  }
+
   // No chapter's title has a typed number.
   claim if succeeds {
-    every chapter in result.chapters { result.find_typed_number([:words(chapter.title)]) is none }
+    every chapter in result.chapters { result.search.find_number([:words(chapter.title)]) is none }
   }
 
   outline = parse_outline(source)
-  chapters =
-    outline.chapters.map(listing => outline.parse_chapter(listing, read_chapter(listing.id)))
+  search = Search { plain_words: outline.plain_words, has_photos: not outline.photos.is_empty() }
+  chapters = outline.chapters.map(
+    listing => outline.parse_chapter(listing, read_chapter(listing.id), search)
+  )
   check_showings(chapters)
   outline.check_title_photo(chapters)
   Memoir {
@@ -322,6 +313,6 @@ pub fn parse<E>(source: Str, read_chapter: fn(Str) -> Text fails E) -> Memoir {
     photos: outline.photos,
     title_photo: outline.title_photo,
     households: outline.households,
-    plain_words: outline.plain_words,
+    search,
   }
 }

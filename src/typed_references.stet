@@ -1,9 +1,18 @@
 // Finds where the author has referred to a chapter or a photograph in plain words, which no edition
-// can renumber or leave out. Any run of spaces counts as one, and `plain_words` has the finds that
-// are innocent.
+// can renumber or leave out, and says how to mend that. Any run of spaces counts as one.
 import unicode
 import ./chapter_text { Span }
 import ./spacing { single_spaced }
+
+const or_plain_words: Str = `or add those words to "plain_words" in memoir.json`
+
+// What memoir.json says about the search.
+pub data Search {
+  plain_words: List<Text>,  // These may look like a reference, but aren't one.
+  has_photos: Bool,         // Without any, "Photo 2" isn't a reference.
+}
+
+// ## Words
 
 // A letter, a digit or an accent. A footnote's raised number is no part of its word.
 fn is_in_word(char: Char?) -> Bool {
@@ -35,21 +44,32 @@ fn after_spaces(text: Str) -> Str? {
   if spaces.is_empty() { none } else { rest }
 }
 
+// ## Typed numbers
+
 // The words that a number mustn't follow, nor their plurals.
-pub table Noun | means: Str   | opening_mark: Str {
-  chapter      | "chapter"    | "[["
-  photo        | "photograph" | "[[photo"
-  photograph   | "photograph" | "[[photo"
+table Noun   | means: Str   | opening_mark: Str {
+  chapter    | "chapter"    | "[["
+  photo      | "photograph" | "[[photo"
+  photograph | "photograph" | "[[photo"
 }
 
-pub data TypedNumber { noun: Noun, words: Text }
+pub type TypedNumber { noun: Noun, words: Text }
+
+pub fn TypedNumber.message_for_paragraph(self) -> Text {
+  "“{@words}” is a typed {@noun.means} number, so cite the {@noun.means} with "
+    + "{@noun.opening_mark} and ]], {or_plain_words}"
+}
+
+pub fn TypedNumber.message_for_title(self) -> Text {
+  "“{@words}” is a typed number, so reword it, {or_plain_words}"
+}
 
 // Finds words such as "Chapter 2" that are typed in a paragraph.
-pub fn find_number(spans: [Span], plain_words: [Text], has_photos: Bool) -> TypedNumber? {
+pub fn Search.find_number(self, spans: [Span]) -> TypedNumber? {
   text = chapter_text.join(spans, _ => "[[]]")
   lower = text.lower_ascii()
   for noun in Noun.all {
-    if noun is not :chapter and not has_photos { continue }
+    if noun is not :chapter and not @has_photos { continue }
     for at in places_of(noun.name, lower) {
       if is_inside_word(lower, at) { continue }
       var end = at + noun.name.size
@@ -59,12 +79,14 @@ pub fn find_number(spans: [Span], plain_words: [Text], has_photos: Bool) -> Type
       if digits.is_empty() { continue }
 
       words = "{text[at..end]} {digits}"
-      if not plain_words.has(words) { return TypedNumber { noun, words } }
+      if not @plain_words.has(words) { return TypedNumber { noun, words } }
     }
   }
 
   none
 }
+
+// ## Withheld titles
 
 fn is_ignored(char: Char) -> Bool { char == '\u{ad}' or spacing.is_zero_width_space(char) }
 
@@ -156,7 +178,20 @@ fn Title.find_in(self, typed: Str, respelled: Str) -> Text? {
 
 pub spec fn Title.is_in(self, text: Str) -> Bool { @find_in(text, respell(text)) is not none }
 
-pub data TypedTitle { chapter_id: Text, words: Text }
+pub type TypedTitle { chapter_id: Text, words: Text }
+
+fn TypedTitle.message(self, household: Str, remedy: Str) -> Text {
+  "“{@words}” is the title of a chapter that's withheld from {household}, "
+    + "so {remedy}, {or_plain_words}"
+}
+
+pub fn TypedTitle.message_for_paragraph(self, household: Str) -> Text {
+  @message(household, "put it in an aside that cites [[{@chapter_id}]]")
+}
+
+pub fn TypedTitle.message_for_title(self, household: Str) -> Text {
+  @message(household, "reword it")
+}
 
 pub fn find_title(text: Str, titles: [Title]) -> TypedTitle? {
   claim (result is none) == every title in titles { not title.is_in(text) }

@@ -7,6 +7,7 @@ import ./memoir { Household, Memoir }
 import ./picture
 import ./plan { Job }
 import ./proofreading
+import ./prose { citation, printed_text }
 
 // An order is replaced whenever its file's digest changes, so a change of style or layout replaces
 // every order that hasn't reached the press. A receipt is checked by laying it out again, so the
@@ -54,14 +55,14 @@ pub spec fn prints_own_book(job: Job, household: Str, source: Memoir) -> Bool {
 }
 
 fn render_photo(contents: Edition, photo: Photo) -> Html {
-  caption = "{contents.citation(:photo(photo.id))}. {contents.printed_text(photo.caption)}"
+  caption = "{citation(contents, :photo(photo.id))}. {printed_text(contents, photo.caption)}"
   contents.picture_of(photo).figure(caption.trim_end())
 }
 
 // Returns a chapter's paragraphs, with its photographs in their places.
 fn render_body(contents: Edition, chapter: Chapter) -> List<Html> {
   var blocks = List<Html>()
-  for spans in chapter.paragraphs { blocks.push("<p>{contents.printed_text(spans)}</p>\n") }
+  for spans in chapter.paragraphs { blocks.push("<p>{printed_text(contents, spans)}</p>\n") }
   for photo in reverse contents.photos {
     if photo.chapter_id == chapter.id { blocks.insert(photo.after, render_photo(contents, photo)) }
   }

@@ -3,7 +3,6 @@ import json { Json }
 import ./chapter_text { Cited, Paragraph, Passage, Span }
 import ./memoir { Household, Memoir, Mistake, Readers }
 import ./picture { Picture }
-import ./spacing
 
 // A citation keeps its id until it's printed, so editions can be compared whatever their
 // numbering.
@@ -617,30 +616,11 @@ pub fn Edition.restore_pictures<E>(edit self, read_picture: fn(Str) -> Picture f
   @pictures = @photos.map(photo => read_picture(photo.digest))
 }
 
-// Writes a paragraph out, with `cite` wording each citation. Runs of spaces become one, so that
-// rewrapping a paragraph, or adding an aside that this reader doesn't get, changes nothing.
-pub fn paragraph_text(spans: [Span], cite: fn(Cited) -> Text) -> Text {
-  spacing.for_print(chapter_text.join(spans, cite))
-}
-
 pub fn Edition.number_cited(self, cited: Cited) -> Int {
   match cited {
     :chapter(id) => @number_of(id) else panic("an edition only cites its own chapters")
     :photo(id) => @number_of_photo(id) else panic("an edition only cites its own photographs")
   }
-}
-
-// Returns what this edition calls a chapter or a photograph.
-pub fn Edition.citation(self, cited: Cited) -> Text {
-  match cited {
-    :chapter(_) => "Chapter {@number_cited(cited)}"
-    :photo(_) => "Photograph {@number_cited(cited)}"
-  }
-}
-
-// Returns a paragraph of this edition as it's printed.
-pub fn Edition.printed_text(self, spans: [Span]) -> Text {
-  paragraph_text(spans, cited => @citation(cited))
 }
 
 // Returns the line of a chapter's file where one of an edition's paragraphs or captions starts.

@@ -1,11 +1,12 @@
 import ./chapter_text
+import ./prose
 import ./sample
 
 fn for_ann(source: Memoir) -> Edition { assemble(source, source.households[0]) }
 fn for_luis(source: Memoir) -> Edition { assemble(source, source.households[1]) }
 
 fn Edition.lines(self) -> List<Text> {
-  @chapters.flat_map(chapter => chapter.paragraphs.map(spans => @printed_text(spans)))
+  @chapters.flat_map(chapter => chapter.paragraphs.map(spans => prose.printed_text(self, spans)))
 }
 
 test "a household that may read everything gets every chapter and aside" {

@@ -3,6 +3,7 @@
 import ./chapter_text { Span }
 import ./edition { Edition }
 import ./memoir { Household, Memoir }
+import ./prose { searched_text }
 import ./typed_references { Title }
 
 // The titles that the household's book mustn't have.
@@ -19,12 +20,6 @@ fn withheld_titles(source: Memoir, household: Household) -> List<Title> {
   }
 
   withheld.filter(title => not allowed.has(title.words))
-}
-
-// A paragraph with its spaces as they were typed, which is much quicker to make than its printed
-// text, and does as well to search.
-fn searched_text(contents: Edition, spans: [Span]) -> Text {
-  chapter_text.join(spans, cited => contents.citation(cited))
 }
 
 spec fn passes_search(contents: Edition, spans: [Span], titles: [Title], source: Memoir) -> Bool {

@@ -4,6 +4,7 @@ import ./chapter_text { Span }
 import ./changes { Changes, Correction, Kept, KeptPhoto }
 import ./edition { Chapter, Edition, Photo }
 import ./memoir { Household, Memoir }
+import ./prose
 import ./slip_layout { Block, Slip }
 import ./spacing
 
@@ -34,7 +35,7 @@ fn Revision.name_of(self, index: Int) -> Text {
 fn Revision.name_of_photo(self, index: Int) -> Text { "Photograph {@changes.photo_number(index)}" }
 
 fn Revision.text_of(self, spans: [Span]) -> Text {
-  edition.paragraph_text(spans, cited => {
+  prose.paragraph_text(spans, cited => {
     number = @current.number_cited(cited)
     match cited {
       :chapter(_) => @name_of(number - 1)

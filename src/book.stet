@@ -2,7 +2,7 @@
 import codec
 import markup
 import sha256
-import ./edition { Chapter, Edition, Photo }
+import ./edition { Assembly, Chapter, Edition, Lines, Photo }
 import ./memoir { Household, Memoir }
 import ./picture
 import ./plan { Job }
@@ -107,15 +107,15 @@ pub fn is_laid_out_as_book(html: [u8]) -> Bool {
   html.contains("</i></p>\n</header>\n<nav>\n<h2>Contents</h2>\n")
 }
 
-fn make(source: Memoir, household: Household) -> Book {
+fn make(source: Memoir, household: Household) -> (Book, Lines) {
   claim if succeeds {
-    result.household == household and result.edition.is_for(household, source)
+    result.0.household == household and result.0.edition.is_for(household, source)
   }
 
   claim succeeds == edition.can_be_assembled(source, household)
 
-  contents = edition.assemble(source, household)
-  Book { household, edition: contents, digest: digest_of(contents) }
+  Assembly { edition: contents, lines } = edition.assemble(source, household)
+  (Book { household, edition: contents, digest: digest_of(contents) }, lines)
 }
 
 // So a revision of a withheld chapter or photograph neither shows in the file nor replaces its
@@ -124,7 +124,7 @@ pub proof fn withheld_content_changes_no_file(one: Memoir, other: Memoir, househ
   require edition.look_alike(one, other, household)
 
   claim if make(one, household) returns first and make(other, household) returns second {
-    first == second
+    first.0 == second.0
   }
 
   edition.withheld_content_leaves_no_trace(one, other, household)
@@ -136,8 +136,13 @@ pub fn make_all(source: Memoir) -> List<Book> {
     every book in result { book.is_from(source) }
   }
 
-  books = source.households.map(household => make(source, household))
-  for book in books { proofreading.check(book.edition, book.household, source) }
+  made = source.households.map(household => make(source, household))
+  var books = List<Book>()
+  for (book, lines) in take made {
+    proofreading.check(book.edition, lines, book.household, source)
+    books.push(book)
+  }
+
   books
 }
 

@@ -31,8 +31,8 @@ test "a correction leaves out the paragraphs that are the same" {
 test "a citation that was only renumbered needs no correction" {
   (before, after) = (sample.unchanged(), sample.with_outline_edit(`["ortiz"]`, `["hale"]`))
   changes = between(
-    edition.assemble(before, before.households[1]),
-    edition.assemble(after, after.households[1]),
+    edition.assemble(before, before.households[1]).edition,
+    edition.assemble(after, after.households[1]).edition,
   )
   expect changes.chapters[1] is none
   expect changes.chapters[2] == Kept { printed_number: 2, is_retitled: false, corrections: [] }

@@ -322,22 +322,30 @@ fn tailor_paragraph(paragraph: Paragraph, included: Included) -> List<Span> {
 
 fn is_blank(spans: [Span]) -> Bool { spans.all(span => span is :words(text) and text.is_blank()) }
 
-fn tailor_chapter(source: memoir.Chapter, included: Included) -> (Chapter, List<Photo>) {
+// A chapter and its photographs, with the line where each paragraph and each caption starts.
+data Tailored {
+  chapter: Chapter,
+  photos: List<Photo>,
+  paragraph_lines: List<Int>,
+  caption_lines: List<Int>,
+}
+
+fn tailor_chapter(source: memoir.Chapter, included: Included) -> Tailored {
   claim if succeeds {
-    every spans in result.0.paragraphs { cites_only(spans, included) }
+    every spans in result.chapter.paragraphs { cites_only(spans, included) }
   }
 
-  claim if succeeds { is_taken_from(result.0, source) }
-  claim if succeeds { is_tailored_from(result.0, source, included) }
+  claim if succeeds { is_taken_from(result.chapter, source) }
+  claim if succeeds { is_tailored_from(result.chapter, source, included) }
   claim if succeeds {
-    result.1.map(photo => photo.placed()) == photos_of(source, included)
+    result.photos.map(photo => photo.placed()) == photos_of(source, included)
   }
 
   claim if succeeds {
-    every photo in result.1 {
+    every photo in result.photos {
       included.has_photo(photo.id)
         and photo.chapter_id == source.id
-        and 0 <= photo.after <= result.0.paragraphs.size
+        and 0 <= photo.after <= result.chapter.paragraphs.size
         and cites_only(photo.caption, included)
     }
   }
@@ -345,7 +353,7 @@ fn tailor_chapter(source: memoir.Chapter, included: Included) -> (Chapter, List<
   claim if succeeds {
     every wanted in included.photos {
       if source.shows(wanted.id) {
-        any photo in result.1 { photo.id == wanted.id }
+        any photo in result.photos { photo.id == wanted.id }
       }
     }
   }
@@ -354,25 +362,36 @@ fn tailor_chapter(source: memoir.Chapter, included: Included) -> (Chapter, List<
     == every paragraph in drawn_on(source, included) { can_be_tailored(paragraph, included) }
 
   var paragraphs = List<List<Span>>(), photos = List<Photo>()
+  var paragraph_lines = List<Int>(), caption_lines = List<Int>()
   for paragraph in source.paragraphs {
     if paragraph.shows is some(id) {
       if not included.has_photo(id) { continue }
       digest = included.digest_of(id) else panic("a picture is read if any household gets it")
       caption = tailor_paragraph(paragraph, included)
       photos.push(Photo { id, chapter_id: source.id, after: paragraphs.size, digest, caption })
+      caption_lines.push(paragraph.line)
     } else {
       spans = tailor_paragraph(paragraph, included)
-      if not is_blank(spans) { paragraphs.push(spans) }
+      if is_blank(spans) { continue }
+      paragraphs.push(spans)
+      paragraph_lines.push(paragraph.line)
     }
   }
 
-  (Chapter { id: source.id, title: source.title, paragraphs }, photos)
+  chapter = Chapter { id: source.id, title: source.title, paragraphs }
+  Tailored { chapter, photos, paragraph_lines, caption_lines }
 }
 
-pub fn assemble(source: Memoir, household: Household) -> Edition {
+// Where an edition's paragraphs, chapter by chapter, and its captions start in the author's files.
+// These aren't part of the Edition, since a photograph that's withheld from it moves them.
+pub data Lines { paragraphs: List<List<Int>>, captions: List<Int> }
+
+pub data Assembly { edition: Edition, lines: Lines }
+
+pub fn assemble(source: Memoir, household: Household) -> Assembly {
   // It has the chapters that aren't withheld, all of them and in their order.
   claim if succeeds {
-    result.chapters.map(chapter => chapter.id)
+    result.edition.chapters.map(chapter => chapter.id)
       == source.chapters
         .filter(chapter => not is_withheld(chapter, household))
         .map(chapter => chapter.id)
@@ -380,7 +399,7 @@ pub fn assemble(source: Memoir, household: Household) -> Edition {
 
   // Nothing in it comes from a chapter that's withheld.
   claim if succeeds {
-    every chapter in result.chapters {
+    every chapter in result.edition.chapters {
       any original in source.chapters {
         not is_withheld(original, household) and is_taken_from(chapter, original)
       }
@@ -389,7 +408,7 @@ pub fn assemble(source: Memoir, household: Household) -> Edition {
 
   // It shows no photograph that's withheld, or that's only in a chapter that is.
   claim if succeeds {
-    every photo in result.photos {
+    every photo in result.edition.photos {
       any listed in source.photos {
         listed.id == photo.id and is_visible(listed, source, household)
       }
@@ -398,25 +417,25 @@ pub fn assemble(source: Memoir, household: Household) -> Edition {
 
   // Nor does it carry any picture but those of the photographs that the household may see.
   claim if succeeds {
-    every found in result.pictures {
+    every found in result.edition.pictures {
       any listed in visible_photos(source, household) { listed.picture == found }
     }
   }
 
   // Its title page shows no photograph that's withheld, either.
-  claim if succeeds and result.title_photo is some(id) {
+  claim if succeeds and result.edition.title_photo is some(id) {
     any listed in source.photos { listed.id == id and is_visible(listed, source, household) }
   }
 
   // No paragraph or photograph is lost, repeated or moved, and each has all the words that this
   // reader may see.
-  claim if succeeds { result.is_for(household, source) }
+  claim if succeeds { result.edition.is_for(household, source) }
 
   // No heading stands over an empty page.
   claim if succeeds {
-    every chapter in result.chapters {
+    every chapter in result.edition.chapters {
       (any spans in chapter.paragraphs { says_something(spans) })
-        or any photo in result.photos { photo.chapter_id == chapter.id }
+        or any photo in result.edition.photos { photo.chapter_id == chapter.id }
     }
   }
 
@@ -433,6 +452,7 @@ pub fn assemble(source: Memoir, household: Household) -> Edition {
   prove identical(readable, readable_chapters(source, household))
 
   var chapters = List<Chapter>(), photos = List<Photo>()
+  var lines = Lines { paragraphs: [], captions: [] }
   for index, chapter in readable {
     invariant chapters.size == index
     invariant every at in 0..index { is_tailored_from(chapters[at], readable[at], included) }
@@ -467,7 +487,9 @@ pub fn assemble(source: Memoir, household: Household) -> Edition {
       }
     }
 
-    (tailored, shown) = tailor_chapter(chapter, included) catch e {
+    Tailored { chapter: tailored, photos: shown, paragraph_lines, caption_lines } = tailor_chapter(
+      chapter, included,
+    ) catch e {
       fail memoir.mistake_in_chapter(
         chapter.id,
         e.line,
@@ -486,6 +508,8 @@ pub fn assemble(source: Memoir, household: Household) -> Edition {
     spec first_shown = shown.first()
     chapters.push(tailored)
     photos.append(shown)
+    lines.paragraphs.push(paragraph_lines)
+    lines.captions.append(caption_lines)
     prove if first_shown is some(photo) { photos.has(photo) and photo.chapter_id == chapter.id }
   }
 
@@ -500,7 +524,7 @@ pub fn assemble(source: Memoir, household: Household) -> Edition {
     .flat_map(chapter => photos_of(chapter, included_for(source, household)))
 
   gets_title_photo = source.title_photo is some(id) and included.has_photo(id)
-  Edition {
+  assembled = Edition {
     title: source.title,
     author: source.author,
     reader: household.name,
@@ -509,6 +533,8 @@ pub fn assemble(source: Memoir, household: Household) -> Edition {
     title_photo: if gets_title_photo { source.title_photo } else { none },
     pictures: included.pictures(),
   }
+
+  Assembly { edition: assembled, lines }
 }
 
 // The two memoirs differ only in chapters and photographs that are withheld from the household.
@@ -533,7 +559,7 @@ pub proof fn withheld_content_leaves_no_trace(one: Memoir, other: Memoir, househ
 
   claim can_be_assembled(one, household) == can_be_assembled(other, household)
   claim if assemble(one, household) returns first and assemble(other, household) returns second {
-    first == second
+    first.edition == second.edition
   }
 
   included = included_for(one, household)
@@ -547,7 +573,8 @@ pub proof fn withheld_content_leaves_no_trace(one: Memoir, other: Memoir, househ
   prove ones.flat_map(chapter => photos_of(chapter, included))
     == others.flat_map(chapter => photos_of(chapter, included))
   if assemble(one, household) returns first and assemble(other, household) returns second {
-    prove first.photos.map(photo => photo.placed()) == second.photos.map(photo => photo.placed())
+    prove first.edition.photos.map(photo => photo.placed())
+      == second.edition.photos.map(photo => photo.placed())
   }
 }
 
@@ -562,7 +589,7 @@ pub proof fn title_photo_changes_nothing_else(source: Memoir, chosen: Text?, hou
   spec other = Memoir { ..source, title_photo: chosen }
   claim can_be_assembled(source, household) == can_be_assembled(other, household)
   claim if assemble(source, household) returns first and assemble(other, household) returns second {
-    differ_only_in_title_photo(first, second)
+    differ_only_in_title_photo(first.edition, second.edition)
   }
 
   included = included_for(source, household)
@@ -571,7 +598,8 @@ pub proof fn title_photo_changes_nothing_else(source: Memoir, chosen: Text?, hou
   prove ones.flat_map(chapter => photos_of(chapter, included))
     == others.flat_map(chapter => photos_of(chapter, included))
   if assemble(source, household) returns first and assemble(other, household) returns second {
-    prove first.photos.map(photo => photo.placed()) == second.photos.map(photo => photo.placed())
+    prove first.edition.photos.map(photo => photo.placed())
+      == second.edition.photos.map(photo => photo.placed())
   }
 }
 
@@ -621,23 +649,4 @@ pub fn Edition.number_cited(self, cited: Cited) -> Int {
     :chapter(id) => @number_of(id) else panic("an edition only cites its own chapters")
     :photo(id) => @number_of_photo(id) else panic("an edition only cites its own photographs")
   }
-}
-
-// Returns the line of a chapter's file where one of an edition's paragraphs or captions starts.
-pub fn line_of(
-  spans: [Span],
-  shows: Text?,
-  chapter_id: Str,
-  source: Memoir,
-  household: Household,
-) -> Int {
-  included = included_for(source, household)
-  for chapter in source.chapters.filter(chapter => chapter.id == chapter_id) {
-    for paragraph in chapter.paragraphs.filter(paragraph => paragraph.shows == shows) {
-      kept = paragraph.passages.filter(passage => missing_citation(passage, included) is none)
-      if kept.flat_map(passage => passage.spans) == spans { return paragraph.line }
-    }
-  }
-
-  panic("an edition only has its memoir's paragraphs")
 }

@@ -2,8 +2,8 @@ import ./chapter_text
 import ./prose
 import ./sample
 
-fn for_ann(source: Memoir) -> Edition { assemble(source, source.households[0]) }
-fn for_luis(source: Memoir) -> Edition { assemble(source, source.households[1]) }
+fn for_ann(source: Memoir) -> Edition { assemble(source, source.households[0]).edition }
+fn for_luis(source: Memoir) -> Edition { assemble(source, source.households[1]).edition }
 
 fn Edition.lines(self) -> List<Text> {
   @chapters.flat_map(chapter => chapter.paragraphs.map(spans => prose.printed_text(self, spans)))

@@ -1,7 +1,7 @@
 // Takes a household's finished edition through the search for typed references. Searching the
 // author's files isn't enough, since leaving out an aside brings other words together.
 import ./chapter_text { Span }
-import ./edition { Edition }
+import ./edition { Edition, Lines }
 import ./memoir { Household, Memoir }
 import ./prose { searched_text }
 import ./typed_references { Title }
@@ -57,27 +57,25 @@ fn problem_with(
   found.message_for_paragraph(household.id)
 }
 
-pub fn check(contents: Edition, household: Household, source: Memoir) {
+pub fn check(contents: Edition, lines: Lines, household: Household, source: Memoir) {
   claim succeeds == has_no_typed_reference(contents, household, source)
 
   titles = withheld_titles(source, household)
-  for chapter in contents.chapters {
+  for index, chapter in contents.chapters {
     if typed_references.find_title(chapter.title, titles) is some(found) {
       fail memoir.mistake_in_title(chapter.id, found.message_for_title(household.id))
     }
 
-    for spans in chapter.paragraphs {
+    for at, spans in chapter.paragraphs {
       if problem_with(contents, spans, titles, household, source) is some(problem) {
-        line = edition.line_of(spans, none, chapter.id, source, household)
-        fail memoir.mistake_in_chapter(chapter.id, line, problem)
+        fail memoir.mistake_in_chapter(chapter.id, lines.paragraphs[index][at], problem)
       }
     }
   }
 
-  for photo in contents.photos {
+  for at, photo in contents.photos {
     if problem_with(contents, photo.caption, titles, household, source) is some(problem) {
-      line = edition.line_of(photo.caption, photo.id, photo.chapter_id, source, household)
-      fail memoir.mistake_in_chapter(photo.chapter_id, line, problem)
+      fail memoir.mistake_in_chapter(photo.chapter_id, lines.captions[at], problem)
     }
   }
 }

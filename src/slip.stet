@@ -190,15 +190,15 @@ pub proof fn withheld_content_changes_no_slip(
 
   claim if edition.assemble(source, household) returns current
       and edition.assemble(other_source, household) returns other_current
-      and changes.differ_only_in_dropped(printed, other_printed, current) {
-    write(current, changes.between(printed, current))
-      == write(other_current, changes.between(other_printed, other_current))
+      and changes.differ_only_in_dropped(printed, other_printed, current.edition) {
+    write(current.edition, changes.between(printed, current.edition))
+      == write(other_current.edition, changes.between(other_printed, other_current.edition))
   }
 
   edition.withheld_content_leaves_no_trace(source, other_source, household)
   if edition.assemble(source, household) returns current
-      and changes.differ_only_in_dropped(printed, other_printed, current) {
-    changes.dropped_content_leaves_no_trace(printed, other_printed, current)
+      and changes.differ_only_in_dropped(printed, other_printed, current.edition) {
+    changes.dropped_content_leaves_no_trace(printed, other_printed, current.edition)
   }
 }
 

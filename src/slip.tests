@@ -8,8 +8,8 @@ const ann = 0
 const luis = 1
 
 fn slip_between(original: Memoir, revised: Memoir, household: Int) -> Text? {
-  printed = edition.assemble(original, original.households[household])
-  current = edition.assemble(revised, revised.households[household])
+  printed = edition.assemble(original, original.households[household]).edition
+  current = edition.assemble(revised, revised.households[household]).edition
   write(current, changes.between(printed, current))?.contents()
 }
 
@@ -349,7 +349,7 @@ test "a slip has the same corrections however either edition is spaced" (
     expect slip_between(respaced(before), after, reader) == slip_between(before, after, reader)
 
     editions = [before, after, respaced(after)].map(
-      source => edition.assemble(source, source.households[reader])
+      source => edition.assemble(source, source.households[reader]).edition
     )
     expect changes.between(editions[0], editions[2]) == changes.between(editions[0], editions[1])
   }

@@ -2,6 +2,8 @@
 // refused. The model shares no code with the program.
 import json
 import sim
+import ./book
+import ./memoir
 import ./sample { mistake_in }
 
 table Token  | text: Str {
@@ -301,6 +303,22 @@ test "a number is refused even where no book would have it" {
 test "the line is the file's, even after a paragraph that the book leaves out" {
   message = mistake_in(`{{See [[quarrel]].}}` + "\n\nCalm\nseas.\n\nThe Quarrel.\n\nThe end.")
   expect message?.starts_with("chapters/sea.txt, paragraph at line 6: ") == true
+}
+
+test "the line is the file's, among photographs and after a chapter that the book leaves out" {
+  (caption, paragraph, line) = each(("The Quarrel.", "Calm.", 3), ("Calm.", "The Quarrel.", 5))
+  source = sample.illustrated(
+    [("farm", "[[show will]]"), ("sea", "Ahoy.\n\n[[show boat]] {caption}\n\n{paragraph}")],
+    sample.illustrated_outline.replace(
+      `jpg", "readers": {"branches": ["hale"]}`,
+      `jpg", "readers": "everyone"`,
+    ),
+  )
+  expect book.make_all(source) fails memoir.Mistake {
+    message: "chapters/sea.txt, paragraph at line {line}: “The Quarrel” is the title of a chapter "
+      + "that's withheld from luis, so put it in an aside that cites [[quarrel]], "
+      + `or add those words to "plain_words" in memoir.json`,
+  }
 }
 
 test "a photograph's number is found as a chapter's is, if any photographs are listed" {

@@ -10,9 +10,11 @@ import ./changes
 import ./deliveries
 import ./folder
 import ./memoir { Memoir, Mistake }
-import ./ordering { Errand }
+import ./order_report
+import ./ordering
 import ./plan
 import ./printer
+import ./report { Ending, advice_to_keep, announce, ending_after }
 import ./slip
 import ./slip_layout { Slip }
 
@@ -52,18 +54,6 @@ data OrderOptions is cli.Cli {
 }
 
 Options is cli.Cli { command as "COMMAND" }
-
-// How a run ended. When households differ, the one that's furthest down counts.
-table Ending   | exit_code: u8 {
-  done         | 0
-  unfinished   | 3
-  needs_author | 1
-  bad_setting  | 2
-}
-
-fn ending_after(trouble: printer.Trouble) -> Ending {
-  if trouble.is_refusal { :needs_author } else { :unfinished }
-}
 
 fn warn(message: Str) { Log.line("memoir: warning: {system.unquoted_line(message)}") }
 
@@ -126,59 +116,6 @@ fn build() -> Ending {
   :done
 }
 
-// The printer listed exactly the household's copies, and each was confirmed.
-spec fn is_served(errand: Errand) -> Bool {
-  errand.progress is :settled(orders)
-    and plan.uncanceled_copies(orders) == errand.book.household.copies
-    and every order in orders { order.status is not :draft | :canceling }
-}
-
-// Says where a household stands at the end of a run.
-fn conclude(errand: Errand) -> Ending {
-  claim (result is :done) == is_served(errand)
-
-  household = errand.book.household.id
-  match errand.progress {
-    :waiting(reason) => {
-      ordering.announce(household, "still waiting for {reason}, so run this again later")
-      :unfinished
-    }
-    :stopped(trouble) => {
-      ordering.announce(household, "not finished: {trouble.message}")
-      ending_after(trouble)
-    }
-    :settled(orders) => conclude_settled(household, errand.book.job(), orders)
-  }
-}
-
-fn conclude_settled(household: Str, wanted: plan.Job, orders: [plan.Order]) -> Ending {
-  for order in orders.filter(order => order.status.is_printed) {
-    if order.job.file != wanted.file {
-      ordering.announce(
-        household,
-        "order {order.id} reached the press as an earlier edition: see `memoir slips`",
-      )
-    }
-
-    if order.job.address != wanted.address {
-      ordering.announce(household, "order {order.id} reached the press with an earlier address")
-    }
-  }
-
-  copies = plan.expected_copies(orders)
-  if copies > wanted.copies {
-    ordering.announce(
-      household,
-      "{plan.copies_text(copies)} already printed, though memoir.json asks for {wanted.copies}. "
-        + ordering.advice_to_keep(copies),
-    )
-    return :needs_author
-  }
-
-  ordering.announce(household, "{plan.copies_text(copies)} ordered, as requested")
-  :done
-}
-
 fn order_books(options: OrderOptions) -> Ending {
   claim if options.dry_run {
     printer.Printer.confirm never called
@@ -189,7 +126,8 @@ fn order_books(options: OrderOptions) -> Ending {
 
   // It only reports success if every household has its copies.
   claim if succeeds and result is :done and not options.dry_run {
-    last ordering.run returned errands and every errand in errands { is_served(errand) }
+    last ordering.run returned errands
+      and every errand in errands { order_report.is_served(errand) }
   }
 
   source = folder.read_memoir()
@@ -202,7 +140,7 @@ fn order_books(options: OrderOptions) -> Ending {
   }
 
   errands = ordering.run(service, source, options.wait)
-  errands.map(errand => conclude(errand)).max_by(ending => Int(ending)) else :done
+  errands.map(errand => order_report.conclude(errand)).max_by(ending => Int(ending)) else :done
 }
 
 fn list_deliveries() -> Ending {
@@ -215,7 +153,7 @@ fn list_deliveries() -> Ending {
 fn slip_name(order: plan.Order) -> Text { "{order.household}-{order.id}" }
 
 fn tell_of_dropped(order: plan.Order, name: Str) {
-  ordering.announce(
+  announce(
     order.household,
     "order {order.id} was printed with {name}, which is no longer in that edition. No slip mentions it",
   )
@@ -325,10 +263,10 @@ fn write_slips() -> Ending {
 
     if not order.status.is_printed { continue }
     current = books.first_where(each_book => each_book.household.id == order.household) else {
-      ordering.announce(
+      announce(
         order.household,
         "can't write a slip: order {order.id} was printed, but {order.household} is no longer in "
-          + "memoir.json. {ordering.advice_to_keep(plan.printed_copies(order.household, orders))}",
+          + "memoir.json. {advice_to_keep(plan.printed_copies(order.household, orders))}",
       )
       ending = :needs_author
       continue
@@ -337,7 +275,7 @@ fn write_slips() -> Ending {
     if order.job.file == current.digest { continue }
 
     outcome = slip_for(order, current) catch Mistake(mistake) {
-      ordering.announce(order.household, "can't write a slip: {mistake.message}")
+      announce(order.household, "can't write a slip: {mistake.message}")
       ending = :needs_author
       continue
     }

@@ -1,11 +1,11 @@
 // Brings the printer's orders into line with the books, one step at a time.
-import printf
 import tasks
 import ./book { Book }
 import ./folder
 import ./memoir { Memoir, Mistake }
 import ./plan { Order, Step }
 import ./printer { Printer, Trouble }
+import ./report { advice_to_keep, announce }
 
 const poll_interval = 5s
 
@@ -19,15 +19,6 @@ pub type Errand {
   upload_time: Duration = 0s,
 }
   claim if @progress is :settled(orders) { plan.is_settled(@book.job(), orders) }
-
-pub fn announce(household: Str, news: Str) {
-  Console.print("{household}: {printf.replace_control_chars(news)}")
-}
-
-// Printed copies can't be taken back, so memoir.json has to go on asking for them.
-pub fn advice_to_keep(printed: Int) -> Text {
-  "Keep that household, with \"copies\" set to {printed}, the number printed"
-}
 
 // Adds the time that the upload takes, even if it fails.
 fn timed_upload(service: Printer, edition: Book, edit upload_time: Duration) {

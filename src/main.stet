@@ -9,7 +9,7 @@ import ./book { Book }
 import ./changes
 import ./deliveries
 import ./folder
-import ./memoir { Memoir, Mistake }
+import ./memoir { Mistake }
 import ./order_report
 import ./ordering
 import ./plan
@@ -17,6 +17,7 @@ import ./printer
 import ./report { Ending, advice_to_keep, announce, ending_after }
 import ./slip
 import ./slip_layout { Slip }
+import ./warnings
 
 // No other code uploads, orders or cancels a book, so the claims of `advance` cover them all.
 claim never uses printer.Printer.upload except [ordering.advance]
@@ -55,40 +56,6 @@ data OrderOptions is cli.Cli {
 
 Options is cli.Cli { command as "COMMAND" }
 
-fn warn(message: Str) { Log.line("memoir: warning: {system.unquoted_line(message)}") }
-
-fn warn_of_unlisted(source: Memoir) {
-  names = folder.unlisted_chapters(source) catch e {
-    return warn("can't look for unlisted chapters: {e.unquoted()}")
-  }
-
-  for name in names {
-    warn("chapters/{name} isn't listed in memoir.json, so it's in nobody's book")
-  }
-}
-
-// The fewest pixels that a picture's longer side needs, to print sharply.
-const sharp_side = 900
-
-fn warn_of_photos(source: Memoir) {
-  for photo in source.photos {
-    if not source.chapters.any(chapter => chapter.shows(photo.id)) {
-      warn("memoir.json lists the photograph {photo.id}, but no chapter shows it")
-    }
-  }
-
-  // Two photographs may share a file.
-  var blurred = Set<Text>()
-  for photo in source.photos {
-    side = photo.picture?.longer_side else continue
-    if side < sharp_side and blurred.add(photo.file) {
-      warn(
-        "photos/{photo.file} would print blurred: its longer side is {side} pixels, under {sharp_side}"
-      )
-    }
-  }
-}
-
 fn build() -> Ending {
   claim before folder.replace_editions(saved) {
     any folder.read_memoir() returned source {
@@ -97,8 +64,7 @@ fn build() -> Ending {
   }
 
   source = folder.read_memoir()
-  warn_of_unlisted(source)
-  warn_of_photos(source)
+  warnings.warn_about(source)
   books = book.make_all(source)
   folder.replace_editions(books)
   for each_book in books {
@@ -131,8 +97,7 @@ fn order_books(options: OrderOptions) -> Ending {
   }
 
   source = folder.read_memoir()
-  warn_of_unlisted(source)
-  warn_of_photos(source)
+  warnings.warn_about(source)
   service = printer.connect(source.id)
   if options.dry_run {
     ordering.preview(service, source)

@@ -16,10 +16,10 @@ import ./slips
 import ./warnings
 
 // No other code uploads, orders or cancels a book, so the claims of `advance` cover them all.
-claim never uses printer.Printer.upload except [ordering.advance]
-claim never uses printer.Printer.draft except [ordering.advance]
-claim never uses printer.Printer.confirm except [ordering.advance]
-claim never uses printer.Printer.cancel except [ordering.advance]
+claim never uses printer.Printer.upload except [ordering.Errand.advance]
+claim never uses printer.Printer.draft except [ordering.Errand.advance]
+claim never uses printer.Printer.confirm except [ordering.Errand.advance]
+claim never uses printer.Printer.cancel except [ordering.Errand.advance]
 
 // What's uploaded and ordered is the household's own book, from the memoir in the folder.
 claim before printer.Printer.upload(_, uploaded) {

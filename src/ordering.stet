@@ -20,22 +20,22 @@ pub type Errand {
 }
   claim if @progress is :settled(orders) { plan.is_settled(@book.job(), orders) }
 
-// Adds the time that the upload takes, even if it fails.
-fn timed_upload(service: Printer, edition: Book, edit upload_time: Duration) {
+// Counts the time that the upload takes, even if it fails.
+fn Errand.upload(edit self, service: Printer) {
   started = Clock.monotonic()
-  service.upload(edition) catch trouble {
-    upload_time += Clock.monotonic() - started
+  service.upload(@book) catch trouble {
+    @upload_time += Clock.monotonic() - started
     fail trouble
   }
 
-  upload_time += Clock.monotonic() - started
+  @upload_time += Clock.monotonic() - started
 }
 
 // Uploads the book if the printer doesn't have it, and says whether it has passed its check.
-fn is_accepted(service: Printer, edition: Book, edit upload_time: Duration) -> Bool {
-  check = service.file_check(edition.digest) else {
-    timed_upload(service, edition, edit upload_time)
-    announce(edition.household.id, "uploaded the book")
+fn Errand.is_accepted(edit self, service: Printer) -> Bool {
+  check = service.file_check(@book.digest) else {
+    @upload(service)
+    announce(@book.household.id, "uploaded the book")
     return false
   }
 
@@ -50,12 +50,12 @@ fn is_accepted(service: Printer, edition: Book, edit upload_time: Duration) -> B
 }
 
 // A step that comes up twice didn't do what it should have, and repeating it might never end.
-fn note_step(edit taken: List<Step>, step: Step) {
-  if taken.has(step) {
+fn Errand.note_step(edit self, step: Step) {
+  if @taken.has(step) {
     fail Trouble { message: "the printer's list of orders doesn't show what was just asked of it" }
   }
 
-  taken.push(step)
+  @taken.push(step)
 }
 
 pub data RevisedMeanwhile {}
@@ -73,35 +73,31 @@ fn check_unrevised(source: Memoir) {
 }
 
 // Takes steps until the household is settled or has to wait. Each is decided from a fresh list.
-fn advance(
-  service: Printer,
-  source: Memoir,
-  edition: Book,
-  edit taken: List<Step>,
-  edit upload_time: Duration,
-  only_cancels: Bool,
-) -> Progress {
+fn Errand.advance(edit self, service: Printer, source: Memoir, only_cancels: Bool) -> Progress {
+  spec own = old @book
+  claim identical(@book, own)
+
   // An order is only confirmed or canceled if the latest list from the printer justifies it.
   claim before Printer.confirm(_, order) {
-    last Printer.orders_of(_, edition.household.id) returned orders
-      and plan.is_safe_to_confirm(order, edition.job(), orders)
+    last Printer.orders_of(_, own.household.id) returned orders
+      and plan.is_safe_to_confirm(order, own.job(), orders)
   }
 
   claim before Printer.cancel(_, order) {
-    last Printer.orders_of(_, edition.household.id) returned orders
-      and plan.is_right_to_cancel(order, edition.job(), orders)
+    last Printer.orders_of(_, own.household.id) returned orders
+      and plan.is_right_to_cancel(order, own.job(), orders)
   }
 
   // Whatever the printer lists, only this book is ordered, and no other household's order is
   // touched.
-  claim before Printer.upload(_, uploaded) { uploaded == edition }
-  claim before Printer.draft(_, household, job) { edition.is_printed_by(job, household) }
-  claim before Printer.confirm(_, order) { edition.is_printed_by(order.job, order.household) }
-  claim before Printer.cancel(_, order) { order.household == edition.household.id }
+  claim before Printer.upload(_, uploaded) { uploaded == own }
+  claim before Printer.draft(_, household, job) { own.is_printed_by(job, household) }
+  claim before Printer.confirm(_, order) { own.is_printed_by(order.job, order.household) }
+  claim before Printer.cancel(_, order) { order.household == own.household.id }
 
   claim if succeeds and result is :settled(orders) {
-    last Printer.orders_of(_, edition.household.id) returned orders
-      and plan.is_settled(edition.job(), orders)
+    last Printer.orders_of(_, own.household.id) returned orders
+      and plan.is_settled(own.job(), orders)
   }
 
   // Nothing is drafted until the printer has accepted its file.
@@ -110,12 +106,10 @@ fn advance(
   }
 
   // A book that may get printed can always have a slip written for it.
-  claim before Printer.confirm(_, order) {
-    folder.save_receipt(order.id, edition.edition) returned _
-  }
+  claim before Printer.confirm(_, order) { folder.save_receipt(order.id, own.edition) returned _ }
 
-  household = edition.household.id
-  wanted = edition.job()
+  household = @book.household.id
+  wanted = @book.job()
   loop {
     orders = service.orders_of(household)
     step = plan.next_step(wanted, orders)
@@ -124,22 +118,20 @@ fn advance(
       :await_cancellation => return :waiting("the printer to confirm a cancellation")
       :draft(_) | :confirm(_) if only_cancels => return :waiting("its turn")
       :cancel(order) => {
-        note_step(edit taken, step)
+        @note_step(step)
         check_unrevised(source)
         service.cancel(order)
         announce(household, "asked to cancel order {order.id}")
       }
       :draft(job) => {
-        if not is_accepted(service, edition, edit upload_time) {
-          return :waiting("the printer to check the book")
-        }
+        if not @is_accepted(service) { return :waiting("the printer to check the book") }
 
-        note_step(edit taken, step)
+        @note_step(step)
         service.draft(household, job)
       }
       :confirm(order) => {
-        note_step(edit taken, step)
-        folder.save_receipt(order.id, edition.edition)
+        @note_step(step)
+        folder.save_receipt(order.id, @book.edition)
         check_unrevised(source)
         service.confirm(order)
         announce(household, "placed order {order.id} for {plan.copies_text(order.job.copies)}")
@@ -154,23 +146,16 @@ fn advance_all(service: Printer, source: Memoir, edit errands: [Errand], only_ca
   claim errands.map(errand => errand.book) == books
   claim before Printer.upload(_, uploaded) { books.has(uploaded) }
   claim before Printer.draft(_, household, job) {
-    any edition in books { edition.is_printed_by(job, household) }
+    any own in books { own.is_printed_by(job, household) }
   }
 
   claim before Printer.confirm(_, order) {
-    any edition in books { edition.is_printed_by(order.job, order.household) }
+    any own in books { own.is_printed_by(order.job, order.household) }
   }
 
   for edit errand in errands {
     if errand.progress is not :waiting(_) { continue }
-    errand.progress = advance(
-      service,
-      source,
-      errand.book,
-      edit errand.taken,
-      edit errand.upload_time,
-      only_cancels,
-    ) catch Trouble(trouble) {
+    errand.progress = errand.advance(service, source, only_cancels) catch Trouble(trouble) {
       :stopped(trouble)
     }
   }
@@ -285,7 +270,7 @@ pub fn run(service: Printer, source: Memoir, patience: Duration) -> List<Errand>
 
   books = book.make_all(source)
   check_history(service, books)
-  var errands = books.map(edition => Errand { book: edition })
+  var errands = books.map(each_book => Errand { book: each_book })
 
   // An outdated order may reach the press at any moment, so no upload comes before a cancellation.
   advance_all(service, source, edit errands, only_cancels: true)

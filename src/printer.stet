@@ -95,9 +95,9 @@ pub fn Printer.file_check(self, digest: Str) -> FileCheck? {
 // The slowest line that a book has to get through, which is 0.5 Mbit/s.
 const slowest_bytes_per_second = 62_500
 
-pub fn Printer.upload(self, edition: Book) {
+pub fn Printer.upload(self, book: Book) {
   claim before Printer.call(_, _, _, request, _) {
-    request.body is :bytes(_, body) and body == edition.html().bytes
+    request.body is :bytes(_, body) and body == book.html().bytes
   }
 
   // Each try has five minutes at least, and longer than its book takes at 0.5 Mbit/s.
@@ -108,14 +108,14 @@ pub fn Printer.upload(self, edition: Book) {
       and limit.seconds() * 500_000 > body.size * 8
   }
 
-  html = edition.html()
+  html = book.html()
   request = web.Request {
     method: "PUT",
     body: :bytes("text/html; charset=utf-8", html),
     timeout: 5m + Duration.from_seconds(html.size / slowest_bytes_per_second),
   }
 
-  _ = @call("upload the book", "/files/{edition.digest}", request)
+  _ = @call("upload the book", "/files/{book.digest}", request)
 }
 
 data NewDraft is Json { reference: Text, job: Job }

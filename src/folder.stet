@@ -16,9 +16,18 @@ fn read_picture(path: Path) -> Picture {
   picture.parse(bytes) catch reason { fail Mistake { message: "{path} {reason.message}" } }
 }
 
+fn read_photo_file(name: Str) -> Picture { read_picture("photos/{name}") }
+
 pub fn read_memoir() -> Memoir {
+  // No photograph gets the picture from another's file.
+  claim if succeeds {
+    every photo in result.photos {
+      if photo.picture is some(found) { read_photo_file(photo.file) returned found }
+    }
+  }
+
   source = memoir.parse(read_source("memoir.json"), id => read_source("chapters/{id}.txt"))
-  edition.with_pictures(source, name => read_picture("photos/{name}"))
+  edition.with_pictures(source, name => read_photo_file(name))
 }
 
 // Returns the names of the text files in chapters/ that the memoir leaves out.

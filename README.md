@@ -81,9 +81,9 @@ These mistakes stop every command, which tells you where they are:
 - A chapter's file that isn't UTF-8 text. One with any NUL byte, as UTF-16 has, counts as that.
 
 If a number or a title is innocent, list it in memoir.json just as the message quotes it, as in
-`"plain_words": ["Chapter 11"]`. Wherever titles are compared, straight and curly quotes are alike. So are
-hyphens, en dashes and em dashes, `…` and `...`, and all the ways to encode an accent. Soft hyphens and
-zero-width spaces are ignored.
+`"plain_words": ["Chapter 11"]`. Wherever titles are compared, a straight quote is like its curly forms,
+a hyphen like an en or em dash, and `…` like `...`. An accent is the same however it's encoded, and soft
+hyphens and zero-width spaces are ignored.
 
 ### Photographs
 Put each JPEG or PNG file directly in photos/, and list it in memoir.json, with `readers` as for a chapter:
@@ -154,9 +154,10 @@ every claim exactly, with the smaller ones that aren't described here.
 It's proved that an edition has exactly the chapters and photographs that its household may see, in order,
 with no paragraph lost, repeated or moved. From their text it leaves out only the asides that cite something
 withheld, and any paragraph that's then blank. Each cross-reference is to one of its own chapters or
-photographs, and the number found for it is its number there. Changing what's withheld from a household
-changes nothing in that household's file. Each file that's built or uploaded is laid out from its own
-household's edition, and each order is for that file, with that household's name and address.
+photographs, and the number found for it is its number there. Changing a chapter or a photograph that's
+withheld from a household changes nothing in that household's file, though the proof doesn't cover also
+editing the asides that cite it. Each file that's built or uploaded is laid out from its own household's
+edition, and each order is for that file, with that household's name and address.
 
 It's also proved that no book is built, uploaded or ordered if the search finds a typed number or a
 withheld title in it. The search itself is only tested. So are reading your files and their marks, and
@@ -185,8 +186,9 @@ current edition. Comparing the two finds each change to the words of the title p
 chapters and captions, and each new or changed picture. A slip is the same whatever a withheld chapter or
 photograph holds, now or as printed.
 
-That the comparison ignores spacing and nothing else is only tested, and so is the slip's wording. Over random
-revisions, a model reader who has only the printed book and the slip ends up with the current book.
+It's only tested that the comparison ignores spacing and nothing else, and that the slip gives every change
+that was found, in the right words. Over random revisions, a model reader who has only the printed book and
+the slip ends up with the current book.
 
 ### Everything else
 The messages, the warnings, the exit codes, the list of deliveries, how long `order` waits and which old

@@ -374,7 +374,10 @@ pub fn assemble(source: Memoir, household: Household) -> Assembly {
     invariant chapters.size == index
     invariant every at in 0..index { is_tailored_from(chapters[at], readable[at], included) }
     invariant every at in 0..index { is_taken_from(chapters[at], readable[at]) }
+
+    // No chapter so far gave a reason to refuse the book.
     invariant every at in 0..index { can_be_printed(readable[at], included) }
+
     invariant every done in chapters {
       every spans in done.paragraphs { cites_only(spans, included) }
     }
@@ -391,6 +394,7 @@ pub fn assemble(source: Memoir, household: Household) -> Assembly {
       }
     }
 
+    // No chapter so far is empty.
     invariant every done in chapters {
       (any spans in done.paragraphs { says_something(spans) })
         or any photo in photos { photo.chapter_id == done.id }
@@ -434,9 +438,6 @@ pub fn assemble(source: Memoir, household: Household) -> Assembly {
     any photo in photos { photo.id == wanted.id }
   }
 
-  prove identical(included, included_for(source, household))
-  prove photos.map(photo => photo.placed())
-    == readable.flat_map(chapter => photos_of(chapter, included))
   prove photos.map(photo => photo.placed()) == readable_chapters(source, household)
     .flat_map(chapter => photos_of(chapter, included_for(source, household)))
 
